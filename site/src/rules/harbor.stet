@@ -1,0 +1,33 @@
+// The boats and buildings round the ride, and the tide that lifts the boats.
+import math { tau }
+import ./ride { Spot }
+
+pub const high_tide = 90
+pub const tide_period_ms = 90_000
+
+pub type Tide = Int where -high_tide <= it <= high_tide
+
+// A bearing is in degrees, clockwise from the right. A height is the one at mean tide.
+pub table Stop | title: Str    | is_afloat: Bool | bearing: Int | distance: Int | height: Int {
+  albatross    | "Albatross"   | true            | 15           | 1791          | 1131
+  dolly        | "Dolly"       | true            | 60           | 1293          | 770
+  bakery       | "Bakery"      | false           | 115          | 1117          | 592
+  kittiwake    | "Kittiwake"   | true            | 155          | 1289          | 1254
+  lighthouse   | "Lighthouse"  | false           | 195          | 1723          | 1383
+  marigold     | "Marigold"    | true            | 240          | 1305          | 1095
+  clock_tower  | "Clock Tower" | false           | 295          | 1498          | 1231
+  inn          | "Inn"         | false           | 345          | 1184          | 1065
+}
+
+// The masthead or rooftop where a stop's parcels are collected and handed over.
+pub fn perch(stop: Stop, tide: Tide) -> Spot {
+  Spot { out: stop.distance, up: stop.height + if stop.is_afloat { tide } else { 0 } }
+}
+
+pub fn tide_at(time_ms: Int) -> Tide {
+  (F64(high_tide) * tide_phase(time_ms).sin()).round().to_int_clamped(-high_tide, high_tide)
+}
+
+pub fn is_tide_rising(time_ms: Int) -> Bool { tide_phase(time_ms).cos() > 0.0 }
+
+fn tide_phase(time_ms: Int) -> F64 { tau * F64(time_ms % tide_period_ms) / F64(tide_period_ms) }
