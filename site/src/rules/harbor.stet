@@ -2,21 +2,21 @@
 import math { tau }
 import ./ride { Spot }
 
-pub const high_tide = 90
+pub const high_tide = 100
 pub const tide_period_ms = 90_000
 
 pub type Tide = Int where -high_tide <= it <= high_tide
 
 // A bearing is in degrees, clockwise from the right. A height is the one at mean tide.
 pub table Stop | title: Str    | is_afloat: Bool | bearing: Int | distance: Int | height: Int {
-  albatross    | "Albatross"   | true            | 15           | 1791          | 1131
-  dolly        | "Dolly"       | true            | 60           | 1293          | 770
-  bakery       | "Bakery"      | false           | 115          | 1117          | 592
-  kittiwake    | "Kittiwake"   | true            | 155          | 1289          | 1254
+  albatross    | "Albatross"   | true            | 15           | 1727          | 1036
+  dolly        | "Dolly"       | true            | 60           | 1377          | 836
+  bakery       | "Bakery"      | false           | 115          | 992           | 535
+  kittiwake    | "Kittiwake"   | true            | 155          | 1350          | 1335
   lighthouse   | "Lighthouse"  | false           | 195          | 1723          | 1383
   marigold     | "Marigold"    | true            | 240          | 1305          | 1095
   clock_tower  | "Clock Tower" | false           | 295          | 1498          | 1231
-  inn          | "Inn"         | false           | 345          | 1184          | 1065
+  inn          | "Inn"         | false           | 345          | 1010          | 943
 }
 
 // The masthead or rooftop where a stop's parcels are collected and handed over.

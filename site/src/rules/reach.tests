@@ -1,0 +1,40 @@
+fn callers(stop: Stop) -> List<Int> {
+  Chair.all.filter(chair => calls_at(timetable, chair, stop)).map(chair => chair.number)
+}
+
+// A chair flies along an arc round its hook, so it reaches what lies within an arm of that arc.
+test "a stop is served by just the chairs whose chains are about the right length" {
+  stop = each(Stop.all)
+  fitting = Chair.all.filter(chair => {
+    [-high_tide, high_tide].all(tide => {
+      spot = perch(stop, tide)
+      F64(spot.out - 400).hypot(F64(2000 - spot.up)).is_near(F64(chair.chain), 160.0)
+    })
+  })
+
+  expect callers(stop) == fitting.map(chair => chair.number)
+  expect callers(stop).size >= 2
+}
+
+test "two stops that are each reached, but by different chairs, have no carrier" {
+  expect callers(:kittiwake) == [1, 2] and callers(:albatross) == [5, 6]
+  expect not Chair.all.any(chair => can_carry(chair, :kittiwake, :albatross))
+  expect Chair.all.filter(chair => can_carry(chair, :inn, :lighthouse)) == [:three]
+}
+
+test "each band is unbroken, wide enough to hold, and clear of both ends of the range" {
+  for Call { chair, stop } in timetable {
+    for tide in -high_tide..=high_tide by 20 {
+      Band { slowest, fastest } = band(chair, stop, tide) else panic("out of reach")
+      expect fastest - slowest >= 60 and 100 < slowest and fastest < top_speed
+      for speed in slowest..=fastest { expect is_close(chair, stop, tide, speed) }
+    }
+  }
+}
+
+test "a higher tide takes more speed at a mast, and the same at a roof" {
+  at_low = band(:six, :albatross, -high_tide) else panic("out of reach")
+  at_high = band(:six, :albatross, high_tide) else panic("out of reach")
+  expect at_high.slowest > at_low.slowest + 80
+  expect band(:six, :bakery, -high_tide) == band(:six, :bakery, high_tide)
+}
