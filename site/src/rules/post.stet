@@ -1,0 +1,127 @@
+// The parcels, and where each of them is. The brief's three rules are claims on the types here, and
+// no other file can make or move a parcel.
+import ./harbor { Stop, Tide }
+import ./reach { always_reaches, can_carry, is_close }
+import ./ride { Chair, Speed }
+
+pub type Place = waiting(Stop) | aboard(Chair) | delivered(Stop)
+
+// Chairs and stops keep no lists of their own, so a parcel's one `place` is all that says where it
+// is.
+pub type Parcel {
+  pub readonly from: Stop,
+  pub readonly to: Stop,
+  pub readonly posted_ms: Int,
+  pub readonly place: Place,
+}
+  claim @from != @to
+  // A single chair can reach both ends of the job.
+  claim any chair: Chair { always_reaches(chair, @from) and always_reaches(chair, @to) }
+  claim if @place is :waiting(stop) { stop == @from }
+  // No parcel is ever stranded on a chair that can't take it home.
+  claim if @place is :aboard(chair) { always_reaches(chair, @to) }
+  // Nobody but the addressee ever gets it.
+  claim if @place is :delivered(stop) { stop == @to }
+
+pub fn Parcel.is_open(self) -> Bool { @place is not :delivered(_) }
+
+// Where the parcel next changes hands.
+pub fn Parcel.next_stop(self) -> Stop {
+  if @place is :waiting(_) { @from } else { @to }
+}
+
+// A parcel's id is its position in the list.
+pub type Post { pub readonly parcels: List<Parcel> }
+  // A chair carries at most one parcel, and a stop has at most one waiting.
+  claim every i, one in @parcels {
+    every j, other in @parcels {
+      if i != j and one.is_open() { one.place != other.place }
+    }
+  }
+
+pub fn Post.new() -> Post { Post { parcels: [] } }
+
+pub fn Post.id_at(self, place: Place) -> Int? {
+  @parcels.find_where(parcel => parcel.place == place)
+}
+
+pub fn Post.can_offer(self, from: Stop, to: Stop) -> Bool {
+  from != to
+    and @id_at(:waiting(from)) is none
+    and Chair.all.any(chair => can_carry(chair, from, to))
+}
+
+// Returns false if the job is refused.
+pub fn Post.offer(edit self, from: Stop, to: Stop, posted_ms: Int) -> Bool {
+  claim result == old @can_offer(from, to)
+  claim if result {
+    @parcels == old @parcels + [Parcel { from, to, posted_ms, place: :waiting(from) }]
+  }
+
+  claim if not result { identical(self, old self) }
+
+  if not @can_offer(from, to) { return false }
+  @parcels.push(Parcel { from, to, posted_ms, place: :waiting(from) })
+  true
+}
+
+// The moment at which a chair goes by a stop.
+pub data Pass { chair: Chair, stop: Stop, tide: Tide, speed: Speed }
+
+fn Pass.is_near(self) -> Bool { is_close(@chair, @stop, @tide, @speed) }
+
+// The two lists differ only in that one parcel has gone from one place to another.
+spec fn has_moved(before: [Parcel], after: [Parcel], id: Int, from: Place, to: Place) -> Bool {
+  after.size == before.size
+    and 0 <= id < before.size
+    and before[id].place == from
+    and after[id].place == to
+    and after[id].from == before[id].from
+    and after[id].to == before[id].to
+    and after[id].posted_ms == before[id].posted_ms
+    and every other in 0..before.size { other == id or after[other] == before[other] }
+}
+
+// Returns the id of the parcel that the chair hands over, if any.
+pub fn Post.hand_over(edit self, pass: Pass) -> Int? {
+  spec is_due = any parcel in old @parcels {
+    parcel.place == :aboard(pass.chair) and parcel.to == pass.stop
+  }
+
+  claim (result is not none) == (is_due and pass.is_near())
+  claim if result is some(id) {
+    has_moved(old @parcels, @parcels, id, :aboard(pass.chair), :delivered(pass.stop))
+  }
+
+  claim if result is none { identical(self, old self) }
+
+  id = try @id_at(:aboard(pass.chair))
+  if @parcels[id].to != pass.stop or not pass.is_near() { return none }
+  @parcels[id].place = :delivered(pass.stop)
+  id
+}
+
+// A chair leaves alone a parcel that it could never deliver.
+pub fn Post.would_grab(self, chair: Chair, parcel: Parcel) -> Bool {
+  @id_at(:aboard(chair)) is none and can_carry(chair, parcel.from, parcel.to)
+}
+
+// Returns the id of the parcel that the chair grabs, if any.
+pub fn Post.grab(edit self, pass: Pass) -> Int? {
+  spec is_empty = every parcel in old @parcels { parcel.place != :aboard(pass.chair) }
+  spec is_wanted = any parcel in old @parcels {
+    parcel.place == :waiting(pass.stop) and can_carry(pass.chair, parcel.from, parcel.to)
+  }
+
+  claim (result is not none) == (is_empty and is_wanted and pass.is_near())
+  claim if result is some(id) {
+    has_moved(old @parcels, @parcels, id, :waiting(pass.stop), :aboard(pass.chair))
+  }
+
+  claim if result is none { identical(self, old self) }
+
+  id = try @id_at(:waiting(pass.stop))
+  if not @would_grab(pass.chair, @parcels[id]) or not pass.is_near() { return none }
+  @parcels[id].place = :aboard(pass.chair)
+  id
+}

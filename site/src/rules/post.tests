@@ -1,0 +1,51 @@
+import ./reach { band }
+
+// A pass at mean tide, at a speed that brings the chair close.
+fn close_pass(chair: Chair, stop: Stop) -> Pass {
+  Pass { chair, stop, tide: 0, speed: band(chair, stop, 0)?.slowest else panic("out of reach") }
+}
+
+fn places(post: Post) -> List<Place> { post.parcels.map(parcel => parcel.place) }
+
+test "a parcel goes from its sender, by one chair, to its addressee" {
+  var post = Post()
+  expect post.offer(:bakery, :dolly, 0)
+  expect post.grab(close_pass(:four, :bakery)) == 0
+  expect post.grab(close_pass(:five, :bakery)) is none
+  expect post.hand_over(close_pass(:four, :lighthouse)) is none
+  expect post.hand_over(close_pass(:five, :dolly)) is none
+  expect places(post) == [:aboard(:four)]
+  expect post.hand_over(close_pass(:four, :dolly)) == 0
+  expect post.hand_over(close_pass(:four, :dolly)) is none
+  expect places(post) == [:delivered(:dolly)]
+}
+
+test "a chair that's a hair too slow misses" {
+  var post = Post()
+  expect post.offer(:bakery, :dolly, 0)
+  pass = close_pass(:four, :bakery)
+  expect post.grab(Pass { ..pass, speed: pass.speed - 1 }) is none
+}
+
+test "a full chair leaves a second parcel for an empty one" {
+  var post = Post()
+  expect post.offer(:bakery, :lighthouse, 0) and post.offer(:dolly, :lighthouse, 0)
+  expect post.grab(close_pass(:four, :bakery)) == 0
+  expect post.grab(close_pass(:four, :dolly)) is none
+  expect post.grab(close_pass(:five, :dolly)) == 1
+  expect places(post) == [:aboard(:four), :aboard(:five)]
+}
+
+test "a chair leaves a parcel that it couldn't deliver" {
+  var post = Post()
+  expect post.offer(:inn, :lighthouse, 0)
+  expect post.grab(close_pass(:one, :inn)) is none
+  expect post.grab(close_pass(:three, :inn)) == 0
+}
+
+test "no job is offered that needs two chairs, goes nowhere or starts at a busy stop" {
+  var post = Post()
+  expect not post.offer(:kittiwake, :albatross, 0) and not post.offer(:inn, :inn, 0)
+  expect post.offer(:inn, :marigold, 0) and not post.offer(:inn, :kittiwake, 0)
+  expect places(post) == [:waiting(:inn)]
+}
