@@ -1,0 +1,95 @@
+// One day's work, from dawn to dark: the clock, the jobs that come in and the chairs that pass.
+import random
+import ./harbor { Stop, Tide, tide_at }
+import ./motor { Motor, StepMs, longest_step_ms }
+import ./post { Parcel, Pass, Post }
+import ./ride { Chair }
+import ./till { Till, delivery_fee, pickup_fee }
+
+pub const shift_ms = 180_000
+
+const job_interval_ms = 2000
+
+// Every day opens with the same two jobs, which are the first that a rising chair comes to.
+const opening_jobs: List<(Stop, Stop)> = [(:bakery, :dolly), (:inn, :marigold)]
+
+// A parcel has changed hands.
+pub data Handover { id: Int, chair: Chair, stop: Stop, is_delivery: Bool, pay: Int, streak: Int }
+
+pub type Shift {
+  pub readonly time_ms: Int = 0,
+  pub readonly motor: Motor = Motor(),
+  pub readonly till: Till = Till(),
+  pub readonly post: Post,
+  rng: random.Rng,
+}
+
+pub fn Shift.new(seed: Int) -> Shift {
+  var post = Post()
+  for (from, to) in opening_jobs { _ = post.offer(from, to, 0) }
+
+  Shift { post, rng: random.new(seed) }
+}
+
+pub fn Shift.tide(self) -> Tide { tide_at(@time_ms) }
+pub fn Shift.is_over(self) -> Bool { @time_ms >= shift_ms }
+pub fn Shift.delivered_count(self) -> Int { @post.parcels.count(parcel => not parcel.is_open()) }
+pub fn Shift.fee_for(self, parcel: Parcel) -> Int { delivery_fee(@time_ms - parcel.posted_ms) }
+
+// A long frame is cut into short steps, so that a slow screen plays the same game as a fast one.
+pub fn Shift.advance(edit self, ms: Int, is_driving: Bool) -> List<Handover> {
+  var handovers = List<Handover>()
+  end_ms = min(@time_ms + ms, shift_ms)
+  while @time_ms < end_ms {
+    handovers.append(@step(min(end_ms - @time_ms, longest_step_ms), is_driving))
+  }
+
+  handovers
+}
+
+fn Shift.step(edit self, ms: StepMs, is_driving: Bool) -> List<Handover> {
+  before = @motor
+  angle = @motor.run(ms, is_driving)
+  @time_ms += ms
+
+  var handovers = List<Handover>()
+  for chair in Chair.all {
+    for stop in Stop.all {
+      if before.angle_until(chair, stop) <= angle { handovers.append(@call_at(chair, stop)) }
+    }
+  }
+
+  if @time_ms % job_interval_ms < ms { @offer_job() }
+  handovers
+}
+
+// A chair hands over first, so that it can leave with another parcel.
+fn Shift.call_at(edit self, chair: Chair, stop: Stop) -> List<Handover> {
+  pass = Pass { chair, stop, tide: @tide(), speed: @motor.speed() }
+  var handovers = List<Handover>()
+  if @post.hand_over(pass) is some(id) { handovers.push(@pay_for(id, pass)) }
+  if @post.grab(pass) is some(id) { handovers.push(@pay_for(id, pass)) }
+  handovers
+}
+
+fn Shift.pay_for(edit self, id: Int, pass: Pass) -> Handover {
+  parcel = @post.parcels[id]
+  is_delivery = not parcel.is_open()
+  fee = if is_delivery { @fee_for(parcel) } else { pickup_fee }
+  pay = @till.ring_up(fee, @time_ms)
+  streak = @till.streak_at(@time_ms)
+  Handover { id, chair: pass.chair, stop: pass.stop, is_delivery, pay, streak }
+}
+
+// The harbor gets busier as the day goes on.
+fn job_limit(time_ms: Int) -> Int { min(2 + time_ms / 15_000, 7) }
+
+fn Shift.offer_job(edit self) {
+  if @post.parcels.count(parcel => parcel.is_open()) >= job_limit(@time_ms) { return }
+  routes = Stop.all.flat_map(from => {
+    Stop.all.filter(to => @post.can_offer(from, to)).map(to => (from, to))
+  })
+
+  (from, to) = @rng.choice(routes) else return
+  _ = @post.offer(from, to, @time_ms)
+}

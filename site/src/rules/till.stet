@@ -1,0 +1,42 @@
+// What the work pays.
+
+pub const streak_gap_ms = 2000
+pub const longest_streak = 5
+pub const pickup_fee = 2
+
+const fare = 10
+const full_tip = 10
+const ms_per_lost_coin = 3000
+
+// A delivery pays a fare, and a tip that shrinks while the addressee waits.
+pub fn delivery_fee(waited_ms: Int) -> Int {
+  claim 10 <= result <= 20
+
+  fare + (full_tip - waited_ms / ms_per_lost_coin).clamp(0, full_tip)
+}
+
+pub type Till {
+  pub readonly coins: Int = 0,
+  pub readonly best_streak: Int = 0,
+  streak: Int = 0,
+  streak_ends_ms: Int = 0,
+}
+
+pub fn Till.new() -> Till { Till {} }
+
+pub fn Till.streak_left_ms(self, now_ms: Int) -> Int { max(@streak_ends_ms - now_ms, 0) }
+
+pub fn Till.streak_at(self, now_ms: Int) -> Int {
+  if now_ms <= @streak_ends_ms { @streak } else { 0 }
+}
+
+// Handovers that come close together make a streak, which multiplies their fees. Returns the pay.
+pub fn Till.ring_up(edit self, fee: Int, now_ms: Int) -> Int {
+  claim @coins == old @coins + result
+
+  @streak = min(@streak_at(now_ms) + 1, longest_streak)
+  @best_streak = max(@best_streak, @streak)
+  @streak_ends_ms = now_ms + streak_gap_ms
+  @coins += fee * @streak
+  fee * @streak
+}
