@@ -1,0 +1,67 @@
+// Looks one turn ahead, for the chances that each parcel has to change hands.
+import ./harbor { Stop, tide_at }
+import ./post { Parcel, Post }
+import ./reach { Band }
+import ./ride { Chair, Speed }
+import ./shift { Shift }
+
+// A chair will pass a stop after the ride turns by `angle`, and will serve it at a speed in `band`.
+pub data Chance {
+  id: Int,
+  addressee: Stop,
+  chair: Chair,
+  stop: Stop,
+  angle: Int,
+  wait_ms: Int,
+  band: Band,
+}
+
+pub fn Chance.is_delivery(self) -> Bool { @stop == @addressee }
+pub fn Chance.suits(self, speed: Speed) -> Bool { @band.slowest <= speed <= @band.fastest }
+
+// The soonest comes first.
+pub fn chances(shift: Shift) -> List<Chance> {
+  var found = List<Chance>()
+  for id, parcel in shift.post.parcels {
+    chairs: List<Chair> = match parcel.place {
+      :waiting(_) => Chair.all.filter(chair => could_collect(shift.post, chair, parcel))
+      :aboard(chair) => [chair]
+      :delivered(_) => []
+    }
+
+    for chair in chairs { found.push(next_chance(shift, id, chair)) }
+  }
+
+  found.sorted_by(chance => chance.angle)
+}
+
+// A full chair counts too, if it will be emptied at the very stop where the parcel is waiting.
+fn could_collect(post: Post, chair: Chair, parcel: Parcel) -> Bool {
+  load = post.id_at(:aboard(chair)) else return post.would_grab(chair, parcel)
+  post.parcels[load].to == parcel.from and reach.can_carry(chair, parcel.from, parcel.to)
+}
+
+// The band allows for how far the tide will have moved by the time that the chair gets there.
+fn next_chance(shift: Shift, id: Int, chair: Chair) -> Chance {
+  parcel = shift.post.parcels[id]
+  stop = parcel.next_stop()
+  angle = shift.motor.angle_until(chair, stop)
+  wait_ms = (F64(angle) / shift.motor.turn_rate()).to_int_clamped()
+  band = reach.band(chair, stop, tide_at(shift.time_ms + wait_ms))
+    else panic("a parcel's chair reaches its stops at every tide")
+  Chance { id, addressee: parcel.to, chair, stop, angle, wait_ms, band }
+}
+
+pub table Advice | label: Str {
+  faster         | "Faster"
+  slower         | "Slower"
+  steady         | "Steady"
+  wait           | "Chairs full"
+}
+
+// What the player should do for one parcel.
+pub fn advise(coming: [Chance], id: Int, speed: Speed) -> Advice {
+  next = coming.first_where(chance => chance.id == id) else return :wait
+  if coming.any(chance => chance.id == id and chance.suits(speed)) { return :steady }
+  if speed < next.band.slowest { :faster } else { :slower }
+}

@@ -1,0 +1,37 @@
+import ./pilot
+
+test "at dawn, each chair that could carry an opening job has a chance at it" {
+  coming = chances(Shift(1))
+  expect coming.map(it => (it.id, it.chair.number, it.angle / 1000))
+    == [(0, 4, 55), (1, 3, 105), (1, 2, 225), (0, 5, 295)]
+  expect [0, 200, 600].map(speed => advise(coming, 0, speed)) == [:faster, :steady, :slower]
+  expect advise([], 0, 200) == :wait
+}
+
+test "all day, parcels change hands when the forecast said that they would, and only then" {
+  set_time_limit(120s)
+  var shift = Shift(each(1, 2)), pay = 0
+  while not shift.is_over() {
+    (coming, before) = (chances(shift), shift.motor)
+    handovers = shift.advance(100, pilot.should_drive(coming, before.speed()))
+    angle = (shift.motor.turned - before.turned).floor_mod(360_000)
+    passed = coming.filter(chance => chance.angle <= angle)
+    for handover in handovers {
+      expect passed.any(
+        it => (it.id, it.chair, it.stop) == (handover.id, handover.chair, handover.stop)
+      )
+      pay += handover.pay
+    }
+
+    // The speed can change by 24 in this time, so a chance at the edge of its band may go either
+    // way.
+    for chance in passed {
+      was_made = handovers.any(it => it.id == chance.id)
+      margin = min(before.speed() - chance.band.slowest, chance.band.fastest - before.speed())
+      if margin.abs() > 30 { expect was_made == (margin > 0) }
+    }
+  }
+
+  expect shift.till.coins == pay
+  expect shift.delivered_count() >= 30
+}
