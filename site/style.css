@@ -1,6 +1,73 @@
 @import "stet/look";
 
-/* The build works out the page's colors from this one. `stet doc PAGE-PARTS.look` has the other settings, and the classes. */
-@palette { color: #2a5bd7 }
+@palette { color: #ffc94d }
 
-#harbor { display: block; width: 100%; height: 100dvh }
+:root {
+  --ink: #14243a;
+  --panel: #1d3350;
+  --cream: #fff4dc;
+  --gold: #ffc94d;
+  --mist: #a9bdd6;
+  --radius: 12px;
+  --font-sans: ui-rounded, "Trebuchet MS", Arial, sans-serif;
+  --font-heading: Georgia, "DejaVu Serif", serif;
+}
+
+body { background: var(--ink) }
+canvas { display: block; position: absolute; width: 100%; height: 100% }
+button.primary { background: var(--gold); color: var(--ink); font-weight: 700 }
+
+main {
+  display: grid;
+  grid-template: minmax(0, 1fr) / minmax(0, 1fr) clamp(17rem, 31vw, 30rem);
+  height: 100dvh;
+  background: var(--ink);
+  color: var(--cream);
+}
+
+/* The harbor */
+
+.stage { position: relative }
+.harbor { position: absolute; inset: 0 }
+
+.phase-playing :is(.harbor, .motor, .motor button) {
+  cursor: pointer;
+  touch-action: none;
+  -webkit-user-select: none;
+  user-select: none;
+  -webkit-tap-highlight-color: transparent;
+}
+
+/* The booth, which has a scalloped awning */
+
+.booth {
+  display: flex;
+  flex-direction: column;
+  gap: 0.75rem;
+  padding: 2.75rem 1.25rem 1.25rem;
+  overflow-y: auto;
+  background:
+    radial-gradient(circle at 25% 0, #e04a3f 13.5px, transparent 14.5px) 0 14px / 56px 16px repeat-x local,
+    radial-gradient(circle at 75% 0, var(--cream) 13.5px, transparent 14.5px) 0 14px / 56px 16px repeat-x local,
+    linear-gradient(90deg, #e04a3f 50%, var(--cream) 0) 0 0 / 56px 14px repeat-x local;
+}
+
+h1 { color: var(--gold); font-size: 2.3rem; line-height: 1.05 }
+
+.start, .motor { flex: none; margin-top: auto }
+.start, .motor button { width: 100%; height: 3.5rem; border: 0; border-radius: 2rem; font-size: 1.2rem }
+
+.motor button {
+  background: #cf3b31;
+  box-shadow: 0 5px 0 #86231f;
+  color: white;
+  font-weight: 700;
+  transition: none;
+}
+
+.motor button[aria-pressed="true"] {
+  translate: 0 4px;
+  background: var(--gold);
+  box-shadow: 0 1px 0 #a87a16, 0 0 24px #ffc94d66;
+  color: var(--ink);
+}

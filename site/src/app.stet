@@ -1,14 +1,42 @@
+// The page: the harbor on one side, and the operator's booth on the other.
 import browser
+import ./controls { HoldArea, MotorButton }
 import ./drawing/scene
-import ./rules/shift { Shift }
+import ./game
 
 view Page() {
-  <main>
+  <main
+    class="dark phase-{game.phase.name}"
+    on.keydown={controls.press_key(event)}
+    on.keyup={controls.release_key(event)}
+  >
+    <div class="stage">
+      <Harbor/>
+    </div>
+    <div class="booth">
+      if game.phase == :title { <Welcome/> } else { <MotorButton/> }
+    </div>
+  </main>
+}
+
+view Harbor() {
+  <HoldArea class="harbor">
     <canvas
       id="harbor"
       role="img"
-      aria-label="The harbor"
-      on.mount={scene.draw(element, Shift(1), 0.0)}
+      aria-label="A swing ride, in a ring of boats and buildings"
+      on.mount={
+        loop {
+          _ = await Window.next_frame()
+          scene.draw(element, game.today, game.seconds)
+        }
+      }
     ></canvas>
-  </main>
+  </HoldArea>
+}
+
+view Welcome() {
+  <h1>"Swing Chair Delivery"</h1>
+  <p>"The harbor's mail goes by fairground ride, and today you're at the motor."</p>
+  <button class="primary start" autofocus on.click={game.start()}>"Start the shift"</button>
 }

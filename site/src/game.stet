@@ -1,0 +1,65 @@
+// What the page knows: the shift that's being worked, and whether the motor is held.
+import ./rules/forecast
+import ./rules/pilot
+import ./rules/shift { Shift }
+
+// After a longer stall than this, the game goes on from where it was.
+const longest_frame_ms = 250
+
+pub type Phase = title | playing
+
+// Something that's holding the motor on. It runs until the last of them lets go.
+pub type Grip = key(Text) | pointer(Int)
+
+pub var phase = Phase.title
+pub var today = new_shift()
+
+// This clock is for decoration, and goes on after a shift ends.
+pub var seconds = 0.0
+
+var grips = Set<Grip>()
+
+pub live is_driving = @grips.size > 0
+pub live coming = forecast.chances(@today)
+
+fn new_shift() -> Shift { Shift(Random.below(1 << 30)) }
+
+// A release may never be heard once the screen has changed, so each change lets go of the motor.
+fn enter(next: Phase) {
+  @phase = next
+  @grips = Set<Grip>()
+}
+
+pub fn start() {
+  @today = new_shift()
+  enter(:playing)
+}
+
+pub fn hold(grip: Grip) {
+  if @phase == :playing { @grips.add(grip) }
+}
+
+pub fn release(grip: Grip) { @grips.swap_remove(grip) }
+
+task run_frames {
+  var last_ms = (await Window.next_frame()).to_int_clamped()
+  loop {
+    now_ms = (await Window.next_frame()).to_int_clamped()
+    play_frame(min(now_ms - last_ms, longest_frame_ms))
+    last_ms = now_ms
+  }
+}
+
+fn play_frame(ms: Int) {
+  match @phase {
+    :title => {
+      work(ms, pilot.should_drive(@coming, @today.motor.speed()))
+      if @today.is_over() { @today = new_shift() }
+    }
+    :playing => work(ms, @is_driving)
+  }
+
+  @seconds += F64(ms) / 1000.0
+}
+
+fn work(ms: Int, is_driven: Bool) { _ = @today.advance(ms, is_driven) }
