@@ -77,7 +77,7 @@ fn hills(pen: Pen, frame: Frame, now: Daylight) {
     })
 
     pen.shape(
-      mix(0x3f7f72, now.horizon, haze),
+      mix(0x3f8a66, mix(now.sky, now.horizon, 0.6), haze),
       crest + [(frame.left + frame.width, horizon + 0.1), (frame.left, horizon + 0.1)],
     )
   }
@@ -97,7 +97,8 @@ fn town(pen: Pen, frame: Frame, now: Daylight) {
 
 fn sea(pen: Pen, frame: Frame, now: Daylight, seconds: F64) {
   depth = frame.top + frame.height - horizon
-  pen.wash(mix(now.sea, now.horizon, 0.5), now.sea, (frame.left, horizon), frame.width, depth)
+  reflected = mix(now.sky, now.horizon, 0.55)
+  pen.wash(mix(now.sea, reflected, 0.65), now.sea, (frame.left, horizon), frame.width, depth)
   for wave in 0..80 {
     near = scatter(wave, 9).powi(2)
     swell = seconds * 0.9 + F64(wave)

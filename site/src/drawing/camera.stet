@@ -1,4 +1,5 @@
 // The harbor is drawn in meters, from a little above. The foot of the ride is the origin.
+import /site/src/rules/harbor { Stop }
 import /site/src/rules/ride { Spot }
 import ./pen { Point }
 
@@ -35,4 +36,9 @@ pub fn project(spot: Spot, bearing: F64) -> Point {
     meters(spot.out) * bearing.to_radians().cos(),
     nearness(spot.out, bearing) * squash - meters(spot.up),
   )
+}
+
+// The point at a stop that's this many centimeters above mean tide.
+pub fn above(stop: Stop, up: Int) -> Point {
+  project(Spot { out: stop.distance, up }, F64(stop.bearing))
 }
