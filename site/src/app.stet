@@ -28,7 +28,7 @@ view Harbor() {
       on.mount={
         loop {
           _ = await Window.next_frame()
-          scene.draw(element, game.today, game.seconds)
+          scene.draw(element, game.today, game.coming, game.recent, game.seconds)
         }
       }
     ></canvas>

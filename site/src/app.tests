@@ -1,8 +1,14 @@
-import test_tabs { css, open_tab }
+import test_tabs { wait }
+import ./helpers { harbor_color, start }
 
-test "the day opens on a warm horizon over a blue sea" with test_tabs {
-  tab = open_tab("/")
-  (sky, sea) =
-    (tab.color_at(css("#harbor"), 400.0, 290.0), tab.color_at(css("#harbor"), 5.0, 790.0))
-  expect sky.r > sky.b and sea.b > sea.r
+with test_tabs
+
+const dolly_teal = "5fe3cf"
+const marigold_orange = "ffa840"
+
+test "the opening parcels sit on their senders' roofs, in their addressees' colors" {
+  tab = start()
+  wait(1s)
+  expect harbor_color(tab, -4.75, -1.05) == dolly_teal
+  expect harbor_color(tab, 9.2, -10.7) == marigold_orange
 }

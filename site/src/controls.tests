@@ -1,12 +1,7 @@
 import test_tabs { BrowserTab, css, open_tab }
+import ./helpers { start }
 
 with test_tabs
-
-fn start() -> BrowserTab {
-  tab = open_tab("/")
-  tab.click("Start the shift")
-  tab
-}
 
 fn is_driving(tab: BrowserTab) -> Bool {
   tab.attribute(css(".motor button"), "aria-pressed") == "true"

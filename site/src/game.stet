@@ -1,4 +1,5 @@
 // What the page knows: the shift that's being worked, and whether the motor is held.
+import ./drawing/cheers { Cheer }
 import ./rules/forecast
 import ./rules/pilot
 import ./rules/shift { Shift }
@@ -17,6 +18,7 @@ pub var today = new_shift()
 // This clock is for decoration, and goes on after a shift ends.
 pub var seconds = 0.0
 
+pub var recent: List<Cheer> = []
 var grips = Set<Grip>()
 
 pub live is_driving = @grips.size > 0
@@ -32,6 +34,7 @@ fn enter(next: Phase) {
 
 pub fn start() {
   @today = new_shift()
+  @recent = []
   enter(:playing)
 }
 
@@ -60,6 +63,11 @@ fn play_frame(ms: Int) {
   }
 
   @seconds += F64(ms) / 1000.0
+  @recent.retain(cheer => cheer.age(@seconds) < 1.0)
 }
 
-fn work(ms: Int, is_driven: Bool) { _ = @today.advance(ms, is_driven) }
+fn work(ms: Int, is_driven: Bool) {
+  for handover in @today.advance(ms, is_driven) {
+    @recent.push(Cheer { handover, began: @seconds })
+  }
+}

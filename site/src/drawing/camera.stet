@@ -7,9 +7,9 @@ import ./pen { Point }
 pub const squash = 0.48
 
 // This much is always in view, and a window of another shape shows more sea and sky.
-const needed_width = 44.0
-const needed_height = 41.0
-const middle: Point = (0.6, -9.0)
+const needed_width = 42.0
+const needed_height = 40.0
+const middle: Point = (0.7, -9.5)
 
 // The part of the harbor that's in view, and how many pixels there are to a meter.
 pub data Frame { left: F64, top: F64, width: F64, height: F64, scale: F64 }

@@ -3,6 +3,7 @@ import /site/src/rules/ride { Chair, Spot, crown_height, crown_radius }
 import /site/src/rules/shift { Shift }
 import ./camera { meters, nearness, project, squash }
 import ./color { cream, gold, ink, lamplight, mix, red, white }
+import ./parcels
 import ./pen { Pen, Point }
 
 const panel_degrees = 20.0
@@ -101,6 +102,10 @@ pub fn draw_chair(pen: Pen, shift: Shift, chair: Chair, lamps: F64) {
   pen.faded(lamps * 0.5).glow(lamplight, at, 2.2)
   pen.placed(at, tilt: tilt, () => {
     pen.box(0xa82f2f, (-0.75, -0.9), 1.5, 1.3, rounding: 0.45)
+    if shift.post.id_at(:aboard(chair)) is some(id) {
+      parcels.parcel(pen, shift.post.parcels[id].to, (0.0, -0.68))
+    }
+
     pen.bright().box(gold, (-0.98, -0.08), 1.96, 1.1, rounding: 0.42)
     pen.bright().box(cream, (-0.86, 0.04), 1.72, 0.86, rounding: 0.32)
     pen.bright().write(ink, "{chair.number}", (0.0, 0.47), 0.9)

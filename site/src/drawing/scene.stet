@@ -1,5 +1,6 @@
 // Puts the picture of the harbor together, from the back to the front.
 import browser
+import /site/src/rules/forecast { Chance }
 import /site/src/rules/harbor { Stop }
 import /site/src/rules/ride { Chair }
 import /site/src/rules/shift { Shift, shift_ms }
@@ -8,15 +9,23 @@ import ./boats
 import ./buildings
 import ./camera { meters }
 import ./carousel
+import ./cheers { Cheer }
 import ./color { ink }
 import ./daylight
 import ./livery
+import ./parcels
 import ./pen { Pen, for_canvas }
 
 type Piece = tower | chair(Chair) | stop(Stop)
 
 // `seconds` moves whatever is only decoration, such as the waves.
-pub fn draw(canvas: HTMLCanvasElement, shift: Shift, seconds: F64) {
+pub fn draw(
+  canvas: HTMLCanvasElement,
+  shift: Shift,
+  coming: [Chance],
+  recent: [Cheer],
+  seconds: F64,
+) {
   day = day_of(shift)
   now = daylight.at(day)
   pen = Pen { ..for_canvas(canvas) else return, light: now.light }
@@ -30,11 +39,16 @@ pub fn draw(canvas: HTMLCanvasElement, shift: Shift, seconds: F64) {
       match piece {
         :tower => carousel.tower(pen, shift, now.lamps, seconds)
         :chair(chair) => carousel.draw_chair(pen, shift, chair, now.lamps)
-        :stop(stop) => draw_stop(pen, shift, stop, seconds)
+        :stop(stop) => {
+          draw_stop(pen, shift, stop, seconds)
+          parcels.hoop(pen.bright(), shift, stop, coming)
+          parcels.tray(pen, shift, stop)
+        }
       }
     }
 
     for stop in Stop.all { name_plate(pen.bright(), stop, frame.scale) }
+    for cheer in recent { cheers.draw(pen.bright(), shift, cheer, seconds) }
   })
 }
 

@@ -1,0 +1,76 @@
+// The parcels, and the hoops that show how close a chair has to come to them.
+import math { tau }
+import /site/src/rules/forecast { Chance }
+import /site/src/rules/harbor { Stop, perch }
+import /site/src/rules/reach { arms_length, is_close }
+import /site/src/rules/ride { Spot, seat }
+import /site/src/rules/shift { Shift }
+import ./camera { project }
+import ./color { cream, ink, shaded, timber, white }
+import ./livery
+import ./pen { Pen, Point }
+
+pub fn perch_point(shift: Shift, stop: Stop) -> Point {
+  camera.above(stop, perch(stop, shift.tide()).up)
+}
+
+pub fn parcel(pen: Pen, addressee: Stop, center: Point, scale: F64 = 1.0) {
+  (lit, hue) = (pen.bright(), livery.hue(addressee))
+  pen.placed(center, scale: scale, () => {
+    for side in [-0.24, 0.24] { lit.ring(cream, 0.1, (side, -0.82), 0.22, 0.14) }
+
+    lit.box(ink, (-0.8, -0.72), 1.6, 1.44, rounding: 0.24)
+    lit.box(shaded(hue), (-0.72, -0.64), 1.44, 1.28, rounding: 0.18)
+    lit.box(hue, (-0.72, -0.64), 1.44, 1.12, rounding: 0.18)
+    lit.write(ink, livery.letter(addressee), (0.0, -0.06), 1.0)
+  })
+}
+
+pub fn tray(pen: Pen, shift: Shift, stop: Stop) {
+  (x, y) = perch_point(shift, stop)
+  pen.box(timber, (x - 0.9, y + 0.66), 1.8, 0.26, rounding: 0.13)
+  id = shift.post.id_at(:waiting(stop)) else return
+  waiting = shift.post.parcels[id]
+  growth = min(F64(shift.time_ms - waiting.posted_ms) / 250.0, 1.0)
+  parcel(pen, waiting.to, (x, y), scale: growth)
+}
+
+// A hoop encloses just the places that are within reach of the stop. The dot is where a chair would
+// go by at the present speed, so the player's job is to steer the dot into the hoop.
+pub fn hoop(pen: Pen, shift: Shift, stop: Stop, coming: [Chance]) {
+  (tide, speed) = (shift.tide(), shift.motor.speed())
+  chance = coming.first_where(it => it.stop == stop) else return
+  hue = livery.hue(chance.addressee)
+  rim = rim_of(stop, perch(stop, tide))
+  dot = project(seat(chance.chair, speed), F64(stop.bearing))
+  is_lined_up = is_close(chance.chair, stop, tide, speed)
+  if is_lined_up {
+    pen.faded(0.75).glow(hue, perch_point(shift, stop), 3.6)
+    pen.faded(0.4).shape(white, rim)
+  } else {
+    trail(pen, dot, perch_point(shift, stop))
+  }
+
+  pen.faded(0.6).line(ink, 0.36, rim)
+  pen.line(if is_lined_up { white } else { hue }, 0.22, rim)
+  pen.disc(ink, dot, 0.36)
+  pen.disc(hue, dot, 0.27)
+}
+
+fn rim_of(stop: Stop, center: Spot) -> List<Point> {
+  List.filled_by(29, step => {
+    angle = tau * F64(step) / 28.0
+    out = center.out + (F64(arms_length) * angle.cos()).to_int_clamped()
+    up = center.up + (F64(arms_length) * angle.sin()).to_int_clamped()
+    project(Spot { out, up }, F64(stop.bearing))
+  })
+}
+
+fn trail(pen: Pen, from: Point, to: Point) {
+  (across, down) = (to.0 - from.0, to.1 - from.1)
+  steps = (across.hypot(down) / 0.5).to_int_clamped()
+  for step in 0..steps {
+    share = F64(step) / F64(steps)
+    pen.faded(0.8).disc(white, (from.0 + across * share, from.1 + down * share), 0.07)
+  }
+}

@@ -1,0 +1,21 @@
+import test_tabs { BrowserTab, css, open_tab }
+
+// Starts a shift at a low frame rate, which keeps long tests quick.
+pub fn start(frame_rate: Int = 10) -> BrowserTab {
+  tab = open_tab("/")
+  tab.set_frame_rate(frame_rate)
+  tab.click("Start the shift")
+  tab
+}
+
+pub fn pixel(tab: BrowserTab, selector: Str, x: F64, y: F64) -> Text {
+  found = tab.color_at(css(selector), x, y)
+  "{found.r.hex(2)}{found.g.hex(2)}{found.b.hex(2)}"
+}
+
+// The color at a point that's so many meters to the right of the ride's foot, and so many below.
+// In the usual window, a meter is 20 pixels.
+pub fn harbor_color(tab: BrowserTab, x: F64, y: F64) -> Text {
+  middle = tab.bounding_box(css("#harbor")).width / 2.0
+  pixel(tab, "#harbor", middle + (x - 0.7) * 20.0, 400.0 + (y + 9.5) * 20.0)
+}
