@@ -54,6 +54,10 @@ main {
 
 h1 { color: var(--gold); font-size: 2.3rem; line-height: 1.05 }
 
+.booth > p { font-size: 1.05rem }
+.lessons { display: grid; gap: 0.5rem; margin: 0 0 0.5rem; padding-left: 1.2rem; color: var(--mist); font-size: 0.95rem }
+.lessons b { color: var(--cream) }
+
 .start, .motor { flex: none; margin-top: auto }
 .start, .motor button { width: 100%; height: 3.5rem; border: 0; border-radius: 2rem; font-size: 1.2rem }
 

@@ -1,4 +1,4 @@
-import test_tabs { BrowserTab, css, open_tab }
+import test_tabs { BrowserTab, css, open_tab, wait }
 
 // Starts a shift at a low frame rate, which keeps long tests quick.
 pub fn start(frame_rate: Int = 10) -> BrowserTab {
@@ -18,4 +18,25 @@ pub fn pixel(tab: BrowserTab, selector: Str, x: F64, y: F64) -> Text {
 pub fn harbor_color(tab: BrowserTab, x: F64, y: F64) -> Text {
   middle = tab.bounding_box(css("#harbor")).width / 2.0
   pixel(tab, "#harbor", middle + (x - 0.7) * 20.0, 400.0 + (y + 9.5) * 20.0)
+}
+
+// Plays as someone would who does just what the board advises for the oldest job.
+pub fn follow_advice(tab: BrowserTab, is_done: fn() -> Bool) {
+  for _ in 0..300 {
+    if is_done() { return }
+    is_too_slow = tab.texts(css(".advice")).first() == "Faster"
+    if is_too_slow { tab.key_down("space") }
+    wait(if is_too_slow { 400ms } else { 100ms })
+    if is_too_slow { tab.key_up("space") }
+  }
+
+  panic("following the advice didn't get there")
+}
+
+// About a second of driving puts chair 4 level with the bakery's roof as it first goes by.
+pub fn make_first_pickup(tab: BrowserTab) {
+  tab.key_down("space")
+  wait(1100ms)
+  tab.key_up("space")
+  wait(400ms)
 }

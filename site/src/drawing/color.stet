@@ -12,6 +12,10 @@ pub const lamplight = 0xffe08a
 
 fn channel(color: Color, shift: Int) -> Int { (color >> shift) & 255 }
 
+pub fn channels(color: Color) -> (Int, Int, Int) {
+  (channel(color, 16), channel(color, 8), channel(color, 0))
+}
+
 fn combine(one: Color, other: Color, rule: fn(F64, F64) -> F64) -> Color {
   [16, 8, 0].sum(shift => {
     rule(F64(channel(one, shift)), F64(channel(other, shift))).round().to_int_clamped(0, 255)
@@ -30,7 +34,8 @@ pub fn lit_by(color: Color, light: Color) -> Color {
 pub fn shaded(color: Color) -> Color { mix(color, ink, 0.22) }
 
 pub fn css(color: Color, opacity: F64 = 1.0) -> Text {
-  "rgb({channel(color, 16)} {channel(color, 8)} {channel(color, 0)} / {opacity})"
+  (r, g, b) = channels(color)
+  "rgb({r} {g} {b} / {opacity})"
 }
 
 expect mix(0x000000, 0xff8040, 0.5) == 0x804020

@@ -1,0 +1,64 @@
+// The operator's instruments: the chart of what's coming round, and the board of jobs.
+import browser
+import icons { Icon }
+import ./drawing/chart
+import ./drawing/color
+import ./drawing/livery
+import ./game
+import ./rules/forecast { Advice }
+import ./rules/post { Parcel }
+
+pub view Chart() {
+  <section class="chart">
+    <header>
+      <h2>"Coming round"</h2>
+      <span class="legend">"pickup"</span>
+      <span class="legend solid">"delivery"</span>
+    </header>
+    <div>
+      <canvas
+        id="chart"
+        role="img"
+        aria-label="The ride is at {game.today.motor.speed() / 10}% of its speed range"
+        on.mount={
+          loop {
+            _ = await Window.next_frame()
+            chart.draw(element, game.today, game.coming)
+          }
+        }
+      ></canvas>
+    </div>
+  </section>
+}
+
+pub view Jobs() {
+  <section class="jobs">
+    <h2>"Jobs"</h2>
+    <ul>
+      for id, parcel in game.today.post.parcels key id {
+        if not parcel.is_open() { continue }
+        <Job parcel={parcel} advice={forecast.advise(game.coming, id, game.today.motor.speed())}/>
+      }
+    </ul>
+    if game.today.delivered_count() == game.today.post.parcels.size {
+      <p>"All delivered. More mail is on its way."</p>
+    }
+  </section>
+}
+
+view Job(parcel: Parcel, advice: Advice) {
+  (red, green, blue) = color.channels(livery.hue(parcel.to))
+
+  <li class.aboard={parcel.place is :aboard(_)}>
+    <span class="stamp" aria-hidden="true" style.color="rgb({red} {green} {blue})">
+      <span>{livery.letter(parcel.to)}</span>
+    </span>
+    <span class="route">
+      if parcel.place is :aboard(chair) { "Chair {chair.number}" } else { "{parcel.from.title}" }
+      " → "
+      <b>{parcel.to.title}</b>
+    </span>
+    <span class="fee"><Icon name={icons.coins}/>"{game.today.fee_for(parcel)}"</span>
+    <span class="advice advice-{advice.name}">{advice.label}</span>
+  </li>
+}

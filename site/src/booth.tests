@@ -1,0 +1,59 @@
+import test_tabs { BrowserTab, css, wait }
+import ./helpers { follow_advice, harbor_color, make_first_pickup, pixel, start }
+
+with test_tabs
+
+const dolly_teal = "5fe3cf"
+
+test "the board lists the opening jobs, whose tips shrink while they wait" {
+  tab = start()
+  expect tab.texts(css(".route")) == ["Bakery → Dolly", "Inn → Marigold"]
+  expect tab.texts(css(".fee")) == ["20", "20"]
+  wait(6500ms)
+  expect tab.texts(css(".fee")) == ["18", "18"]
+}
+
+test "the advice follows the speed" {
+  tab = start()
+  expect tab.texts(css(".advice")) == ["Faster", "Faster"]
+  tab.key_down("space")
+  wait(900ms)
+  expect tab.texts(css(".advice")) == ["Steady", "Faster"]
+  wait(4s)
+  expect tab.texts(css(".advice")) == ["Slower", "Slower"]
+}
+
+test "a parcel leaves its roof for a chair, and doing as the board advises delivers it" {
+  set_time_limit(120s)
+  tab = start()
+  make_first_pickup(tab)
+  expect tab.texts(css(".route"))[0] == "Chair 4 → Dolly"
+  expect harbor_color(tab, -4.75, -1.05) != dolly_teal
+  follow_advice(tab, () => not tab.texts(css(".route")).has("Chair 4 → Dolly"))
+}
+
+// The chart's color at so many degrees ahead, and at a share of the speed range.
+fn chart_color(tab: BrowserTab, degrees: F64, share: F64, nudge: F64 = 0.0) -> Text {
+  box = tab.bounding_box(css("#chart"))
+  x = 44.0 + (box.width - 58.0) * degrees / 360.0 + nudge
+  pixel(tab, "#chart", x, box.height - 14.0 - (box.height - 28.0) * share)
+}
+
+test "the chart's marker rises with the speed" {
+  tab = start()
+  wait(200ms)
+  expect chart_color(tab, 0.0, 0.0) == "ffc94d"
+  tab.key_down("space")
+  wait(5s)
+  expect chart_color(tab, 0.0, 1.0) == "ffc94d" and chart_color(tab, 0.0, 0.0) != "ffc94d"
+}
+
+// Chair 5 starts 295 degrees from the bakery, and an idle ride turns by 38.7 degrees a second.
+test "a pickup's gate is drawn as far ahead as its chair is, at the speed that it takes" {
+  tab = start(frame_rate: 60)
+  wait(1s)
+  for (share, is_gate) in [(0.05, false), (0.2, true), (0.35, false)] {
+    expect [7.0, 8.0, 9.0].any(nudge => chart_color(tab, 256.3, share, nudge: nudge) == dolly_teal)
+      == is_gate
+  }
+}

@@ -1,0 +1,80 @@
+// The chart of what's coming round. Speed runs up it, and the ride's next turn runs across it, so
+// each chance is a gate that slides toward the player's marker.
+import browser
+import /site/src/rules/forecast { Chance }
+import /site/src/rules/motor { full_turn }
+import /site/src/rules/ride { Speed, top_speed }
+import /site/src/rules/shift { Shift }
+import ./color { cream, gold, ink, white }
+import ./livery
+import ./pen { Pen, for_canvas }
+
+const paper = 0x1d3350
+const mist = 0xa9bdd6
+
+// These are in pixels.
+const now_x = 44.0
+const margin = 14.0
+
+type Plot { width: F64, height: F64 }
+
+fn Plot.x(self, angle: F64) -> F64 { now_x + (@width - now_x - margin) * angle / F64(full_turn) }
+
+fn Plot.y(self, speed: Int) -> F64 {
+  @height - margin - (@height - margin * 2.0) * F64(speed) / F64(top_speed)
+}
+
+pub fn draw(canvas: HTMLCanvasElement, shift: Shift, coming: [Chance]) {
+  pen = for_canvas(canvas) else return
+  plot = Plot { width: F64(canvas.client_width), height: F64(canvas.client_height) }
+  grid(pen, plot, shift.motor.turned)
+  streak_zone(pen, plot, shift)
+  for chance in coming.sorted_by(it => (it.is_delivery(), -it.angle)) {
+    gate(pen, plot, chance, shift.motor.speed())
+  }
+
+  marker(pen, plot, shift.motor.speed())
+}
+
+fn grid(pen: Pen, plot: Plot, turned: Int) {
+  pen.box(paper, (0.0, 0.0), plot.width, plot.height)
+  for spoke in 0..12 {
+    x = plot.x(F64((spoke * full_turn / 12 - turned).floor_mod(full_turn)))
+    pen.faded(0.06).line(white, 1.0, [(x, 0.0), (x, plot.height)])
+  }
+
+  pen.faded(0.5).line(mist, 2.0, [(now_x, 0.0), (now_x, plot.height)])
+  pen.write(mist, "FAST", (19.0, margin), 9.0)
+  pen.write(mist, "SLOW", (19.0, plot.height - margin), 9.0)
+}
+
+// A gate in this zone comes soon enough to keep the streak going, at the present speed.
+fn streak_zone(pen: Pen, plot: Plot, shift: Shift) {
+  angle = F64(shift.till.streak_left_ms(shift.time_ms)) * shift.motor.turn_rate()
+  pen.faded(0.16).box(gold, (now_x, 0.0), plot.x(angle) - now_x, plot.height)
+}
+
+fn gate(pen: Pen, plot: Plot, chance: Chance, speed: Speed) {
+  (x, top) = (plot.x(F64(chance.angle)), plot.y(chance.band.fastest))
+  height = plot.y(chance.band.slowest) - top
+  hue = livery.hue(chance.addressee)
+  if chance.suits(speed) {
+    pen.faded(0.4).box(hue, (x - 13.0, top - 4.0), 26.0, height + 8.0, rounding: 10.0)
+  }
+
+  pen.box(hue, (x - 9.0, top), 18.0, height, rounding: 6.0)
+  if not chance.is_delivery() {
+    pen.box(paper, (x - 7.0, top + 2.0), 14.0, height - 4.0, rounding: 4.0)
+  }
+
+  lettering = if chance.is_delivery() { ink } else { hue }
+  pen.write(lettering, livery.letter(chance.addressee), (x, top + height / 2.0), 12.0)
+}
+
+fn marker(pen: Pen, plot: Plot, speed: Speed) {
+  y = plot.y(speed)
+  pen.faded(0.75).line(cream, 1.5, [(now_x, y), (plot.width, y)])
+  pen.faded(0.5).glow(gold, (now_x, y), 20.0)
+  pen.disc(ink, (now_x, y), 9.0)
+  pen.disc(gold, (now_x, y), 7.0)
+}
