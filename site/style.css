@@ -30,6 +30,8 @@ main {
 .stage { position: relative }
 .harbor { position: absolute; inset: 0 }
 
+.top-bar { position: absolute; inset: 0.75rem 0.75rem auto; display: flex; gap: 0.4rem; justify-content: end; pointer-events: none }
+
 .phase-playing :is(.harbor, .motor, .motor button) {
   cursor: pointer;
   touch-action: none;

@@ -4,6 +4,7 @@ import ./booth
 import ./controls { HoldArea, MotorButton }
 import ./drawing/scene
 import ./game
+import ./gauges
 
 view Page() {
   <main
@@ -13,6 +14,13 @@ view Page() {
   >
     <div class="stage">
       <Harbor/>
+      <div class="top-bar">
+        if game.phase != :title {
+          <gauges.Takings/>
+          <gauges.TimeLeft/>
+        }
+      </div>
+      <gauges.Tide/>
     </div>
     <div class="booth">
       if game.phase == :title {

@@ -1,0 +1,21 @@
+.takings { display: flex; flex-wrap: wrap; gap: 0.4rem; margin-right: auto }
+
+.gauge {
+  display: flex;
+  gap: 0.4rem;
+  align-items: center;
+  height: 2.5rem;
+  padding: 0 0.8rem;
+  border-radius: 2rem;
+  background: #14243ad0;
+  font-size: 1.15rem;
+  font-variant-numeric: tabular-nums;
+  font-weight: 700;
+  pointer-events: none;
+  white-space: nowrap;
+}
+
+.coins { color: var(--gold); font-size: 1.4rem }
+.streak { background: #ffe9b5 linear-gradient(#ffb92e, #ffb92e) no-repeat; color: var(--ink) }
+.is-late { background: #cf3b31 }
+.tide { position: absolute; bottom: 0.6rem; left: 0.75rem; height: 1.8rem; font-size: 0.85rem }

@@ -1,0 +1,55 @@
+import test_tabs { BrowserTab, css, wait }
+import ./helpers { follow_advice, harbor_color, make_first_pickup, start }
+
+with test_tabs
+
+test "the clock counts down, and a masthead rises and falls with the tide that's shown" {
+  set_time_limit(120s)
+  tab = start(frame_rate: 5)
+  expect tab.texts(css(".clock")) == ["3:00"] and tab.texts(css(".tide")) == ["Tide 0.0 m, rising"]
+
+  // At mean tide, the tray on Albatross's mast is drawn 7.4 m up. It's brown, and the sea is blue.
+  wait(20500ms)
+  expect tab.texts(css(".clock")) == ["2:40"] and tab.texts(css(".tide")) == ["Tide +1.0 m, rising"]
+  expect harbor_color(tab, 17.2, -8.42).starts_with("7a")
+  expect not harbor_color(tab, 17.2, -7.08).starts_with("7a")
+  wait(29500ms)
+  expect tab.texts(css(".tide")) == ["Tide −0.3 m, falling"]
+  expect harbor_color(tab, 17.2, -7.08).starts_with("7a")
+}
+
+fn figure(tab: BrowserTab, selector: Str) -> Int {
+  tab.texts(css(selector))[0].to_int() else panic("that isn't a number")
+}
+
+test "a pickup pays two coins, and a delivery pays the fee on the board" {
+  set_time_limit(120s)
+  tab = start()
+  expect tab.texts(css(".coins b")) == ["0"]
+  make_first_pickup(tab)
+  expect tab.texts(css(".coins b")) == ["2"] and tab.count(css(".streak")) == 0
+
+  var coins = 0, fee = 0
+  follow_advice(tab, () => {
+    if tab.texts(css(".route"))[0] != "Chair 4 → Dolly" { return true }
+    coins = figure(tab, ".coins b")
+    fee = figure(tab, ".fee")
+    false
+  })
+
+  expect figure(tab, ".coins b") == coins + fee
+}
+
+test "two pickups in one climb make a streak, which pays double and then runs out" {
+  tab = start()
+  tab.key_down("space")
+  wait(1100ms)
+  tab.key_up("space")
+  wait(300ms)
+  tab.key_down("space")
+  wait(1100ms)
+  expect tab.texts(css(".route")) == ["Chair 4 → Dolly", "Chair 3 → Marigold"]
+  expect tab.texts(css(".coins b")) == ["6"] and tab.texts(css(".streak")) == ["×2 streak"]
+  wait(2s)
+  expect tab.count(css(".streak")) == 0
+}
