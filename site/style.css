@@ -32,6 +32,8 @@ main {
 
 .top-bar { position: absolute; inset: 0.75rem 0.75rem auto; display: flex; gap: 0.4rem; justify-content: end; pointer-events: none }
 
+.top-bar button { flex: none; width: 2.5rem; height: 2.5rem; border: 0; border-radius: 50%; background: #14243ad0; color: var(--cream); pointer-events: auto }
+
 .phase-playing :is(.harbor, .motor, .motor button) {
   cursor: pointer;
   touch-action: none;
@@ -77,3 +79,9 @@ h1 { color: var(--gold); font-size: 2.3rem; line-height: 1.05 }
   box-shadow: 0 1px 0 #a87a16, 0 0 24px #ffc94d66;
   color: var(--ink);
 }
+
+/* Dialogs */
+
+dialog { width: 26rem; border: 2px solid #ffc94d66; background: var(--ink); color: var(--cream) }
+dialog::backdrop { background: #0b123355; backdrop-filter: none }
+dialog h2 { color: var(--gold); font-size: 1.8rem }

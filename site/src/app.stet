@@ -1,10 +1,12 @@
 // The page: the harbor on one side, and the operator's booth on the other.
 import browser
+import widgets/tooltips
 import ./booth
 import ./controls { HoldArea, MotorButton }
 import ./drawing/scene
 import ./game
 import ./gauges
+import ./screens
 
 view Page() {
   <main
@@ -18,19 +20,22 @@ view Page() {
         if game.phase != :title {
           <gauges.Takings/>
           <gauges.TimeLeft/>
+          <controls.PauseButton/>
         }
       </div>
       <gauges.Tide/>
     </div>
     <div class="booth">
       if game.phase == :title {
-        <Welcome/>
+        <screens.Welcome/>
       } else {
         <booth.Chart/>
         <booth.Jobs/>
         <MotorButton/>
       }
     </div>
+    if game.phase == :paused { <screens.Paused/> }
+    <tooltips.Tooltips/>
   </main>
 }
 
@@ -48,25 +53,4 @@ view Harbor() {
       }
     ></canvas>
   </HoldArea>
-}
-
-view Welcome() {
-  <h1>"Swing Chair Delivery"</h1>
-  <p>"The harbor's mail goes by fairground ride, and today you're at the motor."</p>
-  <ol class="lessons">
-    <li>
-      <b>"Hold"</b>
-      " Space, the mouse or a finger to fling the chairs out and up. Let go, and they sink."
-    </li>
-    <li>
-      <b>"Steer the gold dot"</b>
-      " through the gates below. Each gate is a chair meeting a masthead or a rooftop."
-    </li>
-    <li>
-      <b>"String handovers together,"</b>
-      " each within two seconds of the last, for up to five times the pay. Mind the tide: it moves the masts."
-    </li>
-  </ol>
-  <booth.Chart/>
-  <button class="primary start" autofocus on.click={game.start()}>"Start the shift"</button>
 }

@@ -1,10 +1,24 @@
 // The keys and the buttons.
+import icons { Icon }
+import widgets/shortcuts { Command }
 import ./game
+
+pub type Shortcut = pause
+
+pub const commands: List<Command<Shortcut>> = [
+  Command { id: :pause, label: "Pause or resume", keys: "p" },
+]
+
+var listener = shortcuts.Listener()
 
 fn is_motor_key(event: KeyEvent) -> Bool { event.key is " " | "ArrowUp" }
 
 pub fn press_key(event: KeyEvent) {
   if is_motor_key(event) { hold_key(event) }
+  if event.repeat { return }
+  match @listener.press(event, commands) else return {
+    :pause => if game.phase == :paused { game.resume() } else { game.pause() }
+  }
 }
 
 fn hold_key(event: KeyEvent) {
@@ -40,4 +54,16 @@ pub view MotorButton() {
       "Hold to drive"
     </button>
   </HoldArea>
+}
+
+pub view PauseButton() {
+  <button
+    class="icon"
+    aria-label="Pause"
+    data-tip="Pause"
+    data-tip-keys="P"
+    on.click={game.pause()}
+  >
+    <Icon name={icons.pause}/>
+  </button>
 }

@@ -1,4 +1,4 @@
-import test_tabs { BrowserTab, css, open_tab }
+import test_tabs { BrowserTab, css, open_tab, wait }
 import ./helpers { start }
 
 with test_tabs
@@ -40,4 +40,44 @@ test "Space starts the shift, and doesn't leave the motor on" {
   tab = open_tab("/")
   tab.press("space")
   expect tab.is_visible("Hold to drive") and not is_driving(tab)
+}
+
+test "a pause stops the clock, and each way out of it starts the clock again" {
+  tab = start()
+  wait(1500ms)
+  tab.press("p")
+  wait(3s)
+  expect tab.is_visible("Tea break") and tab.texts(css(".clock")) == ["2:59"]
+  tab.press(each("p", "escape", "space"))
+  wait(1s)
+  expect not tab.is_visible("Tea break") and tab.texts(css(".clock")) == ["2:58"]
+  expect not is_driving(tab)
+}
+
+test "leaving the tab with a key down pauses the game and lets go of the motor" {
+  tab = start()
+  tab.key_down("up")
+  tab.hide()
+  tab.show()
+  tab.click("Back to work")
+  expect not is_driving(tab)
+}
+
+test "Space drives the motor even when the Pause button has the focus" {
+  tab = start()
+  tab.click("Pause")
+  tab.click("Back to work")
+  tab.key_down("space")
+  expect is_driving(tab)
+  tab.key_up("space")
+  expect not tab.is_visible("Tea break")
+}
+
+test "starting over puts back the clock, the coins and the parcels" {
+  tab = start()
+  helpers.make_first_pickup(tab)
+  tab.click("Pause")
+  tab.click("Start over")
+  expect tab.texts(css(".clock")) == ["3:00"] and tab.texts(css(".coins b")) == ["0"]
+  expect tab.texts(css(".route")) == ["Bakery → Dolly", "Inn → Marigold"]
 }

@@ -7,7 +7,7 @@ import ./rules/shift { Shift }
 // After a longer stall than this, the game goes on from where it was.
 const longest_frame_ms = 250
 
-pub type Phase = title | playing
+pub type Phase = title | playing | paused
 
 // Something that's holding the motor on. It runs until the last of them lets go.
 pub type Grip = key(Text) | pointer(Int)
@@ -38,6 +38,22 @@ pub fn start() {
   enter(:playing)
 }
 
+pub fn pause() {
+  if @phase == :playing { enter(:paused) }
+}
+
+pub fn resume() {
+  if @phase == :paused { enter(:playing) }
+}
+
+// A key that's let go in another window is never reported, and nobody is watching the ride.
+task pause_when_away {
+  loop {
+    await Window.wait_for(["blur", "visibilitychange"])
+    pause()
+  }
+}
+
 pub fn hold(grip: Grip) {
   if @phase == :playing { @grips.add(grip) }
 }
@@ -60,6 +76,7 @@ fn play_frame(ms: Int) {
       if @today.is_over() { @today = new_shift() }
     }
     :playing => work(ms, @is_driving)
+    :paused => return
   }
 
   @seconds += F64(ms) / 1000.0
