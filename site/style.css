@@ -85,3 +85,16 @@ h1 { color: var(--gold); font-size: 2.3rem; line-height: 1.05 }
 dialog { width: 26rem; border: 2px solid #ffc94d66; background: var(--ink); color: var(--cream) }
 dialog::backdrop { background: #0b123355; backdrop-filter: none }
 dialog h2 { color: var(--gold); font-size: 1.8rem }
+
+.best { color: var(--gold); font-weight: 700; text-align: center }
+
+.results { text-align: center }
+.results h2 { outline: none }
+.results dl { display: grid; grid-template-columns: repeat(3, 1fr); gap: 0.5rem; margin: 1rem 0 }
+.results dl div { display: block; padding: 0.6rem 0; border-radius: var(--radius); background: var(--panel) }
+.results dt, .goal { color: var(--mist) }
+.results dd { margin: 0; font-size: 1.7rem; font-weight: 700 }
+.results .start { margin-top: 1rem }
+.stars { color: #3a5375; font-size: 2.6rem; line-height: 1 }
+.stars svg { fill: currentColor }
+.stars .is-earned { color: var(--gold) }

@@ -35,6 +35,7 @@ view Page() {
       }
     </div>
     if game.phase == :paused { <screens.Paused/> }
+    if game.phase == :results { <screens.Results/> }
     <tooltips.Tooltips/>
   </main>
 }

@@ -3,17 +3,20 @@ import ./drawing/cheers { Cheer }
 import ./rules/forecast
 import ./rules/pilot
 import ./rules/shift { Shift }
+import ./saved
 
 // After a longer stall than this, the game goes on from where it was.
 const longest_frame_ms = 250
 
-pub type Phase = title | playing | paused
+// `closing` is a moment of fireworks, between the end of a shift and its results.
+pub type Phase = title | playing | paused | closing | results
 
 // Something that's holding the motor on. It runs until the last of them lets go.
 pub type Grip = key(Text) | pointer(Int)
 
 pub var phase = Phase.title
 pub var today = new_shift()
+pub var is_new_best = false
 
 // This clock is for decoration, and goes on after a shift ends.
 pub var seconds = 0.0
@@ -22,7 +25,12 @@ pub var recent: List<Cheer> = []
 var grips = Set<Grip>()
 
 pub live is_driving = @grips.size > 0
-pub live coming = forecast.chances(@today)
+
+pub live coming: List<forecast.Chance> = if @today.is_over() {
+  []
+} else {
+  forecast.chances(@today)
+}
 
 fn new_shift() -> Shift { Shift(Random.below(1 << 30)) }
 
@@ -32,10 +40,23 @@ fn enter(next: Phase) {
   @grips = Set<Grip>()
 }
 
-pub fn start() {
+fn begin_day(next: Phase) {
   @today = new_shift()
   @recent = []
-  enter(:playing)
+  enter(next)
+}
+
+pub fn start() { begin_day(:playing) }
+pub fn show_title() { begin_day(:title) }
+
+action close_day() {
+  skip if running
+
+  enter(:closing)
+  @is_new_best = @today.till.coins > saved.best_coins
+  saved.record_day(@today.till.coins)
+  await sleep(2500ms)
+  enter(:results)
 }
 
 pub fn pause() {
@@ -75,7 +96,11 @@ fn play_frame(ms: Int) {
       work(ms, pilot.should_drive(@coming, @today.motor.speed()))
       if @today.is_over() { @today = new_shift() }
     }
-    :playing => work(ms, @is_driving)
+    :playing => {
+      work(ms, @is_driving)
+      if @today.is_over() { close_day() }
+    }
+    :closing | :results => @today.coast(ms)
     :paused => return
   }
 

@@ -42,12 +42,7 @@ test "a pickup pays two coins, and a delivery pays the fee on the board" {
 
 test "two pickups in one climb make a streak, which pays double and then runs out" {
   tab = start()
-  tab.key_down("space")
-  wait(1100ms)
-  tab.key_up("space")
-  wait(300ms)
-  tab.key_down("space")
-  wait(1100ms)
+  helpers.make_two_pickups(tab)
   expect tab.texts(css(".route")) == ["Chair 4 → Dolly", "Chair 3 → Marigold"]
   expect tab.texts(css(".coins b")) == ["6"] and tab.texts(css(".streak")) == ["×2 streak"]
   wait(2s)

@@ -40,3 +40,11 @@ pub fn make_first_pickup(tab: BrowserTab) {
   tab.key_up("space")
   wait(400ms)
 }
+
+// Climbing on brings chair 3 to the inn, just over a second later.
+pub fn make_two_pickups(tab: BrowserTab) {
+  make_first_pickup(tab)
+  tab.key_down("space")
+  wait(1s)
+  tab.key_up("space")
+}

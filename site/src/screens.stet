@@ -1,15 +1,19 @@
 // What's shown before a shift, during a break and at the end.
+import icons { Icon }
 import widgets/dialog
 import widgets/shortcuts
 import ./booth
 import ./controls
 import ./game
+import ./rules/rank
+import ./saved
 
 pub view Welcome() {
   <h1>"Swing Chair Delivery"</h1>
   <p>"The harbor's mail goes by fairground ride, and today you're at the motor."</p>
   <Lessons/>
   <booth.Chart/>
+  <BestDay/>
   <button class="primary start" autofocus on.click={game.start()}>"Start the shift"</button>
 }
 
@@ -31,7 +35,11 @@ view Lessons() {
 }
 
 pub view Paused() {
-  <dialog.Dialog aria-label="Paused" on.close={game.resume()} on.keydown={controls.press_key(event)}>
+  <dialog.Dialog
+    aria-label="Paused"
+    on.close={game.resume()}
+    on.keydown={controls.press_key(event)}
+  >
     <h2>"Tea break"</h2>
     <Lessons/>
     <shortcuts.Sheet commands={controls.commands}/>
@@ -40,4 +48,36 @@ pub view Paused() {
       <button class="primary" autofocus on.click={game.resume()}>"Back to work"</button>
     </footer>
   </dialog.Dialog>
+}
+
+// The player may still be tapping away, so the focus starts on no button, and a click outside does
+// nothing.
+pub view Results() {
+  coins = game.today.till.coins
+  earned = rank.earned_by(coins)
+
+  <dialog.AlertDialog class="results" aria-label="The shift is over" on.close={game.show_title()}>
+    <p class="stars" role="img" aria-label="{Int(earned)} of 3 stars">
+      for star in 1..=3 {
+        <span class.is-earned={star <= Int(earned)}><Icon name={icons.star}/></span>
+      }
+    </p>
+    <h2 tabindex="-1" autofocus>{earned.title}</h2>
+    <dl>
+      <div><dt>"Coins"</dt><dd>{coins.with_commas()}</dd></div>
+      <div><dt>"Delivered"</dt><dd>"{game.today.delivered_count()}"</dd></div>
+      <div><dt>"Best streak"</dt><dd>"×{game.today.till.best_streak}"</dd></div>
+    </dl>
+    if game.is_new_best { <p class="best">"That's your best day yet!"</p> } else { <BestDay/> }
+    if rank.next_above(coins) is some(next) {
+      <p class="goal">"Earn {next.coins.with_commas()} coins in a day to make {next.title}."</p>
+    }
+    <button class="primary start" on.click={game.start()}>"Work another day"</button>
+  </dialog.AlertDialog>
+}
+
+view BestDay() {
+  if saved.best_coins > 0 {
+    <p class="best">"Your best day: {saved.best_coins.with_commas()} coins"</p>
+  }
 }

@@ -1,5 +1,6 @@
-// Confetti and coins, for each parcel that changes hands.
+// Confetti and coins, for each parcel that changes hands, and fireworks to end the day.
 import math { tau }
+import /site/src/rules/harbor { Stop }
 import /site/src/rules/shift { Handover, Shift }
 import ./backdrop { scatter }
 import ./color { Color, cream, gold, ink, white }
@@ -39,5 +40,17 @@ fn burst(pen: Pen, hue: Color, center: Point, radius: F64, age: F64) {
     flown = radius * eased(age) * (0.5 + 0.5 * scatter(spark, 11))
     at = (center.0 + flown * angle.cos(), center.1 + flown * angle.sin() + age * age * 1.8)
     pen.faded(2.0 - age * 2.0).disc(if spark % 3 == 0 { white } else { hue }, at, 0.2 - age * 0.1)
+  }
+}
+
+pub fn fireworks(pen: Pen, seconds: F64) {
+  for index, stop in Stop.all[..5] {
+    clock = seconds / 2.2 + F64(index) / 5.0
+    rocket = clock.to_int_clamped() * 5 + index
+    side = if rocket % 2 == 0 { -1.0 } else { 1.0 }
+    center = (side * (8.0 + scatter(rocket, 12) * 10.0), -20.0 - scatter(rocket, 13) * 6.0)
+    age = clock.floor_mod(1.0)
+    pen.faded(0.4 - age * 0.6).glow(livery.hue(stop), center, 6.0)
+    burst(pen, livery.hue(stop), center, 4.2, age)
   }
 }

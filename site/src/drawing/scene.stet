@@ -32,6 +32,7 @@ pub fn draw(
   frame = camera.frame_for(F64(canvas.client_width), F64(canvas.client_height))
   pen.placed((-frame.left * frame.scale, -frame.top * frame.scale), scale: frame.scale, () => {
     backdrop.draw(pen, frame, day, seconds)
+    if shift.is_over() { cheers.fireworks(pen.bright(), seconds) }
     for chair in Chair.all { carousel.chair_shadow(pen, shift, chair) }
 
     buildings.quay(pen, 3.6, meters(shift.tide()), seconds)

@@ -47,6 +47,13 @@ pub fn Shift.advance(edit self, ms: Int, is_driving: Bool) -> List<Handover> {
   handovers
 }
 
+// After hours the ride winds down, and no more parcels change hands.
+pub fn Shift.coast(edit self, ms: Int) {
+  for done_ms in 0..ms by longest_step_ms {
+    _ = @motor.run(min(ms - done_ms, longest_step_ms), false)
+  }
+}
+
 fn Shift.step(edit self, ms: StepMs, is_driving: Bool) -> List<Handover> {
   before = @motor
   angle = @motor.run(ms, is_driving)

@@ -1,0 +1,51 @@
+import test_tabs { BrowserTab, css, open_tab, wait }
+import ./helpers { follow_advice, make_first_pickup, start }
+
+with test_tabs
+
+// A small window is quicker to draw.
+fn wait_for_nightfall(tab: BrowserTab) {
+  tab.resize(360, 480)
+  tab.set_frame_rate(4)
+  wait(184s)
+}
+
+test "a whole day ends in its results, and its takings are remembered" {
+  set_time_limit(5m)
+  tab = start()
+  make_first_pickup(tab)
+  follow_advice(tab, () => not tab.texts(css(".route")).has("Chair 4 → Dolly"))
+  wait(4s)
+  coins = tab.texts(css(".coins b"))[0]
+  wait_for_nightfall(tab)
+  expect tab.texts(css(".results dd"))[..2] == [coins, "1"]
+  expect tab.is_visible("Apprentice") and tab.is_visible("That's your best day yet!")
+  expect tab.is_visible("Earn 400 coins in a day to make Courier.")
+
+  tab.click("Work another day")
+  expect tab.texts(css(".clock")) == ["3:00"] and tab.texts(css(".coins b")) == ["0"]
+  tab.reload()
+  expect tab.texts(css(".best")) == ["Your best day: {coins} coins"]
+}
+
+test "a poor day leaves the best alone, and a late press doesn't skip its results" {
+  set_time_limit(5m)
+  tab = start()
+  tab.store(:local, "swing-chair-delivery", `{"best_coins":1500}`)
+  helpers.make_two_pickups(tab)
+  wait_for_nightfall(tab)
+  tab.press("space")
+  expect tab.texts(css(".results dd")) == ["6", "0", "×2"]
+  expect tab.texts(css(".best")) == ["Your best day: 1,500 coins"]
+  tab.press("escape")
+  expect tab.is_visible("Start the shift")
+}
+
+test "the pilot works the ride behind the title, and its takings aren't the player's" {
+  tab = open_tab("/")
+  tab.set_frame_rate(10)
+  wait(3s)
+  expect helpers.harbor_color(tab, -4.75, -1.05) != "5fe3cf"
+  tab.click("Start the shift")
+  expect tab.texts(css(".coins b")) == ["0"]
+}
