@@ -22,6 +22,7 @@ view Page() {
           <gauges.TimeLeft/>
           <controls.PauseButton/>
         }
+        <controls.MuteButton/>
       </div>
       <gauges.Tide/>
     </div>

@@ -2,11 +2,13 @@
 import icons { Icon }
 import widgets/shortcuts { Command }
 import ./game
+import ./saved
 
-pub type Shortcut = pause
+pub type Shortcut = pause | mute
 
 pub const commands: List<Command<Shortcut>> = [
   Command { id: :pause, label: "Pause or resume", keys: "p" },
+  Command { id: :mute, label: "Turn the sound off or on", keys: "m" },
 ]
 
 var listener = shortcuts.Listener()
@@ -18,6 +20,7 @@ pub fn press_key(event: KeyEvent) {
   if event.repeat { return }
   match @listener.press(event, commands) else return {
     :pause => if game.phase == :paused { game.resume() } else { game.pause() }
+    :mute => saved.toggle_mute()
   }
 }
 
@@ -65,5 +68,19 @@ pub view PauseButton() {
     on.click={game.pause()}
   >
     <Icon name={icons.pause}/>
+  </button>
+}
+
+pub view MuteButton() {
+  label = if saved.is_muted { "Unmute" } else { "Mute" }
+
+  <button
+    class="icon"
+    aria-label={label}
+    data-tip={label}
+    data-tip-keys="M"
+    on.click={saved.toggle_mute()}
+  >
+    <Icon name={if saved.is_muted { icons.volume_x } else { icons.volume_2 }}/>
   </button>
 }

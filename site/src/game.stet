@@ -4,6 +4,7 @@ import ./rules/forecast
 import ./rules/pilot
 import ./rules/shift { Shift }
 import ./saved
+import ./sound
 
 // After a longer stall than this, the game goes on from where it was.
 const longest_frame_ms = 250
@@ -46,7 +47,11 @@ fn begin_day(next: Phase) {
   enter(next)
 }
 
-pub fn start() { begin_day(:playing) }
+pub fn start() {
+  sound.wake()
+  begin_day(:playing)
+}
+
 pub fn show_title() { begin_day(:title) }
 
 action close_day() {
@@ -111,5 +116,18 @@ fn play_frame(ms: Int) {
 fn work(ms: Int, is_driven: Bool) {
   for handover in @today.advance(ms, is_driven) {
     @recent.push(Cheer { handover, began: @seconds })
+    if @phase == :playing { sound.chime(handover) }
+  }
+}
+
+// The organ is geared to the ride, so the player can hear the speed.
+task play_organ {
+  run while @phase == :playing
+
+  var beat = 0
+  loop {
+    sound.play_beat(beat)
+    beat += 1
+    await sleep(Duration.from_ms(460 - @today.motor.speed() / 4))
   }
 }
