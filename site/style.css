@@ -34,7 +34,7 @@ main {
 
 .top-bar button { flex: none; width: 2.5rem; height: 2.5rem; border: 0; border-radius: 50%; background: #14243ad0; color: var(--cream); pointer-events: auto }
 
-.phase-playing :is(.harbor, .motor, .motor button) {
+.phase-playing :is(.harbor, .plot, .motor, .motor button) {
   cursor: pointer;
   touch-action: none;
   -webkit-user-select: none;
@@ -62,7 +62,7 @@ h1 { color: var(--gold); font-size: 2.3rem; line-height: 1.05 }
 .lessons { display: grid; gap: 0.5rem; margin: 0 0 0.5rem; padding-left: 1.2rem; color: var(--mist); font-size: 0.95rem }
 .lessons b { color: var(--cream) }
 
-.start, .motor { flex: none; margin-top: auto }
+.start, .motor { position: sticky; bottom: 0; flex: none; margin-top: auto }
 .start, .motor button { width: 100%; height: 3.5rem; border: 0; border-radius: 2rem; font-size: 1.2rem }
 
 .motor button {
@@ -98,3 +98,17 @@ dialog h2 { color: var(--gold); font-size: 1.8rem }
 .stars { color: #3a5375; font-size: 2.6rem; line-height: 1 }
 .stars svg { fill: currentColor }
 .stars .is-earned { color: var(--gold) }
+
+/* A tall screen has the booth below the harbor. */
+@media (max-aspect-ratio: 1) {
+  main { grid-template: min(100vw, 50dvh) minmax(0, 1fr) / minmax(0, 1fr) }
+  main.phase-title { grid-template-rows: min(100vw, 34dvh) minmax(0, 1fr) }
+}
+
+@media (max-width: 600px), (max-height: 560px) {
+  .booth { gap: 0.5rem; padding: 0.75rem 0.75rem 1rem; background: none }
+  .booth > p, .lessons { font-size: 0.85rem }
+  .lessons { gap: 0.15rem; margin-bottom: 0 }
+  .top-bar { inset: 0.5rem 0.5rem auto }
+  h1 { font-size: 1.5rem }
+}

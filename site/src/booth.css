@@ -8,7 +8,7 @@ h2 {
 .chart { display: flex; flex: 1; flex-direction: column; gap: 0.4rem; min-height: 9rem }
 .chart header { display: flex; gap: 0.8rem; align-items: center }
 .chart h2 { margin-right: auto }
-.chart > div { position: relative; flex: 1; overflow: hidden; border-radius: var(--radius) }
+.plot { position: relative; flex: 1; overflow: hidden; border-radius: var(--radius) }
 
 .legend { display: flex; gap: 0.3rem; align-items: center; color: var(--mist); font-size: 0.78rem }
 .legend::before { content: ""; width: 9px; height: 15px; border: 2px solid; border-radius: 4px }
@@ -42,3 +42,8 @@ li {
 .advice-steady { background: #8fe3a0; color: var(--ink); font-weight: 700 }
 .advice-faster::before { content: "▲ " / "" }
 .advice-slower::before { content: "▼ " / "" }
+
+/* Where room is short, the chart is enough to play by. */
+@media (max-aspect-ratio: 1), (max-height: 600px) {
+  .jobs { display: none }
+}

@@ -1,6 +1,7 @@
 // The operator's instruments: the chart of what's coming round, and the board of jobs.
 import browser
 import icons { Icon }
+import ./controls { HoldArea }
 import ./drawing/chart
 import ./drawing/color
 import ./drawing/livery
@@ -15,7 +16,7 @@ pub view Chart() {
       <span class="legend">"pickup"</span>
       <span class="legend solid">"delivery"</span>
     </header>
-    <div>
+    <HoldArea class="plot">
       <canvas
         id="chart"
         role="img"
@@ -27,7 +28,7 @@ pub view Chart() {
           }
         }
       ></canvas>
-    </div>
+    </HoldArea>
   </section>
 }
 

@@ -19,3 +19,11 @@
 .streak { background: #ffe9b5 linear-gradient(#ffb92e, #ffb92e) no-repeat; color: var(--ink) }
 .is-late { background: #cf3b31 }
 .tide { position: absolute; bottom: 0.6rem; left: 0.75rem; height: 1.8rem; font-size: 0.85rem }
+
+@media (max-width: 600px), (max-height: 560px) {
+  .takings { flex-direction: column; align-items: start }
+  .coins { font-size: 1.15rem }
+  .streak, .clock { height: 1.8rem; font-size: 0.95rem }
+  .clock { position: absolute; top: 2.9rem; right: 0 }
+  .tide { bottom: 0.25rem; left: 0.4rem; height: 1.4rem; font-size: 0.72rem }
+}
