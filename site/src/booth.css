@@ -6,13 +6,14 @@ h2 {
 }
 
 .chart { display: flex; flex: 1; flex-direction: column; gap: 0.4rem; min-height: 9rem }
-.chart header { display: flex; gap: 0.8rem; align-items: center }
-.chart h2 { margin-right: auto }
+.chart header { display: flex; flex-wrap: wrap; gap: 0.2rem 0.6rem; align-items: center }
+.chart h2 { margin: 0 auto 0 0 }
 .plot { position: relative; flex: 1; overflow: hidden; border-radius: var(--radius) }
 
 .legend { display: flex; gap: 0.3rem; align-items: center; color: var(--mist); font-size: 0.78rem }
 .legend::before { content: ""; width: 9px; height: 15px; border: 2px solid; border-radius: 4px }
 .legend.solid::before { background: currentColor }
+.legend.zone::before { border: 0; border-radius: 0; background: #ffc94d66 }
 
 /* The board always has room for seven jobs, so that the chart keeps its size. */
 .jobs { flex: none; height: 16rem }

@@ -15,6 +15,7 @@ pub view Chart() {
       <h2>"Coming round"</h2>
       <span class="legend">"pickup"</span>
       <span class="legend solid">"delivery"</span>
+      <span class="legend zone">"streak"</span>
     </header>
     <HoldArea class="plot">
       <canvas
@@ -24,7 +25,7 @@ pub view Chart() {
         on.mount={
           loop {
             _ = await Window.next_frame()
-            chart.draw(element, game.today, game.coming)
+            chart.draw(element, game.today, game.coming, game.recent, game.seconds)
           }
         }
       ></canvas>

@@ -3,8 +3,10 @@
 import browser
 import /site/src/rules/forecast { Chance }
 import /site/src/rules/motor { full_turn }
+import /site/src/rules/reach
 import /site/src/rules/ride { Speed, top_speed }
 import /site/src/rules/shift { Shift }
+import ./cheers { Cheer }
 import ./color { cream, gold, ink, white }
 import ./livery
 import ./pen { Pen, for_canvas }
@@ -24,16 +26,23 @@ fn Plot.y(self, speed: Int) -> F64 {
   @height - margin - (@height - margin * 2.0) * F64(speed) / F64(top_speed)
 }
 
-pub fn draw(canvas: HTMLCanvasElement, shift: Shift, coming: [Chance]) {
+pub fn draw(
+  canvas: HTMLCanvasElement,
+  shift: Shift,
+  coming: [Chance],
+  recent: [Cheer],
+  seconds: F64,
+) {
   pen = for_canvas(canvas) else return
   plot = Plot { width: F64(canvas.client_width), height: F64(canvas.client_height) }
   grid(pen, plot, shift.motor.turned)
   streak_zone(pen, plot, shift)
-  for chance in coming.sorted_by(it => (it.is_delivery(), -it.angle)) {
-    gate(pen, plot, chance, shift.motor.speed())
+  for chance in reverse coming {
+    pen.placed((sidestep(chance, coming), 0.0), () => gate(pen, plot, chance, shift.motor.speed()))
   }
 
   marker(pen, plot, shift.motor.speed())
+  if recent.last() is some(cheer) { flash(pen, plot.y(shift.motor.speed()), cheer, seconds) }
 }
 
 fn grid(pen: Pen, plot: Plot, turned: Int) {
@@ -52,6 +61,18 @@ fn grid(pen: Pen, plot: Plot, turned: Int) {
 fn streak_zone(pen: Pen, plot: Plot, shift: Shift) {
   angle = F64(shift.till.streak_left_ms(shift.time_ms)) * shift.motor.turn_rate()
   pen.faded(0.16).box(gold, (now_x, 0.0), plot.x(angle) - now_x, plot.height)
+}
+
+// Gates that would hide each other stand side by side.
+fn sidestep(chance: Chance, coming: [Chance]) -> F64 {
+  crowd = coming.filter(other => {
+    other.angle == chance.angle
+      and other.band.slowest <= chance.band.fastest
+      and chance.band.slowest <= other.band.fastest
+  })
+
+  place = crowd.find(chance) else 0
+  (F64(place) - F64(crowd.size - 1) / 2.0) * 18.0
 }
 
 fn gate(pen: Pen, plot: Plot, chance: Chance, speed: Speed) {
@@ -77,4 +98,35 @@ fn marker(pen: Pen, plot: Plot, speed: Speed) {
   pen.faded(0.5).glow(gold, (now_x, y), 20.0)
   pen.disc(ink, (now_x, y), 9.0)
   pen.disc(gold, (now_x, y), 7.0)
+}
+
+// A player who's watching the chart sees a handover here too.
+fn flash(pen: Pen, y: F64, cheer: Cheer, seconds: F64) {
+  age = cheer.age(seconds)
+  radius = 10.0 + age * 70.0
+  pen.faded(1.0 - age * 3.0).ring(gold, 3.0, (now_x, y), radius, radius)
+  if cheer.handover.streak > 1 {
+    pen.faded(4.0 - age * 4.0)
+      .write(gold, "×{cheer.handover.streak}", (18.0, y), 17.0, outline: paper)
+  }
+}
+
+test "a delivery and a pickup in the same pass both show" {
+  band = reach.Band { slowest: 200, fastest: 300 }
+  drop = Chance {
+    id: 0,
+    addressee: :bakery,
+    chair: :four,
+    stop: :bakery,
+    angle: 900,
+    wait_ms: 20,
+    band,
+  }
+
+  coming = [
+    drop,
+    Chance { ..drop, id: 1, addressee: :dolly },
+    Chance { ..drop, id: 2, angle: 60_000 },
+  ]
+  expect coming.map(chance => sidestep(chance, coming)) == [-9.0, 9.0, 0.0]
 }

@@ -3,7 +3,7 @@ import /site/src/rules/harbor { Stop }
 import ./color { Color }
 
 pub table hue(stop: Stop) -> Color {
-  :albatross   => 0xb4deff
+  :albatross   => 0x9ccfff
   :bakery      => 0xff9ec7
   :clock_tower => 0xbba2ff
   :dolly       => 0x5fe3cf

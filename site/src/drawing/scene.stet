@@ -16,7 +16,7 @@ import ./livery
 import ./parcels
 import ./pen { Pen, for_canvas }
 
-type Piece = tower | chair(Chair) | stop(Stop)
+type Piece = tower | chair(Chair) | stop(Stop) | plate(Stop)
 
 // `seconds` moves whatever is only decoration, such as the waves.
 pub fn draw(
@@ -40,6 +40,7 @@ pub fn draw(
       match piece {
         :tower => carousel.tower(pen, shift, now.lamps, seconds)
         :chair(chair) => carousel.draw_chair(pen, shift, chair, now.lamps)
+        :plate(stop) => name_plate(pen.bright(), shift, stop, frame.scale)
         :stop(stop) => {
           draw_stop(pen, shift, stop, seconds)
           parcels.hoop(pen.bright(), shift, stop, coming)
@@ -48,7 +49,6 @@ pub fn draw(
       }
     }
 
-    for stop in Stop.all { name_plate(pen.bright(), stop, frame.scale) }
     for cheer in recent { cheers.draw(pen.bright(), shift, cheer, seconds) }
   })
 }
@@ -70,9 +70,10 @@ fn draw_stop(pen: Pen, shift: Shift, stop: Stop, seconds: F64) {
 }
 
 // On a small screen, a plate is enlarged until it can be read.
-fn name_plate(pen: Pen, stop: Stop, pixels_a_meter: F64) {
+fn name_plate(pen: Pen, shift: Shift, stop: Stop, pixels_a_meter: F64) {
   half = pen.width_of(stop.title, 0.72) / 2.0 + 0.45
-  pen.placed(camera.above(stop, -160), scale: max(1.0, 13.0 / pixels_a_meter), () => {
+  at = camera.above(stop, if stop.is_afloat { shift.tide() - 120 } else { -160 })
+  pen.placed(at, scale: max(1.0, 13.0 / pixels_a_meter), () => {
     pen.faded(0.8).box(ink, (-half, -0.56), half * 2.0, 1.12, rounding: 0.56)
     pen.write(livery.hue(stop), stop.title, (0.0, 0.0), 0.72)
   })
@@ -81,11 +82,13 @@ fn name_plate(pen: Pen, stop: Stop, pixels_a_meter: F64) {
 fn back_to_front(shift: Shift) -> List<Piece> {
   var pieces: List<Piece> = [:tower]
   for chair in Chair.all { pieces.push(:chair(chair)) }
-  for stop in Stop.all { pieces.push(:stop(stop)) }
+  for stop in Stop.all { pieces.extend([:stop(stop), :plate(stop)]) }
 
   pieces.sorted_by(piece => match piece {
     :tower => 0.0
     :chair(chair) => carousel.chair_nearness(shift, chair)
     :stop(stop) => camera.nearness(stop.distance, F64(stop.bearing))
+    // A plate stands clear of the next stop along, but behind the chairs that fly in front.
+    :plate(stop) => camera.nearness(stop.distance, F64(stop.bearing)) + 12.0
   })
 }
