@@ -19,7 +19,7 @@ button.primary { background: var(--gold); color: var(--ink); font-weight: 700 }
 
 main {
   display: grid;
-  grid-template: minmax(0, 1fr) / minmax(0, 1fr) clamp(17rem, 31vw, 30rem);
+  grid-template: minmax(0, 1fr) / minmax(0, 1fr) clamp(20rem, 31vw, 30rem);
   height: 100dvh;
   background: var(--ink);
   color: var(--cream);

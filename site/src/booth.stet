@@ -61,6 +61,8 @@ view Job(parcel: Parcel, advice: Advice) {
       <b>{parcel.to.title}</b>
     </span>
     <span class="fee"><Icon name={icons.coins}/>"{game.today.fee_for(parcel)}"</span>
-    <span class="advice advice-{advice.name}">{advice.label}</span>
+    <span class="advice advice-{advice.name}">
+      if game.today.is_over() { "Too late" } else { "{advice.label}" }
+    </span>
   </li>
 }

@@ -25,7 +25,7 @@ view Lessons() {
     </li>
     <li>
       <b>"Steer the gold dot"</b>
-      " through the gates below. Each gate is a chair meeting a masthead or a rooftop."
+      " through the chart's gates. Each gate is a chair meeting a masthead or a rooftop."
     </li>
     <li>
       <b>"String handovers together,"</b>

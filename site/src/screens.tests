@@ -8,6 +8,7 @@ fn wait_for_nightfall(tab: BrowserTab) {
   tab.resize(360, 480)
   tab.set_frame_rate(4)
   wait(184s)
+  tab.resize(1280, 800)
 }
 
 test "a whole day ends in its results, and its takings are remembered" {
@@ -37,6 +38,8 @@ test "a poor day leaves the best alone, and a late press doesn't skip its result
   tab.press("space")
   expect tab.texts(css(".results dd")) == ["6", "0", "×2"]
   expect tab.texts(css(".best")) == ["Your best day: 1,500 coins"]
+  expect tab.texts(css(".advice")) == List.filled(7, "Too late")
+  expect tab.count(css(".stars span")) == 3 and tab.count(css(".is-earned")) == 0
   tab.press("escape")
   expect tab.is_visible("Start the shift")
 }

@@ -24,7 +24,7 @@ pub fn draw(pen: Pen, stop: Stop, lamps: F64, seconds: F64) {
 }
 
 fn hull(pen: Pen, hue: Color, lamps: F64) {
-  pen.shape(0x27405e, [
+  pen.shape(0x9c4a38, [
     (-3.2, -1.4), (1.2, -1.3), (3.7, -1.7), (3.1, -0.5), (2.4, 0.1), (-2.6, 0.1),
   ])
   pen.line(hue, 0.26, [(-3.15, -1.4), (1.2, -1.3), (3.65, -1.7)])

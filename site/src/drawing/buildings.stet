@@ -116,12 +116,18 @@ fn lighthouse(pen: Pen, hue: Color, roof: F64, lamps: F64, seconds: F64) {
 
   door(pen, 0.0)
   lamp = (0.0, gallery - 0.75)
-  sweep = (seconds * 0.8).sin() * 20.0
-  pen.bright()
-    .faded(lamps * 0.16)
-    .shape(lamplight, [lamp, (sweep, lamp.1 - 1.7), (sweep, lamp.1 + 1.7)])
+  beam(pen.bright().faded(lamps * 0.035), lamp, (seconds * 0.8).sin() * 22.0)
   pen.faded(lamps * 0.8).glow(lamplight, lamp, 3.5)
   pen.bright().box(mix(0xcfeaf2, lamplight, lamps), (-0.7, gallery - 1.4), 1.4, 1.4)
   pen.box(0x27405e, (-1.4, gallery - 0.15), 2.8, 0.4, rounding: 0.15)
   pen.shape(0x27405e, [(-1.1, gallery - 1.35), (-0.2, roof), (0.2, roof), (1.1, gallery - 1.35)])
+}
+
+// Wedges of different lengths pile up near the lamp, so the beam fades with distance.
+fn beam(pen: Pen, lamp: Point, length: F64) {
+  for wedge in 1..=9 {
+    pen.placed(lamp, scale: F64(wedge) / 9.0, () => {
+      pen.shape(lamplight, [(0.0, 0.0), (length, -1.9), (length, 1.9)])
+    })
+  }
 }

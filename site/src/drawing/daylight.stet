@@ -11,8 +11,8 @@ const hours = [
   Daylight { sky: 0x3f9fe8, horizon: 0xc9eefa, sea: 0x1085a8, light: 0xffffff, lamps: 0.0 },
   Daylight { sky: 0x569bd8, horizon: 0xffe9bb, sea: 0x187b98, light: 0xfff4dd, lamps: 0.0 },
   Daylight { sky: 0x6a68ad, horizon: 0xffa35e, sea: 0x28577f, light: 0xffdcc8, lamps: 0.3 },
-  Daylight { sky: 0x262c66, horizon: 0xc9607c, sea: 0x1a2f5c, light: 0xa898c4, lamps: 1.0 },
-  Daylight { sky: 0x0b1233, horizon: 0x33427e, sea: 0x0d1c3d, light: 0x7480b8, lamps: 1.0 },
+  Daylight { sky: 0x262c66, horizon: 0xc9607c, sea: 0x1a2f5c, light: 0xbcaad0, lamps: 1.0 },
+  Daylight { sky: 0x0b1233, horizon: 0x33427e, sea: 0x12264f, light: 0x939cd0, lamps: 1.0 },
 ]
 
 // `day` goes from 0 to 1.
