@@ -30,3 +30,21 @@ test "on a phone, the harbor, the chart and the motor all fit, and a finger on a
     expect tab.attribute(css(".motor button"), "aria-pressed") == "false"
   }
 }
+
+// At idle, chair 3 hangs at about 10 degrees, which is 6.3 m out and 6.8 m up.
+test "a hoop shows an arm's length round a parcel, and a dot shows where its chair would pass" {
+  tab = start()
+  wait(200ms)
+  expect harbor_color(tab, 11.3, -10.88) == marigold_orange
+  expect harbor_color(tab, 6.09, -7.58) == marigold_orange
+  tab.key_down("space")
+  wait(1600ms)
+  expect harbor_color(tab, 11.3, -10.88) == "ffffff"
+}
+
+test "a parcel that's been grabbed is drawn on its chair" {
+  (tab, is_grabbed) = (start(), each(false, true))
+  if is_grabbed { helpers.make_first_pickup(tab) } else { wait(1500ms) }
+  past_the_bakery = List.filled_by(12, step => harbor_color(tab, -4.0 - F64(step) * 0.25, -3.5))
+  expect past_the_bakery.has(dolly_teal) == is_grabbed
+}
