@@ -56,4 +56,7 @@ test "a pickup's gate is drawn as far ahead as its chair is, at the speed that i
     expect [7.0, 8.0, 9.0].any(nudge => chart_color(tab, 256.3, share, nudge: nudge) == dolly_teal)
       == is_gate
   }
+
+  // It's hollow, as the legend says.
+  expect chart_color(tab, 256.3, 0.245, nudge: -2.0) == "1d3350"
 }

@@ -13,6 +13,9 @@ test "the clock counts down, and a masthead rises and falls with the tide that's
   expect tab.texts(css(".clock")) == ["2:40"] and tab.texts(css(".tide")) == ["Tide +1.0 m, rising"]
   expect harbor_color(tab, 17.2, -8.42).starts_with("7a")
   expect not harbor_color(tab, 17.2, -7.08).starts_with("7a")
+
+  // Its red hull has risen too, to where there's only air at mean tide.
+  expect harbor_color(tab, 18.4, 0.4).starts_with("9c")
   wait(29500ms)
   expect tab.texts(css(".tide")) == ["Tide −0.3 m, falling"]
   expect harbor_color(tab, 17.2, -7.08).starts_with("7a")

@@ -52,3 +52,20 @@ test "the pilot works the ride behind the title, and its takings aren't the play
   tab.click("Start the shift")
   expect tab.texts(css(".coins b")) == ["0"]
 }
+
+test "a day of sweeping slowly up and down earns one star" {
+  set_time_limit(5m)
+  tab = start(frame_rate: 4)
+  tab.resize(360, 480)
+  for press in 0..240 {
+    held = if press % 24 < 10 { 500ms } else { 250ms }
+    tab.key_down("space")
+    wait(held)
+    tab.key_up("space")
+    wait(750ms - held)
+    if press % 24 == 23 { wait(500ms) }
+  }
+
+  expect tab.is_visible("Courier") and tab.count(css(".is-earned")) == 1
+  expect tab.is_visible("Earn 1,200 coins in a day to make Postmaster.")
+}
