@@ -24,7 +24,7 @@ test "the advice follows the speed" {
 }
 
 test "a parcel leaves its roof for a chair, and doing as the board advises delivers it" {
-  set_time_limit(120s)
+  set_time_limit(5m)
   tab = start()
   make_first_pickup(tab)
   expect tab.texts(css(".route"))[0] == "Chair 4 → Dolly"

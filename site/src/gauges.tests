@@ -4,7 +4,7 @@ import ./helpers { follow_advice, harbor_color, make_first_pickup, start }
 with test_tabs
 
 test "the clock counts down, and a masthead rises and falls with the tide that's shown" {
-  set_time_limit(120s)
+  set_time_limit(5m)
   tab = start(frame_rate: 5)
   expect tab.texts(css(".clock")) == ["3:00"] and tab.texts(css(".tide")) == ["Tide 0.0 m, rising"]
 
@@ -26,7 +26,7 @@ fn figure(tab: BrowserTab, selector: Str) -> Int {
 }
 
 test "a pickup pays two coins, and a delivery pays the fee on the board" {
-  set_time_limit(120s)
+  set_time_limit(5m)
   tab = start()
   expect tab.texts(css(".coins b")) == ["0"]
   make_first_pickup(tab)

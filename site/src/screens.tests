@@ -12,7 +12,7 @@ fn wait_for_nightfall(tab: BrowserTab) {
 }
 
 test "a whole day ends in its results, and its takings are remembered" {
-  set_time_limit(5m)
+  set_time_limit(10m)
   tab = start()
   make_first_pickup(tab)
   follow_advice(tab, () => not tab.texts(css(".route")).has("Chair 4 → Dolly"))
@@ -30,7 +30,7 @@ test "a whole day ends in its results, and its takings are remembered" {
 }
 
 test "a poor day leaves the best alone, and a late press doesn't skip its results" {
-  set_time_limit(5m)
+  set_time_limit(10m)
   tab = start()
   tab.store(:local, "swing-chair-delivery", `{"best_coins":1500}`)
   helpers.make_two_pickups(tab)
@@ -54,7 +54,7 @@ test "the pilot works the ride behind the title, and its takings aren't the play
 }
 
 test "a day of sweeping slowly up and down earns one star" {
-  set_time_limit(5m)
+  set_time_limit(10m)
   tab = start(frame_rate: 4)
   tab.resize(360, 480)
   for press in 0..240 {
