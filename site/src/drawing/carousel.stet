@@ -1,4 +1,5 @@
 // The swing ride: its tower, its striped crown and its chairs.
+import /site/src/rules/motor
 import /site/src/rules/ride { Chair, Spot, crown_height, crown_radius }
 import /site/src/rules/shift { Shift }
 import ./camera { meters, nearness, project, squash }
@@ -9,7 +10,7 @@ import ./pen { Pen, Point }
 const panel_degrees = 20.0
 const teal = 0x1f8a8a
 
-fn turned(shift: Shift) -> F64 { F64(shift.motor.turned) / 1000.0 }
+fn turned(shift: Shift) -> F64 { F64(shift.motor.turned) / F64(motor.degree) }
 
 fn bearing_of(shift: Shift, chair: Chair) -> F64 { turned(shift) + F64(chair.bearing) }
 

@@ -2,7 +2,7 @@ import ./pilot
 
 test "at dawn, each chair that could carry an opening job has a chance at it" {
   coming = chances(Shift(1))
-  expect coming.map(it => (it.id, it.chair.number, it.angle / 1000))
+  expect coming.map(it => (it.id, it.chair.number, it.angle / 1_000_000))
     == [(0, 4, 55), (1, 3, 105), (1, 2, 225), (0, 5, 295)]
   expect [0, 200, 600].map(speed => advise(coming, 0, speed)) == [:faster, :steady, :slower]
   expect advise([], 0, 200) == :wait
@@ -14,7 +14,7 @@ test "all day, parcels change hands when the forecast said that they would, and 
   while not shift.is_over() {
     (coming, before) = (chances(shift), shift.motor)
     handovers = shift.advance(100, pilot.should_drive(coming, before.speed()))
-    angle = (shift.motor.turned - before.turned).floor_mod(360_000)
+    angle = (shift.motor.turned - before.turned).floor_mod(360_000_000)
     passed = coming.filter(chance => chance.angle <= angle)
     for handover in handovers {
       expect passed.any(

@@ -1,7 +1,7 @@
 // One day's work, from dawn to dark: the clock, the jobs that come in and the chairs that pass.
 import random
 import ./harbor { Stop, Tide, tide_at }
-import ./motor { Motor, StepMs, longest_step_ms }
+import ./motor { Motor }
 import ./post { Parcel, Pass, Post }
 import ./ride { Chair }
 import ./till { Till, delivery_fee, pickup_fee }
@@ -36,37 +36,28 @@ pub fn Shift.is_over(self) -> Bool { @time_ms >= shift_ms }
 pub fn Shift.delivered_count(self) -> Int { @post.parcels.count(parcel => not parcel.is_open()) }
 pub fn Shift.fee_for(self, parcel: Parcel) -> Int { delivery_fee(@time_ms - parcel.posted_ms) }
 
-// A long frame is cut into short steps, so that a slow screen plays the same game as a fast one.
+// Every frame is cut into steps of one millisecond, so that all screens play exactly the same game.
 pub fn Shift.advance(edit self, ms: Int, is_driving: Bool) -> List<Handover> {
   var handovers = List<Handover>()
-  end_ms = min(@time_ms + ms, shift_ms)
-  while @time_ms < end_ms {
-    handovers.append(@step(min(end_ms - @time_ms, longest_step_ms), is_driving))
-  }
+  for _ in 0..min(ms, shift_ms - @time_ms) { handovers.append(@step(is_driving)) }
 
   handovers
 }
 
 // After hours the ride winds down, and no more parcels change hands.
 pub fn Shift.coast(edit self, ms: Int) {
-  for done_ms in 0..ms by longest_step_ms {
-    _ = @motor.run(min(ms - done_ms, longest_step_ms), false)
-  }
+  for _ in 0..ms { @motor.run(false) }
 }
 
-fn Shift.step(edit self, ms: StepMs, is_driving: Bool) -> List<Handover> {
+fn Shift.step(edit self, is_driving: Bool) -> List<Handover> {
   before = @motor
-  angle = @motor.run(ms, is_driving)
-  @time_ms += ms
+  @motor.run(is_driving)
+  @time_ms += 1
 
   var handovers = List<Handover>()
-  for chair in Chair.all {
-    for stop in Stop.all {
-      if before.angle_until(chair, stop) <= angle { handovers.append(@call_at(chair, stop)) }
-    }
-  }
+  for (chair, stop) in @motor.passes_since(before) { handovers.append(@call_at(chair, stop)) }
 
-  if @time_ms % job_interval_ms < ms { @offer_job() }
+  if @time_ms % job_interval_ms == 0 { @offer_job() }
   handovers
 }
 

@@ -33,17 +33,49 @@ test "a ride that's flat out flies over everything" {
 test "a chair can hand over one parcel and leave with another" {
   var shift = Shift(1)
   expect shift.post.grab(Pass { chair: :four, stop: :bakery, tide: 0, speed: 220 }) == 0
-  while shift.motor.speed() < 440 { _ = shift.motor.run(20, true) }
+  while shift.motor.speed() < 440 { shift.motor.run(true) }
 
   expect shift.post.offer(:dolly, :lighthouse, 0)
   expect shift.call_at(:four, :dolly).map(it => (it.id, it.is_delivery, it.pay))
     == [(0, true, 20), (2, false, 4)]
 }
 
-test "one long frame plays as many short ones do" {
-  var slow = Shift(5), fast = Shift(5)
-  _ = slow.advance(4000, true)
-  for _ in 0..200 { _ = fast.advance(20, true) }
+type FrameMs = Int where 0 <= it <= 250
+type Frames = List<FrameMs> where it.any(ms => ms > 0)
 
-  expect slow.motor == fast.motor and slow.post == fast.post
+// Plays for `ms`, in frames of the given lengths, which repeat.
+fn Shift.play(edit self, ms: Int, is_driving: Bool, frames: [Int]) -> List<Handover> {
+  var handovers = List<Handover>(), left_ms = ms
+  while left_ms > 0 {
+    for frame_ms in frames {
+      handovers.append(@advance(min(frame_ms, left_ms), is_driving))
+      left_ms -= min(frame_ms, left_ms)
+    }
+  }
+
+  handovers
+}
+
+// Sweeps the speed up and down, and expects the frames to make no difference to anything.
+fn expect_same_game(seed: Int, presses: Int, frames: [Int]) {
+  var whole = Shift(seed), cut = Shift(seed)
+  for press in 0..presses {
+    held_ms = if press % 24 < 10 { 500 } else { 250 }
+    for (ms, is_driving) in [(held_ms, true), (770 - held_ms, false)] {
+      expect cut.play(ms, is_driving, frames) == whole.advance(ms, is_driving)
+      expect cut.time_ms == whole.time_ms and cut.motor == whole.motor
+      expect cut.post == whole.post and cut.till == whole.till
+    }
+  }
+
+  expect whole.delivered_count() > 0
+}
+
+test "one long frame plays as many short ones do, all day, on any usual screen" {
+  frames: List<Int> = each([20], [7], [16], [17], [16, 17, 17], [8, 8, 9], [33, 250, 0, 4])
+  expect_same_game(1, 240, frames)
+}
+
+test "uneven frames play the same game too" (frames: Frames) {
+  expect_same_game(5, 40, frames.map(ms => Int(ms)))
 }
