@@ -1,4 +1,5 @@
-// What the work pays.
+// What the work pays. The claims give their figures as README.md does, and not by these names, so
+// that a slip in a constant breaks them.
 
 pub const streak_gap_ms = 2000
 pub const longest_streak = 5
@@ -11,6 +12,7 @@ const ms_per_lost_coin = 3000
 // A delivery pays a fare, and a tip that shrinks while the addressee waits.
 pub fn delivery_fee(waited_ms: Int) -> Int {
   claim 10 <= result <= 20
+  claim if waited_ms >= 0 { result == max(20 - waited_ms / 3000, 10) }
 
   fare + (full_tip - waited_ms / ms_per_lost_coin).clamp(0, full_tip)
 }
@@ -21,18 +23,29 @@ pub type Till {
   streak: Int = 0,
   streak_ends_ms: Int = 0,
 }
+  claim 0 <= @streak <= @best_streak <= 5
 
 pub fn Till.new() -> Till { Till {} }
 
 pub fn Till.streak_left_ms(self, now_ms: Int) -> Int { max(@streak_ends_ms - now_ms, 0) }
 
+// This is 0 between streaks.
 pub fn Till.streak_at(self, now_ms: Int) -> Int {
   if now_ms <= @streak_ends_ms { @streak } else { 0 }
 }
 
 // Handovers that come close together make a streak, which multiplies their fees. Returns the pay.
 pub fn Till.ring_up(edit self, fee: Int, now_ms: Int) -> Int {
+  spec streak = min(old @streak_at(now_ms) + 1, 5)
+  claim 1 <= @streak_at(now_ms) <= 5
+  claim result == fee * streak
   claim @coins == old @coins + result
+  claim @best_streak == max(old @best_streak, streak)
+
+  // The streak lasts for two seconds, and no longer.
+  claim every then_ms: Int {
+    @streak_at(then_ms) == if then_ms <= now_ms + 2000 { streak } else { 0 }
+  }
 
   @streak = min(@streak_at(now_ms) + 1, longest_streak)
   @best_streak = max(@best_streak, @streak)
