@@ -30,6 +30,19 @@ pub fn Parcel.next_stop(self) -> Stop {
   if @place is :waiting(_) { @from } else { @to }
 }
 
+// Every parcel is still there, with the same sender, addressee and date. None has gone back a
+// stage, or from one chair to another.
+pub spec fn carries_on(before: [Parcel], after: [Parcel]) -> Bool {
+  before.size <= after.size and every id in 0..before.size { leads_to(before[id], after[id]) }
+}
+
+spec fn leads_to(was: Parcel, now: Parcel) -> Bool {
+  now.from == was.from
+    and now.to == was.to
+    and now.posted_ms == was.posted_ms
+    and (now.place == was.place or was.place is :waiting(_) or now.place is :delivered(_))
+}
+
 // A parcel's id is its position in the list.
 pub type Post { pub readonly parcels: List<Parcel> }
   // A chair carries at most one parcel, and a stop has at most one waiting.
@@ -38,8 +51,11 @@ pub type Post { pub readonly parcels: List<Parcel> }
       if i != j and one.is_open() { one.place != other.place }
     }
   }
+  claim every method { carries_on(old @parcels, @parcels) }
 
 pub fn Post.new() -> Post { Post { parcels: [] } }
+
+pub fn Post.open_count(self) -> Int { @parcels.count(parcel => parcel.is_open()) }
 
 pub fn Post.id_at(self, place: Place) -> Int? {
   @parcels.find_where(parcel => parcel.place == place)

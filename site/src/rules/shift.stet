@@ -2,7 +2,7 @@
 import random
 import ./harbor { Stop, Tide, tide_at }
 import ./motor { Motor }
-import ./post { Parcel, Pass, Post }
+import ./post { Parcel, Pass, Post, carries_on }
 import ./ride { Chair }
 import ./till { Till, delivery_fee, pickup_fee }
 
@@ -23,6 +23,19 @@ pub type Shift {
   pub readonly post: Post,
   rng: random.Rng,
 }
+  claim 0 <= @time_ms <= 180_000
+  claim every parcel in @post.parcels { 0 <= parcel.posted_ms <= @time_ms }
+  // Two jobs may be open at dawn, and one more for every 15 seconds, but never more than seven.
+  claim @post.open_count() <= 2 + @time_ms / 15_000 and @post.open_count() <= 7
+  // Whatever the page does with a shift, no parcel is lost or goes backward, and nor does the
+  // clock.
+  claim every method {
+    carries_on(old @post.parcels, @post.parcels) and @time_ms >= old @time_ms
+  }
+  // After hours, nothing is offered, changes hands or is paid for.
+  claim every pub method {
+    if old @time_ms == 180_000 { identical(@post, old @post) and identical(@till, old @till) }
+  }
 
 pub fn Shift.new(seed: Int) -> Shift {
   var post = Post()
@@ -38,6 +51,9 @@ pub fn Shift.fee_for(self, parcel: Parcel) -> Int { delivery_fee(@time_ms - parc
 
 // Every frame is cut into steps of one millisecond, so that all screens play exactly the same game.
 pub fn Shift.advance(edit self, ms: Int, is_driving: Bool) -> List<Handover> {
+  claim @time_ms == min(old @time_ms + max(ms, 0), 180_000)
+  claim if old @time_ms == 180_000 { result.is_empty() }
+
   var handovers = List<Handover>()
   for _ in 0..min(ms, shift_ms - @time_ms) { handovers.append(@step(is_driving)) }
 
@@ -50,6 +66,9 @@ pub fn Shift.coast(edit self, ms: Int) {
 }
 
 fn Shift.step(edit self, is_driving: Bool) -> List<Handover> {
+  proved require @time_ms < shift_ms
+  claim @time_ms == old @time_ms + 1
+
   before = @motor
   @motor.run(is_driving)
   @time_ms += 1
@@ -83,7 +102,7 @@ fn Shift.pay_for(edit self, id: Int, pass: Pass) -> Handover {
 fn job_limit(time_ms: Int) -> Int { min(2 + time_ms / 15_000, 7) }
 
 fn Shift.offer_job(edit self) {
-  if @post.parcels.count(parcel => parcel.is_open()) >= job_limit(@time_ms) { return }
+  if @post.open_count() >= job_limit(@time_ms) { return }
   routes = Stop.all.flat_map(from => {
     Stop.all.filter(to => @post.can_offer(from, to)).map(to => (from, to))
   })

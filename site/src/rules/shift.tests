@@ -79,3 +79,43 @@ test "one long frame plays as many short ones do, all day, on any usual screen" 
 test "uneven frames play the same game too" (frames: Frames) {
   expect_same_game(5, 40, frames.map(ms => Int(ms)))
 }
+
+test "with no deliveries, a third job comes at 16 seconds and the seventh at 76" {
+  var shift = Shift(each(1..=4))
+  _ = shift.advance(shift_ms, false)
+  expect shift.post.parcels.map(parcel => parcel.posted_ms)
+    == [0, 0, 16_000, 30_000, 46_000, 60_000, 76_000]
+}
+
+table allowed_jobs(seconds: Int) -> Int {
+  0..=14  => 2
+  15..=29 => 3
+  30..=44 => 4
+  45..=59 => 5
+  60..=74 => 6
+  else    => 7
+}
+
+test "all day, a job comes every two seconds if there's room for it, and at no other time" {
+  var shift = Shift(each(1, 2))
+  for seconds in 1..=180 {
+    count_before = shift.post.parcels.size
+    _ = shift.hover(150 + (seconds % 28 - 14).abs() * 55, 1000)
+    open = shift.post.parcels[..count_before].count(parcel => parcel.place is not :delivered(_))
+    is_due = seconds % 2 == 0 and open < allowed_jobs(seconds)
+    expect shift.post.parcels[count_before..].map(parcel => parcel.posted_ms)
+      == if is_due { [seconds * 1000][..] } else { [] }
+  }
+
+  expect shift.post.parcels.size >= 20
+}
+
+test "after hours the ride winds down past waiting parcels, and leaves them there" {
+  var shift = Shift(1)
+  _ = shift.advance(shift_ms, true)
+  closed = shift
+  expect shift.advance(5000, false).is_empty() and shift.motor == closed.motor
+  shift.coast(6000)
+  expect closed.motor.speed() == 1000 and shift.motor.speed() == 0
+  expect shift.post == closed.post and shift.till == closed.till and shift.time_ms == 180_000
+}
