@@ -1,9 +1,10 @@
 // One day's work, from dawn to dark: the clock, the jobs that come in and the chairs that pass.
 import random
 import ./harbor { Stop, Tide, tide_at }
+import ./ledger { is_fair, pays_each_end_once, streak_after }
 import ./motor { Motor }
 import ./post { Parcel, Pass, Post, carries_on }
-import ./ride { Chair }
+import ./ride { Chair, Speed }
 import ./till { Till, delivery_fee, pickup_fee }
 
 pub const shift_ms = 180_000
@@ -14,7 +15,16 @@ const job_interval_ms = 2000
 const opening_jobs: List<(Stop, Stop)> = [(:bakery, :dolly), (:inn, :marigold)]
 
 // A parcel has changed hands.
-pub data Handover { id: Int, chair: Chair, stop: Stop, is_delivery: Bool, pay: Int, streak: Int }
+pub data Handover {
+  id: Int,
+  chair: Chair,
+  stop: Stop,
+  time_ms: Int,
+  speed: Speed,
+  is_delivery: Bool,
+  pay: Int,
+  streak: Int,
+}
 
 pub type Shift {
   pub readonly time_ms: Int = 0,
@@ -22,11 +32,25 @@ pub type Shift {
   pub readonly till: Till = Till(),
   pub readonly post: Post,
   rng: random.Rng,
+  // Every handover of the day, in order. Only claims read this, so the page never keeps it.
+  ledger: ProofOnly<List<Handover>> = proof_only([]),
 }
   claim 0 <= @time_ms <= 180_000
   claim every parcel in @post.parcels { 0 <= parcel.posted_ms <= @time_ms }
   // Two jobs may be open at dawn, and one more for every 15 seconds, but never more than seven.
   claim @post.open_count() <= 2 + @time_ms / 15_000 and @post.open_count() <= 7
+  claim pays_each_end_once(@ledger, @post.parcels)
+  claim every entry in @ledger {
+    0 <= entry.id < @post.parcels.size and is_fair(entry, @post.parcels[entry.id])
+  }
+  claim @till.coins == @ledger.sum(entry => entry.pay)
+  // A handover within two seconds of the last adds one to the streak, and any other starts afresh.
+  claim every at, entry in @ledger {
+    entry.streak == min(streak_after(@ledger, at, entry.time_ms) + 1, 5)
+  }
+  claim every time_ms: Int {
+    @till.streak_at(time_ms) == streak_after(@ledger, @ledger.size, time_ms)
+  }
   // Whatever the page does with a shift, no parcel is lost or goes backward, and nor does the
   // clock.
   claim every method {
@@ -47,12 +71,22 @@ pub fn Shift.new(seed: Int) -> Shift {
 pub fn Shift.tide(self) -> Tide { tide_at(@time_ms) }
 pub fn Shift.is_over(self) -> Bool { @time_ms >= shift_ms }
 pub fn Shift.delivered_count(self) -> Int { @post.parcels.count(parcel => not parcel.is_open()) }
-pub fn Shift.fee_for(self, parcel: Parcel) -> Int { delivery_fee(@time_ms - parcel.posted_ms) }
+
+// What delivering the parcel now would pay, before any streak.
+pub fn Shift.fee_for(self, parcel: Parcel) -> Int {
+  claim if parcel.posted_ms <= @time_ms {
+    result == max(20 - (@time_ms - parcel.posted_ms) / 3000, 10)
+  }
+
+  delivery_fee(@time_ms - parcel.posted_ms)
+}
 
 // Every frame is cut into steps of one millisecond, so that all screens play exactly the same game.
 pub fn Shift.advance(edit self, ms: Int, is_driving: Bool) -> List<Handover> {
   claim @time_ms == min(old @time_ms + max(ms, 0), 180_000)
   claim if old @time_ms == 180_000 { result.is_empty() }
+  claim @ledger == old @ledger + result
+  claim every handover in result { old @time_ms < handover.time_ms <= @time_ms }
 
   var handovers = List<Handover>()
   for _ in 0..min(ms, shift_ms - @time_ms) { handovers.append(@step(is_driving)) }
@@ -68,13 +102,24 @@ pub fn Shift.coast(edit self, ms: Int) {
 fn Shift.step(edit self, is_driving: Bool) -> List<Handover> {
   proved require @time_ms < shift_ms
   claim @time_ms == old @time_ms + 1
+  claim @ledger == old @ledger + result
+  claim every handover in result {
+    handover.time_ms == @time_ms and handover.speed == @motor.speed()
+  }
 
   before = @motor
   @motor.run(is_driving)
   @time_ms += 1
 
   var handovers = List<Handover>()
-  for (chair, stop) in @motor.passes_since(before) { handovers.append(@call_at(chair, stop)) }
+  for (chair, stop) in @motor.passes_since(before) {
+    invariant @ledger == old @ledger + handovers
+    invariant every handover in handovers {
+      handover.time_ms == @time_ms and handover.speed == @motor.speed()
+    }
+
+    handovers.append(@call_at(chair, stop))
+  }
 
   if @time_ms % job_interval_ms == 0 { @offer_job() }
   handovers
@@ -82,20 +127,31 @@ fn Shift.step(edit self, is_driving: Bool) -> List<Handover> {
 
 // A chair hands over first, so that it can leave with another parcel.
 fn Shift.call_at(edit self, chair: Chair, stop: Stop) -> List<Handover> {
-  pass = Pass { chair, stop, tide: @tide(), speed: @motor.speed() }
+  claim @ledger == old @ledger + result
+  claim @time_ms == old @time_ms and @motor == old @motor
+  claim every handover in result {
+    handover.time_ms == @time_ms and handover.speed == @motor.speed()
+  }
+
   var handovers = List<Handover>()
-  if @post.hand_over(pass) is some(id) { handovers.push(@pay_for(id, pass)) }
-  if @post.grab(pass) is some(id) { handovers.push(@pay_for(id, pass)) }
+  if @exchange(chair, stop, true) is some(delivery) { handovers.push(delivery) }
+  if @exchange(chair, stop, false) is some(pickup) { handovers.push(pickup) }
   handovers
 }
 
-fn Shift.pay_for(edit self, id: Int, pass: Pass) -> Handover {
-  parcel = @post.parcels[id]
-  is_delivery = not parcel.is_open()
-  fee = if is_delivery { @fee_for(parcel) } else { pickup_fee }
-  pay = @till.ring_up(fee, @time_ms)
-  streak = @till.streak_at(@time_ms)
-  Handover { id, chair: pass.chair, stop: pass.stop, is_delivery, pay, streak }
+// Moves a parcel and pays for it, if there's one to move.
+fn Shift.exchange(edit self, chair: Chair, stop: Stop, is_delivery: Bool) -> Handover? {
+  (time_ms, speed) = (@time_ms, @motor.speed())
+  pass = Pass { chair, stop, tide: @tide(), speed }
+  id = try if is_delivery { @post.hand_over(pass) } else { @post.grab(pass) }
+  fee = if is_delivery { delivery_fee(time_ms - @post.parcels[id].posted_ms) } else { pickup_fee }
+  prove @till.streak_at(time_ms) == streak_after(@ledger, @ledger.size, time_ms)
+  pay = @till.ring_up(fee, time_ms)
+  streak = @till.streak_at(time_ms)
+  handover = Handover { id, chair, stop, time_ms, speed, is_delivery, pay, streak }
+  prove streak == min(streak_after(@ledger, @ledger.size, time_ms) + 1, 5)
+  @ledger = proof_only(@ledger + [handover])
+  handover
 }
 
 // The harbor gets busier as the day goes on.
