@@ -2,7 +2,8 @@
 import random
 import ./harbor { Stop, Tide, tide_at }
 import ./ledger { is_fair, pays_each_end_once, streak_after }
-import ./motor { Motor }
+import ./motor { Motor, degree, turn_between }
+import ./passes { are_served, serve_next }
 import ./post { Parcel, Pass, Post, carries_on }
 import ./ride { Chair, Speed }
 import ./till { Till, delivery_fee, pickup_fee }
@@ -87,9 +88,15 @@ pub fn Shift.advance(edit self, ms: Int, is_driving: Bool) -> List<Handover> {
   claim if old @time_ms == 180_000 { result.is_empty() }
   claim @ledger == old @ledger + result
   claim every handover in result { old @time_ms < handover.time_ms <= @time_ms }
+  claim if ms == 1 and old @time_ms < 180_000 { is_fair_step(old self, self) }
 
   var handovers = List<Handover>()
-  for _ in 0..min(ms, shift_ms - @time_ms) { handovers.append(@step(is_driving)) }
+  for done_ms in 0..min(ms, shift_ms - @time_ms) {
+    invariant if done_ms == 0 { identical(self, old self) }
+    invariant if done_ms == 1 { is_fair_step(old self, self) }
+
+    handovers.append(@step(is_driving))
+  }
 
   handovers
 }
@@ -97,6 +104,19 @@ pub fn Shift.advance(edit self, ms: Int, is_driving: Bool) -> List<Handover> {
 // After hours the ride winds down, and no more parcels change hands.
 pub fn Shift.coast(edit self, ms: Int) {
   for _ in 0..ms { @motor.run(false) }
+}
+
+// The ride has turned a little, and each pass was judged by the tide and the speed of that moment.
+spec fn is_fair_step(was: Shift, now: Shift) -> Bool {
+  (tide, speed) = (tide_at(now.time_ms), now.motor.speed())
+  0 < turn_between(was.motor, now.motor) <= degree
+    and are_served(
+      was.post.parcels,
+      now.post.parcels,
+      now.motor.passes_since(was.motor),
+      tide,
+      speed,
+    )
 }
 
 fn Shift.step(edit self, is_driving: Bool) -> List<Handover> {
@@ -107,18 +127,34 @@ fn Shift.step(edit self, is_driving: Bool) -> List<Handover> {
     handover.time_ms == @time_ms and handover.speed == @motor.speed()
   }
 
+  claim is_fair_step(old self, self)
+
   before = @motor
   @motor.run(is_driving)
   @time_ms += 1
 
   var handovers = List<Handover>()
-  for (chair, stop) in @motor.passes_since(before) {
+  passing = @motor.passes_since(before)
+  for at, (chair, stop) in passing {
+    invariant @post.parcels.size == old @post.parcels.size
+      and carries_on(old @post.parcels, @post.parcels)
+    invariant are_served(old @post.parcels, @post.parcels, passing[..at], @tide(), @motor.speed())
     invariant @ledger == old @ledger + handovers
     invariant every handover in handovers {
       handover.time_ms == @time_ms and handover.speed == @motor.speed()
     }
 
+    spec parcels = @post.parcels
     handovers.append(@call_at(chair, stop))
+    proof serve_next(
+      old @post.parcels,
+      parcels,
+      @post.parcels,
+      passing,
+      at,
+      @tide(),
+      @motor.speed(),
+    )
   }
 
   if @time_ms % job_interval_ms == 0 { @offer_job() }
@@ -129,6 +165,8 @@ fn Shift.step(edit self, is_driving: Bool) -> List<Handover> {
 fn Shift.call_at(edit self, chair: Chair, stop: Stop) -> List<Handover> {
   claim @ledger == old @ledger + result
   claim @time_ms == old @time_ms and @motor == old @motor
+  claim @post.parcels.size == old @post.parcels.size
+  claim are_served(old @post.parcels, @post.parcels, [(chair, stop)], @tide(), @motor.speed())
   claim every handover in result {
     handover.time_ms == @time_ms and handover.speed == @motor.speed()
   }

@@ -1,0 +1,72 @@
+// What has to happen to the parcels when chairs go by stops. These are only for claims.
+import ./harbor { Stop, Tide }
+import ./motor { are_apart }
+import ./post { Parcel, Place, carries_on }
+import ./reach { can_carry, is_close }
+import ./ride { Chair, Speed }
+
+// Each parcel has changed hands if, and only if, one of the passes called for it.
+pub spec fn are_served(
+  before: [Parcel],
+  after: [Parcel],
+  passes: [(Chair, Stop)],
+  tide: Tide,
+  speed: Speed,
+) -> Bool {
+  before.size <= after.size and every id, was in before {
+    match was.place {
+      :waiting(stop) => after[id].place is not :delivered(_) and every chair: Chair {
+        (after[id].place == :aboard(chair))
+          == (passes.has((chair, stop))
+            and is_close(chair, stop, tide, speed)
+            and can_carry(chair, was.from, was.to)
+            and has_room(before, chair, stop))
+      }
+      :aboard(chair) => after[id].place
+        == if passes.has((chair, was.to)) and is_close(chair, was.to, tide, speed) {
+          Place.delivered(was.to)
+        } else {
+          was.place
+        }
+      :delivered(_) => after[id].place == was.place
+    }
+  }
+}
+
+// The chair is empty, or will be once it has handed over here.
+pub spec fn has_room(parcels: [Parcel], chair: Chair, stop: Stop) -> Bool {
+  every parcel in parcels {
+    if parcel.place == :aboard(chair) { parcel.to == stop }
+  }
+}
+
+// Passes that share no chair and no stop can be served one after another.
+pub proof fn serve_next(
+  start: [Parcel],
+  before: [Parcel],
+  after: [Parcel],
+  passes: [(Chair, Stop)],
+  at: Int,
+  tide: Tide,
+  speed: Speed,
+) {
+  require 0 <= at < passes.size and are_apart(passes)
+  require before.size == start.size and carries_on(start, before)
+  require are_served(start, before, passes[..at], tide, speed)
+  require are_served(before, after, [passes[at]], tide, speed)
+  claim are_served(start, after, passes[..at + 1], tide, speed)
+
+  (chair, stop) = passes[at]
+  prove every other: Stop { not passes[..at].has((chair, other)) }
+  prove every other: Chair { not passes[..at].has((other, stop)) }
+  prove every id in 0..start.size {
+    (start[id].place == :aboard(chair)) == (before[id].place == :aboard(chair))
+  }
+
+  prove has_room(start, chair, stop) == has_room(before, chair, stop)
+  prove every c: Chair {
+    every s: Stop {
+      passes[..at + 1].has((c, s)) == (passes[..at].has((c, s)) or (c == chair and s == stop))
+    }
+  }
+}
