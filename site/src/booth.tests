@@ -60,3 +60,42 @@ test "a pickup's gate is drawn as far ahead as its chair is, at the speed that i
   // It's hollow, as the legend says.
   expect chart_color(tab, 256.3, 0.245, nudge: -2.0) == "1d3350"
 }
+
+// Chair 4 starts over Dolly, and the ride has turned by 67 degrees when the first pickup is done.
+// The chair comes close enough to the mast from about 40% of the speed range to 53%.
+test "a delivery's gate is solid, and stands where its chair will meet the addressee" {
+  tab = start()
+  make_first_pickup(tab)
+  for (share, is_gate) in [(0.37, false), (0.42, true), (0.51, true), (0.56, false)] {
+    for nudge in [-4.0, 0.0, 4.0] {
+      expect (chart_color(tab, 293.0, share, nudge: nudge) == dolly_teal) == is_gate
+    }
+  }
+
+  for nudge in [-13.0, 13.0] {
+    expect chart_color(tab, 293.0, 0.46, nudge: nudge) != dolly_teal
+  }
+}
+
+// Those of the angles that are tinted gold. The chart's paper is blue, with or without a grid line.
+fn in_streak_zone(tab: BrowserTab, angles: [F64]) -> List<F64> {
+  angles.filter(degrees => chart_color(tab, degrees, 0.9).starts_with("4"))
+}
+
+// The pickup comes at 1.25 seconds. At 1.5 the ride turns by 47 degrees a second, so the 1.75
+// seconds that are left make 82 degrees. A second later it turns by 39, and they make 29.
+test "the streak zone spans what the ride will pass before the streak runs out" {
+  (tab, angles) = (start(), [5.0, 25.0, 34.0, 77.0, 87.0])
+  make_first_pickup(tab)
+  expect in_streak_zone(tab, angles) == [5.0, 25.0, 34.0, 77.0]
+  wait(1s)
+  expect in_streak_zone(tab, angles) == [5.0, 25.0]
+  wait(800ms)
+  expect in_streak_zone(tab, angles).is_empty()
+}
+
+test "there's no streak zone until a parcel has changed hands" {
+  tab = start()
+  wait(200ms)
+  expect in_streak_zone(tab, [5.0, 25.0, 77.0]).is_empty()
+}
