@@ -63,6 +63,17 @@ test "leaving the tab with a key down pauses the game and lets go of the motor" 
   expect not is_driving(tab)
 }
 
+// Tabbing on from the last control moves the focus out of the page, which stays in view.
+test "leaving the window with a key down pauses the game too, though the tab still shows" {
+  tab = start()
+  tab.key_down("up")
+  tab.press_in(css(".motor button"), "tab")
+  expect tab.is_visible("Tea break")
+  wait(3s)
+  tab.click("Back to work")
+  expect not is_driving(tab) and tab.texts(css(".clock")) == ["3:00"]
+}
+
 test "Space drives the motor even when the Pause button has the focus" {
   tab = start()
   tab.click("Pause")
