@@ -101,3 +101,8 @@ test "muting is remembered, and M undoes it" {
   tab.press("m")
   expect tab.is_visible("Mute")
 }
+
+test "no run of keys and clicks breaks the page" {
+  set_time_limit(5m)
+  expect start().run_random_steps(40) succeeds
+}

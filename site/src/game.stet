@@ -27,6 +27,10 @@ var grips = Set<Grip>()
 
 pub live is_driving = @grips.size > 0
 
+// Only a shift that's being played is driven, and the ride never coasts past parcels before dark.
+tested claim if @is_driving { @phase == :playing }
+tested claim if @phase is :closing | :results { @today.is_over() }
+
 pub live coming: List<forecast.Chance> = if @today.is_over() {
   []
 } else {

@@ -51,3 +51,20 @@ test "two pickups in one climb make a streak, which pays double and then runs ou
   wait(2s)
   expect tab.count(css(".streak")) == 0
 }
+
+// A frame of these isn't a whole number of milliseconds, so rounding each one would add up.
+test "the clock keeps time on a real screen" {
+  set_time_limit(5m)
+  tab = start(frame_rate: each(60, 144))
+  tab.resize(360, 480)
+  wait(4950ms)
+  expect tab.texts(css(".clock")) == ["2:56"]
+  wait(80ms)
+  expect tab.texts(css(".clock")) == ["2:55"]
+}
+
+test "a stall costs the player a quarter of a second at most" {
+  tab = start(frame_rate: 1)
+  wait(10s)
+  expect tab.texts(css(".clock")) == ["2:58"]
+}

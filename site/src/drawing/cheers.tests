@@ -6,7 +6,8 @@ with test_tabs
 const pickup_cream = "fff4dc"
 const delivery_gold = "ffc94d"
 
-// The shape of each sign in any plain font, as five rows of three cells.
+// The shape of each sign in a plain font, as five rows of three cells. That's coarse enough to take
+// a small 6 for a 0, so the tests here pay neither.
 const signs: List<(Text, Text)> = [
   ("+", ".#. .#. ### .#. .#."),
   ("0", "### #.# #.# #.# ###"),
