@@ -35,3 +35,14 @@ test "all day, parcels change hands when the forecast said that they would, and 
   expect shift.till.coins == pay
   expect shift.delivered_count() >= 30
 }
+
+// Chair 4 has 293 degrees to go, which takes 6.26 seconds, and the tide rises from 10 cm to 52.
+test "a mast's gate is set for the tide that the chair will find there" {
+  var shift = Shift(1)
+  _ = shift.advance(1100, true)
+  _ = shift.advance(400, false)
+  delivery = chances(shift).first_where(it => it.is_delivery()) else panic("nothing is aboard")
+  expect delivery.wait_ms / 100 == 62 and shift.tide() == 10
+  expect delivery.band == reach.band(:four, :dolly, 52)
+  expect delivery.band != reach.band(:four, :dolly, 10)
+}

@@ -1,14 +1,21 @@
 // Which chairs can reach which stops, and at what speeds.
 import ./harbor { Stop, Tide, high_tide, perch }
-import ./ride { Chair, Speed, seat, top_speed }
+import ./ride { Chair, Speed, Spot, seat, top_speed }
 
 pub const arms_length = 160
 
 // Whether a chair that passes a stop comes close enough to grab or hand over a parcel.
 pub fn is_close(chair: Chair, stop: Stop, tide: Tide, speed: Speed) -> Bool {
+  claim result == is_within(160, seat(chair, speed), perch(stop, tide))
+
   across = seat(chair, speed).out - perch(stop, tide).out
   up = seat(chair, speed).up - perch(stop, tide).up
   across * across + up * up <= arms_length * arms_length
+}
+
+spec fn is_within(distance: Int, one: Spot, other: Spot) -> Bool {
+  (across, up) = (one.out - other.out, one.up - other.up)
+  across * across + up * up <= distance * distance
 }
 
 // A chair has to reach a stop at every tide to count, or a job could be left high and dry.

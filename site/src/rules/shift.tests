@@ -1,3 +1,5 @@
+import ./reach
+
 // Feathers the motor to stay near one speed, as a player would.
 fn Shift.hover(edit self, speed: Int, ms: Int) -> List<Handover> {
   var handovers = List<Handover>()
@@ -118,4 +120,22 @@ test "after hours the ride winds down past waiting parcels, and leaves them ther
   shift.coast(6000)
   expect closed.motor.speed() == 1000 and shift.motor.speed() == 0
   expect shift.post == closed.post and shift.till == closed.till and shift.time_ms == 180_000
+}
+
+// The opening jobs are left waiting at the bakery and the inn, so no other can start there.
+test "the third job may be any that one chair could carry" {
+  var offered = Set<(Stop, Stop)>()
+  for seed in 0..400 {
+    var shift = Shift(seed)
+    shift.time_ms = 15_999
+    _ = shift.advance(1, false)
+    offered.add((shift.post.parcels[2].from, shift.post.parcels[2].to))
+  }
+
+  for from in Stop.all {
+    for to in Stop.all {
+      has_carrier = Chair.all.any(chair => reach.can_carry(chair, from, to))
+      expect offered.has((from, to)) == (has_carrier and from != to and from is not :bakery | :inn)
+    }
+  }
 }

@@ -27,7 +27,12 @@ pub type Till {
 
 pub fn Till.new() -> Till { Till {} }
 
-pub fn Till.streak_left_ms(self, now_ms: Int) -> Int { max(@streak_ends_ms - now_ms, 0) }
+pub fn Till.streak_left_ms(self, now_ms: Int) -> Int {
+  claim result >= 0
+  claim if result > 0 { now_ms + result == @streak_ends_ms } else { now_ms >= @streak_ends_ms }
+
+  max(@streak_ends_ms - now_ms, 0)
+}
 
 // This is 0 between streaks.
 pub fn Till.streak_at(self, now_ms: Int) -> Int {
