@@ -20,23 +20,57 @@ The browser remembers your best day, and whether the sound is off.
 
 ## The rules that it keeps
 
-These are proved, in [post.stet](site/src/rules/post.stet) and [reach.stet](site/src/rules/reach.stet).
+### Proved
+
+The brief's rules, in [post.stet](site/src/rules/post.stet) and [reach.stet](site/src/rules/reach.stet):
 
 - **A chair carries at most one parcel, and gives it only to its addressee.**
-- **Every parcel is in exactly one place:** with its sender, on a chair or with its addressee. A grab or a delivery moves one parcel and leaves the rest alone, and a new job only adds one.
+- **Every parcel is in exactly one place:** with its sender, on a chair or with its addressee.
 - **A job is offered only if a single chair can reach both ends** within the ride's speed range, at every height of the tide.
 - No parcel is ever on a chair that can't reach its addressee.
-- When a chair passes its parcel's addressee, it hands the parcel over if, and only if, it's close enough.
 
-"Reach" and "close enough" mean within 1.6 m as the chair goes by. The proofs take the positions of the chairs and stops as given.
+The day, in [shift.stet](site/src/rules/shift.stet), [passes.stet](site/src/rules/passes.stet) and [motor.stet](site/src/rules/motor.stet):
 
-These are only tested: those positions, noticing that a chair is passing a stop, that every chair that could carry a job is allowed to, and that jobs keep coming. So are the motor, the tide, the streaks, the chart's forecast, the controls and the figures on the page. Of the pay, it's proved only that a delivery's fee is from 10 to 20 coins, and that each payment is added to the total. Tests read a few pixels of the parcels, hoops, masts and gates. The rest of the picture was checked by eye, and nothing checks how the music sounds.
+- No parcel is lost or readdressed, goes back a stage, or moves from one chair to another.
+- The day goes by in steps of a millisecond, and the ride turns in each. Every chair that goes by a stop in a step is noticed, and is judged by that step's tide and speed.
+- A chair that passes its parcel's addressee hands it over if, and only if, it's close enough. One that passes a waiting parcel grabs it if, and only if, it's close enough, has room and is listed as able to carry that job. Nothing else moves a parcel in a step.
+- At most two jobs are open at dawn, one more for every 15 seconds, and never more than seven.
+- The day's clock goes on by just the time that it's given, and stops at three minutes. After that, nothing is offered, changes hands or is paid for.
+
+The pay, in [shift.stet](site/src/rules/shift.stet), [ledger.stet](site/src/rules/ledger.stet) and [till.stet](site/src/rules/till.stet):
+
+- Each parcel is paid for just once when it's picked up, and just once when it's delivered. The day's coins are the sum of those payments.
+- A handover pays its fee, as given above, times its streak.
+- The streak is from 1 to 5. It grows by one with a handover within two seconds of the last, and otherwise starts again at 1.
+
+### Where the proofs stop
+
+- "Reach" and "close enough" mean within 1.6 m as the chair goes by. The proofs take as given where a chair flies at each speed, where the stops are, what the tide is at each moment, and how the motor's speed follows the button.
+- The rule for judging a pass is proved of every step, and so of a frame of one millisecond. That a longer frame is just that many steps is tested.
+- A chair is listed for a job only if it can reach both ends. That every such chair is listed is tested.
+- The limit on jobs is only proved as a limit. That jobs do come, when they come, and that any fair one may be offered are tested.
+- The proofs are about calls that return, so they don't rule out a panic. They end at the rules, and say nothing of what the page passes in or draws.
+
+### Only tested
+
+All that the proofs take as given is tested, and so are the chart's forecast, the ranks, the saved best, the controls and the figures on the page. So are these:
+
+- The same presses at the same moments play exactly the same game, however the day is cut into frames. The page hears a press between frames, so a slow screen still answers a little later.
+- The page's clock keeps time at 60 and 144 frames a second, and a stall costs at most a quarter of a second.
+- The game pauses, and lets go of the motor, when you leave its tab or its window.
+- The motor is held only during play, and the ride coasts only after dark. These two are checked after every event of every page test.
+
+Tests read back a few pixels of the parcels, hoops, masts, both kinds of gate and the streak zone, and read the pay that's written at a handover. The rest of the picture was checked by eye, and nothing checks how the music sounds.
+
+### Checked as it runs
+
+The forecast panics if a parcel's chair has no speed that reaches its stop, which the rules above should make impossible.
 
 ## Where the brief was silent
 
 - An empty chair flies past a parcel that it could never deliver, since it would be stuck with it all day. The chart only shows the chairs that will take one.
 - A chair can hand over one parcel and grab another in the same pass.
-- Jobs never expire. Two are open at dawn, and up to seven later on, with at most one waiting at each stop.
+- Jobs never expire. Two are open at dawn, and there's room for one more every 15 seconds, up to seven. If there's room, one comes every two seconds, with at most one waiting at each stop.
 - Chairs don't collide with anything, and the ride never quite stops.
 - The game pauses when you leave its window. On a tall or a short screen, the board of jobs is left out to make room for the chart.
 
@@ -44,7 +78,7 @@ These are only tested: those positions, noticing that a chair is passing a stop,
 
 | In site/src | |
 |-|-|
-| rules/ | The game as plain values and functions, with no vars or views. Start at shift.stet. |
+| rules/ | The game as plain values and functions, with no vars or views. Start at shift.stet. ledger.stet and passes.stet are only for its claims. |
 | drawing/ | The two canvases. scene.stet draws the harbor, and chart.stet the gates. |
 | game.stet, saved.stet, sound.stet | The page's state, what it saves, and the organ. |
 | app.stet and the rest | The views and the controls. |
