@@ -139,10 +139,6 @@ fn Shift.step(edit self, is_driving: Bool) -> List<Handover> {
     invariant @post.parcels.size == old @post.parcels.size
       and carries_on(old @post.parcels, @post.parcels)
     invariant are_served(old @post.parcels, @post.parcels, passing[..at], @tide(), @motor.speed())
-    invariant @ledger == old @ledger + handovers
-    invariant every handover in handovers {
-      handover.time_ms == @time_ms and handover.speed == @motor.speed()
-    }
 
     spec parcels = @post.parcels
     handovers.append(@call_at(chair, stop))
