@@ -4,7 +4,8 @@ import ./harbor { Stop, Tide, tide_at }
 import ./ledger { is_fair, pays_each_end_once, streak_after }
 import ./motor { Motor, degree, turn_between }
 import ./passes { are_served, serve_next }
-import ./post { Parcel, Pass, Post, carries_on }
+import ./post { Parcel, Pass, Place, Post, carries_on }
+import ./reach { can_carry, is_close }
 import ./ride { Chair, Speed }
 import ./till { Till, delivery_fee, pickup_fee }
 
@@ -173,8 +174,26 @@ fn Shift.call_at(edit self, chair: Chair, stop: Stop) -> List<Handover> {
   handovers
 }
 
-// Moves a parcel and pays for it, if there's one to move.
+// Moves a parcel and pays for it, if there's one to move. Its claims keep `call_at`'s proof quick.
 fn Shift.exchange(edit self, chair: Chair, stop: Stop, is_delivery: Bool) -> Handover? {
+  spec is_near = is_close(chair, stop, old @tide(), old @motor.speed())
+  spec is_empty = every parcel in old @post.parcels { parcel.place != :aboard(chair) }
+  claim @post.parcels.size == old @post.parcels.size
+  claim if is_delivery {
+    every id, was in old @post.parcels {
+      is_due = is_near and was.place == :aboard(chair) and was.to == stop
+      @post.parcels[id].place == if is_due { Place.delivered(stop) } else { was.place }
+    }
+  }
+
+  claim if not is_delivery {
+    every id, was in old @post.parcels {
+      is_due =
+        is_near and is_empty and was.place == :waiting(stop) and can_carry(chair, was.from, was.to)
+      @post.parcels[id].place == if is_due { Place.aboard(chair) } else { was.place }
+    }
+  }
+
   (time_ms, speed) = (@time_ms, @motor.speed())
   pass = Pass { chair, stop, tide: @tide(), speed }
   id = try if is_delivery { @post.hand_over(pass) } else { @post.grab(pass) }

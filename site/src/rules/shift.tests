@@ -1,5 +1,3 @@
-import ./reach
-
 // Feathers the motor to stay near one speed, as a player would.
 fn Shift.hover(edit self, speed: Int, ms: Int) -> List<Handover> {
   var handovers = List<Handover>()
