@@ -43,6 +43,16 @@ test "a chair leaves a parcel that it couldn't deliver" {
   expect post.grab(close_pass(:three, :inn)) == 0
 }
 
+// Chair 4 reaches the bakery at any time, and Albatross's mast only when the tide is high.
+test "a chair grabs a parcel that the tide has lifted within its reach" {
+  var post = Post()
+  expect post.offer(:albatross, :bakery, 0)
+  speed = band(:four, :albatross, 100)?.slowest else panic("out of reach")
+  expect post.grab(Pass { chair: :four, stop: :albatross, tide: 0, speed }) is none
+  expect post.grab(Pass { chair: :four, stop: :albatross, tide: 100, speed }) == 0
+  expect post.hand_over(close_pass(:four, :bakery)) == 0
+}
+
 test "no job is offered that needs two chairs, goes nowhere or starts at a busy stop" {
   var post = Post()
   expect not post.offer(:kittiwake, :albatross, 0) and not post.offer(:inn, :inn, 0)
