@@ -126,7 +126,7 @@ pub fn Post.would_grab(self, chair: Chair, parcel: Parcel) -> Bool {
 pub fn Post.grab(edit self, pass: Pass) -> Int? {
   spec is_empty = every parcel in old @parcels { parcel.place != :aboard(pass.chair) }
   spec is_wanted = any parcel in old @parcels {
-    parcel.place == :waiting(pass.stop) and can_carry(pass.chair, parcel.from, parcel.to)
+    parcel.place == :waiting(pass.stop) and always_reaches(pass.chair, parcel.to)
   }
 
   claim (result is not none) == (is_empty and is_wanted and pass.is_near())

@@ -98,7 +98,7 @@ fn calls_at(calls: [Call], chair: Chair, stop: Stop) -> Bool {
 const timetable = find_calls()
 
 pub fn can_carry(chair: Chair, from: Stop, to: Stop) -> Bool {
-  claim if result { always_reaches(chair, from) and always_reaches(chair, to) }
+  claim result == (always_reaches(chair, from) and always_reaches(chair, to))
 
   calls_at(timetable, chair, from) and calls_at(timetable, chair, to)
 }
