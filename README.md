@@ -33,7 +33,7 @@ The day, in [shift.stet](site/src/rules/shift.stet), [passes.stet](site/src/rule
 
 - No parcel is lost or readdressed, goes back a stage, or moves from one chair to another.
 - The day goes by in steps of a millisecond, and the ride turns in each. Every chair that goes by a stop in a step is noticed, and is judged by that step's tide and speed.
-- A chair that passes its parcel's addressee hands it over if, and only if, it's close enough. One that passes a waiting parcel grabs it if, and only if, it's close enough, has room and is listed as able to carry that job. Nothing else moves a parcel in a step.
+- A chair that passes its parcel's addressee hands it over if, and only if, it's close enough. One that passes a waiting parcel grabs it if, and only if, it's close enough, has room and can reach the addressee at every tide. Nothing else moves a parcel in a step.
 - At most two jobs are open at dawn, one more for every 15 seconds, and never more than seven.
 - The day's clock goes on by just the time that it's given, and stops at three minutes. After that, nothing is offered, changes hands or is paid for.
 
@@ -47,7 +47,6 @@ The pay, in [shift.stet](site/src/rules/shift.stet), [ledger.stet](site/src/rule
 
 - "Reach" and "close enough" mean within 1.6 m as the chair goes by. The proofs take as given where a chair flies at each speed, where the stops are, what the tide is at each moment, and how the motor's speed follows the button.
 - The rule for judging a pass is proved of every step, and so of a frame of one millisecond. That a longer frame is just that many steps is tested.
-- A chair is listed for a job only if it can reach both ends. That every such chair is listed is tested.
 - The limit on jobs is only proved as a limit. That jobs do come, when they come, and that any fair one may be offered are tested.
 - The proofs are about calls that return, so they don't rule out a panic. They end at the rules, and say nothing of what the page passes in or draws.
 
@@ -64,11 +63,11 @@ Tests read back a few pixels of the parcels, hoops, masts, both kinds of gate an
 
 ### Checked as it runs
 
-The forecast panics if a parcel's chair has no speed that reaches its stop, which the rules above should make impossible.
+The forecast panics if a parcel's chair has no speed that reaches its addressee, which the rules above should make impossible.
 
 ## Where the brief was silent
 
-- An empty chair flies past a parcel that it could never deliver, since it would be stuck with it all day. The chart only shows the chairs that will take one.
+- An empty chair flies past a parcel unless it can reach the addressee at every tide, since it could be stuck with it. The chart only shows the chairs that will take one.
 - A chair can hand over one parcel and grab another in the same pass.
 - Jobs never expire. Two are open at dawn, and there's room for one more every 15 seconds, up to seven. If there's room, one comes every two seconds, with at most one waiting at each stop.
 - Chairs don't collide with anything, and the ride never quite stops.

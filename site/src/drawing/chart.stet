@@ -85,7 +85,7 @@ fn gate(pen: Pen, plot: Plot, chance: Chance, speed: Speed) {
 
   pen.box(hue, (x - 9.0, top), 18.0, height, rounding: 6.0)
   if not chance.is_delivery() {
-    pen.box(paper, (x - 7.0, top + 2.0), 14.0, height - 4.0, rounding: 4.0)
+    pen.box(paper, (x - 7.0, top + 2.0), 14.0, max(height - 4.0, 0.0), rounding: 4.0)
   }
 
   lettering = if chance.is_delivery() { ink } else { hue }

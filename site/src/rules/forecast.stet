@@ -23,13 +23,16 @@ pub fn Chance.suits(self, speed: Speed) -> Bool { @band.slowest <= speed <= @ban
 pub fn chances(shift: Shift) -> List<Chance> {
   var found = List<Chance>()
   for id, parcel in shift.post.parcels {
-    chairs: List<Chair> = match parcel.place {
-      :waiting(_) => Chair.all.filter(chair => could_collect(shift.post, chair, parcel))
-      :aboard(chair) => [chair]
-      :delivered(_) => []
+    match parcel.place {
+      :waiting(_) => {
+        chairs = Chair.all.filter(chair => could_collect(shift.post, chair, parcel))
+        found.append(chairs.filter_map(chair => next_chance(shift, id, chair)))
+      }
+      :aboard(chair) => found.push(
+        next_chance(shift, id, chair) else panic("a parcel's chair always reaches its addressee")
+      )
+      :delivered(_) => continue
     }
-
-    for chair in chairs { found.push(next_chance(shift, id, chair)) }
   }
 
   found.sorted_by(chance => chance.angle)
@@ -38,17 +41,17 @@ pub fn chances(shift: Shift) -> List<Chance> {
 // A full chair counts too, if it will be emptied at the very stop where the parcel is waiting.
 fn could_collect(post: Post, chair: Chair, parcel: Parcel) -> Bool {
   load = post.id_at(:aboard(chair)) else return post.would_grab(chair, parcel)
-  post.parcels[load].to == parcel.from and reach.can_carry(chair, parcel.from, parcel.to)
+  post.parcels[load].to == parcel.from and reach.calls_at(chair, parcel.to)
 }
 
 // The band allows for how far the tide will have moved by the time that the chair gets there.
-fn next_chance(shift: Shift, id: Int, chair: Chair) -> Chance {
+// There's no chance if that tide puts the stop out of the chair's reach.
+fn next_chance(shift: Shift, id: Int, chair: Chair) -> Chance? {
   parcel = shift.post.parcels[id]
   stop = parcel.next_stop()
   angle = shift.motor.angle_until(chair, stop)
   wait_ms = (F64(angle) / shift.motor.turn_rate()).to_int_clamped()
-  band = reach.band(chair, stop, tide_at(shift.time_ms + wait_ms))
-    else panic("a parcel's chair reaches its stops at every tide")
+  band = try reach.band(chair, stop, tide_at(shift.time_ms + wait_ms))
   Chance { id, addressee: parcel.to, chair, stop, angle, wait_ms, band }
 }
 

@@ -46,3 +46,12 @@ test "a mast's gate is set for the tide that the chair will find there" {
   expect delivery.band == reach.band(:four, :dolly, 52)
   expect delivery.band != reach.band(:four, :dolly, 10)
 }
+
+// Chair 4 reaches Albatross's mast only when the tide is over a third of the way up.
+test "a chair that needs the tide's help has a gate only while it has that help" {
+  (time_ms, numbers) = each((110_000, [4, 5]), (155_000, [5]))
+  var shift = Shift(2)
+  _ = shift.advance(time_ms, false)
+  gates = chances(shift).filter(it => it.stop == :albatross and it.addressee == :lighthouse)
+  expect gates.map(it => it.chair.number).sorted() == numbers
+}

@@ -1,7 +1,7 @@
 // The parcels, and where each of them is. The brief's three rules are claims on the types here, and
 // no other file can make or move a parcel.
 import ./harbor { Stop, Tide }
-import ./reach { always_reaches, can_carry, is_close }
+import ./reach { always_reaches, calls_at, can_carry, is_close }
 import ./ride { Chair, Speed }
 
 pub type Place = waiting(Stop) | aboard(Chair) | delivered(Stop)
@@ -117,9 +117,9 @@ pub fn Post.hand_over(edit self, pass: Pass) -> Int? {
   id
 }
 
-// A chair leaves alone a parcel that it could never deliver.
+// A chair leaves alone a parcel that it might be stuck with.
 pub fn Post.would_grab(self, chair: Chair, parcel: Parcel) -> Bool {
-  @id_at(:aboard(chair)) is none and can_carry(chair, parcel.from, parcel.to)
+  @id_at(:aboard(chair)) is none and calls_at(chair, parcel.to)
 }
 
 // Returns the id of the parcel that the chair grabs, if any.

@@ -48,57 +48,59 @@ pub fn band(chair: Chair, stop: Stop, tide: Tide) -> Band? {
   Band { slowest, fastest }
 }
 
-// The survey tries only every so many speeds, since nobody could hold the ride in a narrower band.
-const survey_step = 25
-
-fn is_in_range(chair: Chair, stop: Stop, tide: Tide) -> Bool {
-  claim if result {
-    any speed: Speed { is_close(chair, stop, tide, speed) }
-  }
-
-  for speed in 0..=top_speed by survey_step {
-    if is_close(chair, stop, tide, speed) { return true }
-  }
-
-  false
-}
-
 fn survey(chair: Chair, stop: Stop) -> Bool {
-  claim if result { always_reaches(chair, stop) }
+  claim result == always_reaches(chair, stop)
 
+  // A speed that suits one tide mostly suits the next, which saves a search.
+  var speed: Speed = 0
   for tide in -high_tide..=high_tide {
-    if not is_in_range(chair, stop, tide) { return false }
+    if is_close(chair, stop, tide, speed) { continue }
+    speed = band(chair, stop, tide)?.fastest else return false
   }
 
   true
 }
 
-// A chair, and a stop that it calls at.
-type Call { chair: Chair, stop: Stop }
-  claim always_reaches(@chair, @stop)
+type Timetable { calls: List<(Chair, Stop)> }
+  claim every chair: Chair {
+    every stop: Stop { @calls.has((chair, stop)) == always_reaches(chair, stop) }
+  }
 
-fn find_calls() -> List<Call> {
-  var found = List<Call>()
-  for chair in Chair.all {
-    for stop in Stop.all {
-      if survey(chair, stop) { found.push(Call { chair, stop }) }
+fn Timetable.new() -> Timetable {
+  var calls = List<(Chair, Stop)>()
+  for row, chair in Chair.all {
+    invariant is_surveyed_up_to(calls, row, 0)
+
+    for column, stop in Stop.all {
+      invariant is_surveyed_up_to(calls, row, column)
+
+      if survey(chair, stop) { calls.push((chair, stop)) }
     }
   }
 
-  found
+  Timetable { calls }
 }
 
-fn calls_at(calls: [Call], chair: Chair, stop: Stop) -> Bool {
-  claim if result { always_reaches(chair, stop) }
-
-  calls.any(call => call.chair == chair and call.stop == stop)
+spec fn is_surveyed_up_to(calls: [(Chair, Stop)], row: Int, column: Int) -> Bool {
+  every chair: Chair {
+    every stop: Stop {
+      is_done = Int(chair) < row or (Int(chair) == row and Int(stop) < column)
+      calls.has((chair, stop)) == (is_done and always_reaches(chair, stop))
+    }
+  }
 }
 
 // The survey is slow, so it's made when the page is built.
-const timetable = find_calls()
+const timetable = Timetable()
+
+pub fn calls_at(chair: Chair, stop: Stop) -> Bool {
+  claim result == always_reaches(chair, stop)
+
+  timetable.calls.has((chair, stop))
+}
 
 pub fn can_carry(chair: Chair, from: Stop, to: Stop) -> Bool {
   claim result == (always_reaches(chair, from) and always_reaches(chair, to))
 
-  calls_at(timetable, chair, from) and calls_at(timetable, chair, to)
+  calls_at(chair, from) and calls_at(chair, to)
 }

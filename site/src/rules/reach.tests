@@ -1,5 +1,5 @@
 fn callers(stop: Stop) -> List<Int> {
-  Chair.all.filter(chair => calls_at(timetable, chair, stop)).map(chair => chair.number)
+  Chair.all.filter(chair => calls_at(chair, stop)).map(chair => chair.number)
 }
 
 // A chair flies along an arc round its hook, so it reaches what lies within an arm of that arc.
@@ -23,7 +23,7 @@ test "two stops that are each reached, but by different chairs, have no carrier"
 }
 
 test "each band is unbroken, wide enough to hold, and clear of both ends of the range" {
-  for Call { chair, stop } in timetable {
+  for (chair, stop) in timetable.calls {
     for tide in -high_tide..=high_tide by 20 {
       Band { slowest, fastest } = band(chair, stop, tide) else panic("out of reach")
       expect fastest - slowest >= 60 and 100 < slowest and fastest < top_speed
