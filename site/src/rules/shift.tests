@@ -110,6 +110,13 @@ test "all day, a job comes every two seconds if there's room for it, and at no o
   expect shift.post.parcels.size >= 20
 }
 
+test "no job is posted as the day ends, though there's room for one" {
+  var shift = Shift(1)
+  shift.time_ms = 177_999
+  _ = shift.advance(5000, false)
+  expect shift.post.parcels.map(parcel => parcel.posted_ms) == [0, 0, 178_000]
+}
+
 test "after hours the ride winds down past waiting parcels, and leaves them there" {
   var shift = Shift(1)
   _ = shift.advance(shift_ms, true)
