@@ -39,6 +39,8 @@ pub type Shift {
 }
   claim 0 <= @time_ms <= 180_000
   claim every parcel in @post.parcels { 0 <= parcel.posted_ms <= @time_ms }
+  // No job is already too late when it's posted.
+  claim every parcel in @post.parcels { parcel.posted_ms < 180_000 }
   // Two jobs may be open at dawn, and one more for every 15 seconds, but never more than seven.
   claim @post.open_count() <= 2 + @time_ms / 15_000 and @post.open_count() <= 7
   claim pays_each_end_once(@ledger, @post.parcels)
