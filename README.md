@@ -34,7 +34,7 @@ The day, in [shift.stet](site/src/rules/shift.stet), [passes.stet](site/src/rule
 - No parcel is lost or readdressed, goes back a stage, or moves from one chair to another.
 - The day goes by in steps of a millisecond, and the ride turns in each. Every chair that goes by a stop in a step is noticed, and is judged by that step's tide and speed.
 - A chair that passes its parcel's addressee hands it over if, and only if, it's close enough. One that passes a waiting parcel grabs it if, and only if, it's close enough, has room and can reach the addressee at every tide. Nothing else moves a parcel in a step.
-- At most two jobs are open at dawn, one more for every 15 seconds, and never more than seven.
+- At most two jobs are open at dawn, one more for every 15 seconds, and never more than seven. Each is posted before the day ends.
 - The day's clock goes on by just the time that it's given, and stops at three minutes. After that, nothing is offered, changes hands or is paid for.
 
 The pay, in [shift.stet](site/src/rules/shift.stet), [ledger.stet](site/src/rules/ledger.stet) and [till.stet](site/src/rules/till.stet):

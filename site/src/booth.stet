@@ -43,7 +43,7 @@ pub view Jobs() {
       }
     </ul>
     if game.today.delivered_count() == game.today.post.parcels.size {
-      <p>"All delivered. More mail is on its way."</p>
+      <p>"All delivered, for now."</p>
     }
   </section>
 }

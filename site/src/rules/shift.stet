@@ -213,7 +213,7 @@ fn Shift.exchange(edit self, chair: Chair, stop: Stop, is_delivery: Bool) -> Han
 fn job_limit(time_ms: Int) -> Int { min(2 + time_ms / 15_000, 7) }
 
 fn Shift.offer_job(edit self) {
-  if @post.open_count() >= job_limit(@time_ms) { return }
+  if @is_over() or @post.open_count() >= job_limit(@time_ms) { return }
   routes = Stop.all.flat_map(from => {
     Stop.all.filter(to => @post.can_offer(from, to)).map(to => (from, to))
   })

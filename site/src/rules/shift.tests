@@ -102,7 +102,7 @@ test "all day, a job comes every two seconds if there's room for it, and at no o
     count_before = shift.post.parcels.size
     _ = shift.hover(150 + (seconds % 28 - 14).abs() * 55, 1000)
     open = shift.post.parcels[..count_before].count(parcel => parcel.place is not :delivered(_))
-    is_due = seconds % 2 == 0 and open < allowed_jobs(seconds)
+    is_due = seconds % 2 == 0 and seconds < 180 and open < allowed_jobs(seconds)
     expect shift.post.parcels[count_before..].map(parcel => parcel.posted_ms)
       == if is_due { [seconds * 1000][..] } else { [] }
   }
