@@ -1,4 +1,4 @@
-import test_tabs { BrowserTab, css, open_tab, wait }
+import test_tabs { BrowserTab, css, open_tab, role, wait }
 import ./helpers { start }
 
 with test_tabs
@@ -82,6 +82,25 @@ test "Space drives the motor even when the Pause button has the focus" {
   expect is_driving(tab)
   tab.key_up("space")
   expect not tab.is_visible("Tea break")
+}
+
+test "letting go of Space after a click on Pause leaves the game paused" {
+  tab = start()
+  tab.key_down("space")
+  tab.click("Pause")
+  tab.key_repeat("space")
+  tab.key_up("space")
+  expect tab.is_visible("Tea break")
+}
+
+test "a tap of Space just after dark doesn't press the Mute button that has the focus" {
+  set_time_limit(10m)
+  tab = start(frame_rate: 4)
+  tab.resize(360, 480)
+  tab.click("Mute")
+  wait(180500ms)
+  tab.press("space")
+  expect tab.texts(css(".clock")) == ["0:00"] and tab.count(role(:button, "Unmute")) == 1
 }
 
 test "starting over puts back the clock, the coins and the parcels" {
