@@ -103,6 +103,38 @@ test "a tap of Space just after dark doesn't press the Mute button that has the 
   expect tab.texts(css(".clock")) == ["0:00"] and tab.count(role(:button, "Unmute")) == 1
 }
 
+type Interruption = pause_button | pause_key | other_tab | fireworks | results
+
+fn interrupt(tab: BrowserTab, interruption: Interruption) {
+  match interruption {
+    :pause_button => tab.click(role(:button, "Pause"))
+    :pause_key => tab.press("p")
+    :other_tab => {
+      tab.hide()
+      tab.show()
+    }
+    :fireworks => wait(180500ms)
+    :results => wait(184s)
+  }
+}
+
+test "however play stops, a key that was driving the motor does nothing else" {
+  set_time_limit(10m)
+  (tab, keys) = (start(frame_rate: 4), ["up", "space"])
+  tab.resize(360, 480)
+  tab.focus(role(:button, each("Mute", "Pause")))
+  for key in keys { tab.key_down(key) }
+  interrupt(tab, each(Interruption.all))
+
+  dialogs = tab.count(css("dialog"))
+  for key in keys {
+    tab.key_repeat(key)
+    tab.key_up(key)
+  }
+
+  expect tab.count(css("dialog")) == dialogs and tab.count(css("[aria-label=Mute]")) == 1
+}
+
 test "starting over puts back the clock, the coins and the parcels" {
   tab = start()
   helpers.make_first_pickup(tab)
