@@ -24,15 +24,20 @@ pub fn press_key(event: KeyEvent) {
   }
 }
 
+// Space also clicks whichever button has the focus. It mustn't if it's meant for the motor, which
+// includes a tap just after dark, and a hold that has outlasted the play.
+fn is_meant_for_motor(event: KeyEvent) -> Bool {
+  game.phase is :playing | :closing or (event.key == " " and event.repeat)
+}
+
 fn hold_key(event: KeyEvent) {
-  if game.phase != :playing { return }
+  if not is_meant_for_motor(event) { return }
   event.prevent_default()
   game.hold(:key(event.key))
 }
 
 pub fn release_key(event: KeyEvent) {
-  // Otherwise Space would also click whichever button has the focus.
-  if is_motor_key(event) and game.phase == :playing { event.prevent_default() }
+  if is_motor_key(event) and is_meant_for_motor(event) { event.prevent_default() }
   game.release(:key(event.key))
 }
 
