@@ -1,4 +1,4 @@
-import test_tabs { css, open_blank_tab, wait }
+import test_tabs { BrowserTab, css, open_blank_tab, wait }
 import ./helpers { harbor_color, start }
 
 with test_tabs
@@ -40,6 +40,20 @@ test "a hoop shows an arm's length round a parcel, and a dot shows where its cha
   tab.key_down("space")
   wait(1600ms)
   expect harbor_color(tab, 11.3, -10.88) == "ffffff"
+}
+
+fn is_dollys_hoop_lit(tab: BrowserTab) -> Bool { harbor_color(tab, 7.68, -2.2) == "ffffff" }
+
+// At 39% of the speed range, chair 4 would just reach Dolly's mast where it is now. By the time
+// that it gets there, the tide has lifted the mast out of its reach.
+test "a hoop stays dark if the tide will have moved the mast out of reach" {
+  tab = start()
+  helpers.make_first_pickup(tab)
+  tab.key_down("space")
+  wait(900ms)
+  expect not is_dollys_hoop_lit(tab)
+  wait(100ms)
+  expect is_dollys_hoop_lit(tab)
 }
 
 test "a parcel that's been grabbed is drawn on its chair" {
