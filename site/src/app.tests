@@ -56,6 +56,24 @@ test "a hoop stays dark if the tide will have moved the mast out of reach" {
   expect is_dollys_hoop_lit(tab)
 }
 
+test "through both edges of a gate, going up and coming down, the hoop agrees with the board" {
+  set_time_limit(5m)
+  tab = start()
+  helpers.make_first_pickup(tab)
+  var seen = Set<Text>()
+  for is_climbing in [true, false] {
+    if is_climbing { tab.key_down("space") } else { tab.key_up("space") }
+    for _ in 0..66 {
+      wait(25ms)
+      advice = tab.texts(css(".advice"))[0]
+      expect is_dollys_hoop_lit(tab) == (advice == "Steady")
+      seen.add(advice)
+    }
+  }
+
+  expect seen == Set.of(["Faster", "Steady", "Slower"])
+}
+
 test "a parcel that's been grabbed is drawn on its chair" {
   (tab, is_grabbed) = (start(), each(false, true))
   if is_grabbed { helpers.make_first_pickup(tab) } else { wait(1500ms) }
