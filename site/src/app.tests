@@ -42,7 +42,10 @@ test "a hoop shows an arm's length round a parcel, and a dot shows where its cha
   expect harbor_color(tab, 11.3, -10.88) == "ffffff"
 }
 
-fn is_dollys_hoop_lit(tab: BrowserTab) -> Bool { harbor_color(tab, 7.68, -2.2) == "ffffff" }
+// This looks at three points of the rim, since a passing chair's chains can cover two.
+fn is_dollys_hoop_lit(tab: BrowserTab) -> Bool {
+  [(7.68, -2.2), (6.08, -3.5), (6.88, -4.44)].any(((x, y)) => harbor_color(tab, x, y) == "ffffff")
+}
 
 // At 39% of the speed range, chair 4 would just reach Dolly's mast where it is now. By the time
 // that it gets there, the tide has lifted the mast out of its reach.

@@ -2,7 +2,7 @@
 import math { tau }
 import /site/src/rules/forecast { Chance }
 import /site/src/rules/harbor { Stop, perch }
-import /site/src/rules/reach { arms_length, is_close }
+import /site/src/rules/reach { arms_length }
 import /site/src/rules/ride { Spot, seat }
 import /site/src/rules/shift { Shift }
 import ./camera { project }
@@ -36,14 +36,14 @@ pub fn tray(pen: Pen, shift: Shift, stop: Stop) {
 }
 
 // A hoop encloses just the places that are within reach of the stop. The dot is where a chair would
-// go by at the present speed, so the player's job is to steer the dot into the hoop.
+// go by at the present speed. The hoop lights up if it will be round the dot when the chair arrives.
 pub fn hoop(pen: Pen, shift: Shift, stop: Stop, coming: [Chance]) {
   (tide, speed) = (shift.tide(), shift.motor.speed())
   chance = coming.first_where(it => it.stop == stop) else return
   hue = livery.hue(chance.addressee)
   rim = rim_of(stop, perch(stop, tide))
   dot = project(seat(chance.chair, speed), F64(stop.bearing))
-  is_lined_up = is_close(chance.chair, stop, tide, speed)
+  is_lined_up = chance.suits(speed)
   if is_lined_up {
     pen.faded(0.75).glow(hue, perch_point(shift, stop), 3.6)
     pen.faded(0.4).shape(white, rim)
