@@ -37,9 +37,8 @@ pub fn draw(
   plot = Plot { width: F64(canvas.client_width), height: F64(canvas.client_height) }
   grid(pen, plot, shift.motor.turned)
   streak_zone(pen, plot, shift)
-  for chance in reverse coming {
-    pen.placed((sidestep(chance, coming), 0.0), () => gate(pen, plot, chance, shift.motor.speed()))
-  }
+  columns = plot.columns(coming)
+  for at, chance in reverse coming { gate(pen, plot, chance, columns[at], shift.motor.speed()) }
 
   marker(pen, plot, shift.motor.speed())
   if recent.last() is some(cheer) { flash(pen, plot.y(shift.motor.speed()), cheer, seconds) }
@@ -63,6 +62,11 @@ fn streak_zone(pen: Pen, plot: Plot, shift: Shift) {
   pen.faded(0.16).box(gold, (now_x, 0.0), plot.x(angle) - now_x, plot.height)
 }
 
+// Where the middle of each gate is drawn.
+fn Plot.columns(self, coming: [Chance]) -> List<F64> {
+  coming.map(chance => @x(F64(chance.angle)) + sidestep(chance, coming))
+}
+
 // Gates that would hide each other stand side by side.
 fn sidestep(chance: Chance, coming: [Chance]) -> F64 {
   crowd = coming.filter(other => {
@@ -75,8 +79,8 @@ fn sidestep(chance: Chance, coming: [Chance]) -> F64 {
   (F64(place) - F64(crowd.size - 1) / 2.0) * 18.0
 }
 
-fn gate(pen: Pen, plot: Plot, chance: Chance, speed: Speed) {
-  (x, top) = (plot.x(F64(chance.angle)), plot.y(chance.band.fastest))
+fn gate(pen: Pen, plot: Plot, chance: Chance, x: F64, speed: Speed) {
+  top = plot.y(chance.band.fastest)
   height = plot.y(chance.band.slowest) - top
   hue = livery.hue(chance.addressee)
   if chance.suits(speed) {
