@@ -1,4 +1,5 @@
 import /site/src/rules/motor { degree }
+import /site/src/rules/pilot
 
 const phone = Plot { width: 336.0, height: 200.0 }
 
@@ -11,4 +12,32 @@ fn chance_at(id: Int, degrees: Int, slowest: Speed, fastest: Speed) -> Chance {
 test "a pair of gates doesn't hide the one that comes just after them" {
   coming = [chance_at(0, 0, 300, 485), chance_at(1, 0, 300, 485), chance_at(2, 15, 358, 481)]
   expect phone.columns(coming) == [35.0, 53.0, 71.0]
+}
+
+test "all day, no gate covers another, and one that has room stands just where it's due" {
+  set_time_limit(2m)
+  plot = Plot { ..phone, width: each(280.0, 440.0) }
+  var shift = Shift(each(1, 2, 3))
+  while not shift.is_over() {
+    coming = forecast.chances(shift)
+    columns = plot.columns(coming)
+    for at, chance in coming {
+      (due, slowest, fastest) =
+        (plot.x(F64(chance.angle)), chance.band.slowest, chance.band.fastest)
+      var has_room = true
+      for other_at, other in coming {
+        if other_at == at or other.band.fastest < slowest or fastest < other.band.slowest {
+          continue
+        }
+
+        gap = (columns[at] - columns[other_at]).abs()
+        expect gap > 17.99
+        if gap < 18.01 { has_room = false }
+      }
+
+      if has_room { expect columns[at] == due }
+    }
+
+    _ = shift.advance(200, pilot.should_drive(coming, shift.motor.speed()))
+  }
 }
