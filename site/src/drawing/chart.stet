@@ -17,6 +17,7 @@ const mist = 0xa9bdd6
 // These are in pixels.
 const now_x = 44.0
 const margin = 14.0
+const gate_width = 18.0
 
 type Plot { width: F64, height: F64 }
 
@@ -62,21 +63,29 @@ fn streak_zone(pen: Pen, plot: Plot, shift: Shift) {
   pen.faded(0.16).box(gold, (now_x, 0.0), plot.x(angle) - now_x, plot.height)
 }
 
-// Where the middle of each gate is drawn.
+// Where the middle of each gate is drawn. One that would lie behind a sooner gate waits beside it.
 fn Plot.columns(self, coming: [Chance]) -> List<F64> {
-  coming.map(chance => @x(F64(chance.angle)) + sidestep(chance, coming))
+  var columns = coming.map(chance => @x(F64(chance.angle)) + sidestep(chance, coming))
+  for at, chance in coming {
+    for sooner_at, sooner in coming[..at] {
+      if share_a_speed(sooner, chance) {
+        columns[at] = max(columns[at], columns[sooner_at] + gate_width)
+      }
+    }
+  }
+
+  columns
 }
 
-// Gates that would hide each other stand side by side.
-fn sidestep(chance: Chance, coming: [Chance]) -> F64 {
-  crowd = coming.filter(other => {
-    other.angle == chance.angle
-      and other.band.slowest <= chance.band.fastest
-      and chance.band.slowest <= other.band.fastest
-  })
+fn share_a_speed(one: Chance, other: Chance) -> Bool {
+  one.band.slowest <= other.band.fastest and other.band.slowest <= one.band.fastest
+}
 
+// Gates that come at the same moment, and would hide each other, stand on either side of it.
+fn sidestep(chance: Chance, coming: [Chance]) -> F64 {
+  crowd = coming.filter(other => other.angle == chance.angle and share_a_speed(other, chance))
   place = crowd.find(chance) else 0
-  (F64(place) - F64(crowd.size - 1) / 2.0) * 18.0
+  (F64(place) - F64(crowd.size - 1) / 2.0) * gate_width
 }
 
 fn gate(pen: Pen, plot: Plot, chance: Chance, x: F64, speed: Speed) {
@@ -87,7 +96,7 @@ fn gate(pen: Pen, plot: Plot, chance: Chance, x: F64, speed: Speed) {
     pen.faded(0.4).box(hue, (x - 13.0, top - 4.0), 26.0, height + 8.0, rounding: 10.0)
   }
 
-  pen.box(hue, (x - 9.0, top), 18.0, height, rounding: 6.0)
+  pen.box(hue, (x - gate_width / 2.0, top), gate_width, height, rounding: 6.0)
   if not chance.is_delivery() {
     pen.box(paper, (x - 7.0, top + 2.0), 14.0, max(height - 4.0, 0.0), rounding: 4.0)
   }
