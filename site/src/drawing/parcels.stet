@@ -36,7 +36,8 @@ pub fn tray(pen: Pen, shift: Shift, stop: Stop) {
 }
 
 // A hoop encloses just the places that are within reach of the stop. The dot is where a chair would
-// go by at the present speed. The hoop lights up if it will be round the dot when the chair arrives.
+// go by at the present speed. The hoop lights up if it will be round the dot when the chair
+// arrives.
 pub fn hoop(pen: Pen, shift: Shift, stop: Stop, coming: [Chance]) {
   (tide, speed) = (shift.tide(), shift.motor.speed())
   chance = coming.first_where(it => it.stop == stop) else return

@@ -2,7 +2,7 @@
 import ./harbor { Stop, Tide }
 import ./motor { are_apart }
 import ./post { Parcel, Place, carries_on }
-import ./reach { always_reaches, is_close }
+import ./reach { calls_at, is_close }
 import ./ride { Chair, Speed }
 
 // Each parcel has changed hands if, and only if, one of the passes called for it.
@@ -19,7 +19,7 @@ pub spec fn are_served(
         (after[id].place == :aboard(chair))
           == (passes.has((chair, stop))
             and is_close(chair, stop, tide, speed)
-            and always_reaches(chair, was.to)
+            and calls_at(chair, was.to)
             and has_room(before, chair, stop))
       }
       :aboard(chair) => after[id].place

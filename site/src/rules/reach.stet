@@ -93,6 +93,7 @@ spec fn is_surveyed_up_to(calls: [(Chair, Stop)], row: Int, column: Int) -> Bool
 // The survey is slow, so it's made when the page is built.
 const timetable = Timetable()
 
+// Claims about a whole step call this in place of `always_reaches`, which keeps their proofs quick.
 pub fn calls_at(chair: Chair, stop: Stop) -> Bool {
   claim result == always_reaches(chair, stop)
 

@@ -5,7 +5,7 @@ import ./ledger { is_fair, pays_each_end_once, streak_after }
 import ./motor { Motor, degree, turn_between }
 import ./passes { are_served, serve_next }
 import ./post { Parcel, Pass, Place, Post, carries_on }
-import ./reach { always_reaches, is_close }
+import ./reach { calls_at, is_close }
 import ./ride { Chair, Speed }
 import ./till { Till, delivery_fee, pickup_fee }
 
@@ -190,8 +190,7 @@ fn Shift.exchange(edit self, chair: Chair, stop: Stop, is_delivery: Bool) -> Han
 
   claim if not is_delivery {
     every id, was in old @post.parcels {
-      is_due =
-        is_near and is_empty and was.place == :waiting(stop) and always_reaches(chair, was.to)
+      is_due = is_near and is_empty and was.place == :waiting(stop) and calls_at(chair, was.to)
       @post.parcels[id].place == if is_due { Place.aboard(chair) } else { was.place }
     }
   }
