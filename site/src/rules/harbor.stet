@@ -21,6 +21,9 @@ pub table Stop | title: Str    | is_afloat: Bool | bearing: Int | distance: Int 
 
 // The masthead or rooftop where a stop's parcels are collected and handed over.
 pub fn perch(stop: Stop, tide: Tide) -> Spot {
+  spec is_mast = stop is :albatross | :dolly | :kittiwake | :marigold
+  claim result.out == stop.distance and result.up - stop.height == if is_mast { tide } else { 0 }
+
   Spot { out: stop.distance, up: stop.height + if stop.is_afloat { tide } else { 0 } }
 }
 

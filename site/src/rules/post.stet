@@ -23,7 +23,12 @@ pub type Parcel {
   // Nobody but the addressee ever gets it.
   claim if @place is :delivered(stop) { stop == @to }
 
-pub fn Parcel.is_open(self) -> Bool { @place is not :delivered(_) }
+// The limits on a chair's load and on open jobs both rest on this.
+pub fn Parcel.is_open(self) -> Bool {
+  claim result == (@place is :waiting(_) | :aboard(_))
+
+  @place is not :delivered(_)
+}
 
 // Where the parcel next changes hands.
 pub fn Parcel.next_stop(self) -> Stop {
@@ -69,6 +74,9 @@ pub fn Post.can_offer(self, from: Stop, to: Stop) -> Bool {
 
 // Returns false if the job is refused.
 pub fn Post.offer(edit self, from: Stop, to: Stop, posted_ms: Int) -> Bool {
+  spec is_free = every parcel in old @parcels { parcel.place != :waiting(from) }
+  spec has_carrier = any chair: Chair { can_carry(chair, from, to) }
+  claim result == (from != to and is_free and has_carrier)
   claim result == old @can_offer(from, to)
   claim if result {
     @parcels == old @parcels + [Parcel { from, to, posted_ms, place: :waiting(from) }]

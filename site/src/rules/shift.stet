@@ -106,6 +106,9 @@ pub fn Shift.advance(edit self, ms: Int, is_driving: Bool) -> List<Handover> {
 
 // After hours the ride winds down, and no more parcels change hands.
 pub fn Shift.coast(edit self, ms: Int) {
+  // Before dark, this would carry chairs past their stops unnoticed.
+  require @is_over()
+
   for _ in 0..ms { @motor.run(false) }
 }
 
