@@ -92,16 +92,31 @@ pub fn Shift.advance(edit self, ms: Int, is_driving: Bool) -> List<Handover> {
   claim @ledger == old @ledger + result
   claim every handover in result { old @time_ms < handover.time_ms <= @time_ms }
   claim if ms == 1 and old @time_ms < 180_000 { is_fair_step(old self, self) }
+  claim identical(self, after_steps(old self, @time_ms - old @time_ms, is_driving))
 
   var handovers = List<Handover>()
   for done_ms in 0..min(ms, shift_ms - @time_ms) {
-    invariant if done_ms == 0 { identical(self, old self) }
+    invariant identical(self, after_steps(old self, done_ms, is_driving))
     invariant if done_ms == 1 { is_fair_step(old self, self) }
 
     handovers.append(@step(is_driving))
   }
 
   handovers
+}
+
+spec fn after_steps(shift: Shift, count: Int, is_driving: Bool) -> Shift {
+  if count <= 0 {
+    shift
+  } else {
+    after_step(after_steps(shift, count - 1, is_driving), is_driving)
+  }
+}
+
+// A claim can't call `step` itself, since that edits its shift.
+fn after_step(take shift: Shift, is_driving: Bool) -> Shift {
+  if not shift.is_over() { _ = shift.step(is_driving) }
+  shift
 }
 
 // After hours the ride winds down, and no more parcels change hands.
