@@ -8,6 +8,13 @@ A one-button game in a web page. A fairground swing ride carries a harbor's mail
 
 It's written in Stet, whose pages are experimental. It has only been tried in Chromium.
 
+## Questions for the owner
+
+1. **Should a chair grab a parcel that it may not be able to deliver?** The brief says that chairs grab when they pass close enough. Here an empty chair flies past unless it can reach the addressee at every tide. If chairs grab everything, four to six of the six end the day stuck with a parcel. A middle way is to let them grab what they could deliver at some tides.
+2. **Should jobs stop coming before dark?** The last can come with two seconds to go, which is seldom enough to deliver it, though its pickup still pays.
+3. **Should a day outlast a reload?** Only a finished day's coins are saved, so a reload or "Start over" drops the day so far.
+4. **Should a press be timed more finely than a frame?** The page reads the button once a frame, so a tap that begins and ends between two frames is missed. It could go by each event's own time.
+
 ## How to play
 
 - **Hold** Space or ↑, or press on the harbor, the chart or the red button, and the chairs fly out and up. Let go, and they sink. P pauses, and M mutes.
@@ -22,17 +29,18 @@ The browser remembers your best day, and whether the sound is off.
 
 ### Proved
 
-The brief's rules, in [post.stet](site/src/rules/post.stet) and [reach.stet](site/src/rules/reach.stet):
+The brief's rules, in [post.stet](site/src/rules/post.stet), [reach.stet](site/src/rules/reach.stet) and [harbor.stet](site/src/rules/harbor.stet):
 
 - **A chair carries at most one parcel, and gives it only to its addressee.**
 - **Every parcel is in exactly one place:** with its sender, on a chair or with its addressee.
-- **A job is offered only if a single chair can reach both ends** within the ride's speed range, at every height of the tide.
+- **A job is offered only if a single chair can reach both ends** within the ride's speed range, at every height of the tide. No such job between two stops is refused, unless its sender already has a parcel waiting.
 - No parcel is ever on a chair that can't reach its addressee.
+- The tide moves every mast by its own height, and no roof.
 
 The day, in [shift.stet](site/src/rules/shift.stet), [passes.stet](site/src/rules/passes.stet) and [motor.stet](site/src/rules/motor.stet):
 
 - No parcel is lost or readdressed, goes back a stage, or moves from one chair to another.
-- The day goes by in steps of a millisecond, and the ride turns in each. Every chair that goes by a stop in a step is noticed, and is judged by that step's tide and speed.
+- The day goes by in steps of a millisecond, and the ride turns in each. A frame of any length is just that many steps. Every chair that goes by a stop in a step is noticed, and is judged by that step's tide and speed.
 - A chair that passes its parcel's addressee hands it over if, and only if, it's close enough. One that passes a waiting parcel grabs it if, and only if, it's close enough, has room and can reach the addressee at every tide. Nothing else moves a parcel in a step.
 - At most two jobs are open at dawn, one more for every 15 seconds, and never more than seven. Each is posted before the day ends.
 - The day's clock goes on by just the time that it's given, and stops at three minutes. After that, nothing is offered, changes hands or is paid for.
@@ -46,7 +54,6 @@ The pay, in [shift.stet](site/src/rules/shift.stet), [ledger.stet](site/src/rule
 ### Where the proofs stop
 
 - "Reach" and "close enough" mean within 1.6 m as the chair goes by. The proofs take as given where a chair flies at each speed, where the stops are, what the tide is at each moment, and how the motor's speed follows the button.
-- The rule for judging a pass is proved of every step, and so of a frame of one millisecond. That a longer frame is just that many steps is tested.
 - The limit on jobs is only proved as a limit. That jobs do come, when they come, and that any fair one may be offered are tested.
 - The proofs are about calls that return, so they don't rule out a panic. They end at the rules, and say nothing of what the page passes in or draws.
 
@@ -54,16 +61,18 @@ The pay, in [shift.stet](site/src/rules/shift.stet), [ledger.stet](site/src/rule
 
 All that the proofs take as given is tested, and so are the chart's forecast, the ranks, the saved best, the controls and the figures on the page. So are these:
 
-- The same presses at the same moments play exactly the same game, however the day is cut into frames. The page hears a press between frames, so a slow screen still answers a little later.
+- Given the same presses at the same moments, the rules play exactly the same game, however the day is cut into frames. The page rounds each press to whole frames, so two screens can still differ a little.
+- No gate covers another, and a mast's hoop lights up when the board's advice for its parcel is "Steady", if only one chair is coming for it.
+- Space presses no button if it's still held when play stops, or is tapped just after dark.
 - The page's clock keeps time at 60 and 144 frames a second, and a stall costs at most a quarter of a second.
 - The game pauses, and lets go of the motor, when you leave its tab or its window.
-- The motor is held only during play, and the ride coasts only after dark. These two are checked after every event of every page test.
+- The motor is held only during play, and the results come only after dark. These two are checked after every event of every page test.
 
 Tests read back a few pixels of the parcels, hoops, masts, both kinds of gate and the streak zone, and read the pay that's written at a handover. The rest of the picture was checked by eye, and nothing checks how the music sounds.
 
 ### Checked as it runs
 
-The forecast panics if a parcel's chair has no speed that reaches its addressee, which the rules above should make impossible.
+The forecast panics if a parcel's chair has no speed that reaches its addressee, which the rules above should make impossible. The ride panics if it's told to coast before dark.
 
 ## Where the brief was silent
 
