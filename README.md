@@ -35,7 +35,7 @@ The brief's rules, in [post.stet](site/src/rules/post.stet), [reach.stet](site/s
 - **Every parcel is in exactly one place:** with its sender, on a chair or with its addressee.
 - **A job is offered only if a single chair can reach both ends** within the ride's speed range, at every height of the tide. No such job between two stops is refused, unless its sender already has a parcel waiting.
 - No parcel is ever on a chair that can't reach its addressee.
-- The tide moves every mast by its own height, and no roof.
+- Every mast rises and falls by just as much as the tide does, and no roof moves.
 
 The day, in [shift.stet](site/src/rules/shift.stet), [passes.stet](site/src/rules/passes.stet) and [motor.stet](site/src/rules/motor.stet):
 
@@ -62,7 +62,7 @@ The pay, in [shift.stet](site/src/rules/shift.stet), [ledger.stet](site/src/rule
 All that the proofs take as given is tested, and so are the chart's forecast, the ranks, the saved best, the controls and the figures on the page. So are these:
 
 - Given the same presses at the same moments, the rules play exactly the same game, however the day is cut into frames. The page rounds each press to whole frames, so two screens can still differ a little.
-- No gate covers another, and a mast's hoop lights up when the board's advice for its parcel is "Steady", if only one chair is coming for it.
+- No gate covers another, and a mast's hoop allows for the tide as the board does.
 - Space presses no button if it's still held when play stops, or is tapped just after dark.
 - The page's clock keeps time at 60 and 144 frames a second, and a stall costs at most a quarter of a second.
 - The game pauses, and lets go of the motor, when you leave its tab or its window.
