@@ -1,6 +1,6 @@
 # Swing Chair Delivery
 
-A one-button game in a web page. A fairground swing ride carries a harbor's mail, and you run its motor for one three-minute day, from dawn to the fireworks.
+A one-button game in a web page. A fairground swing ride carries a harbor's mail, and you run its motor through a working week. Each day lasts three minutes, from dawn to the fireworks.
 
     stet run --watch    # serves the page, and prints its address
     stet test           # the page's tests need Chromium
@@ -8,22 +8,27 @@ A one-button game in a web page. A fairground swing ride carries a harbor's mail
 
 It's written in Stet, whose pages are experimental. It has only been tried in Chromium.
 
-## Questions for the owner
-
-1. **Should a chair grab a parcel that it may not be able to deliver?** The brief says that chairs grab when they pass close enough. Here an empty chair flies past unless it can reach the addressee at every tide. If chairs grab everything, four to six of the six end the day stuck with a parcel. A middle way is to let them grab what they could deliver at some tides.
-2. **Should jobs stop coming before dark?** The last can come with two seconds to go, which is seldom enough to deliver it, though its pickup still pays.
-3. **Should a day outlast a reload?** Only a finished day's coins are saved, so a reload or "Start over" drops the day so far.
-4. **Should a press be timed more finely than a frame?** The page reads the button once a frame, so a tap that begins and ends between two frames is missed. It could go by each event's own time.
-
 ## How to play
 
 - **Hold** Space or ↑, or press on the harbor, the chart or the red button, and the chairs fly out and up. Let go, and they sink. P pauses, and M mutes.
 - **Steer the gold dot through the chart's gates.** Each gate is a chair meeting a masthead or a rooftop, and spans the speeds that bring it close enough. In the harbor, a hoop lights up when its next chair is on course. A parcel has its addressee's color and initial.
 - A pickup pays 2 coins. A delivery pays 20, less one for every three seconds since it was posted, and never less than 10.
 - A handover within two seconds of the last adds to a **streak**, which multiplies the pay by up to five.
-- The tide moves the four masts a meter up and down, twice a day. The four roofs stay put.
+- An **express** parcel's fee is 50 if it's delivered within 15 seconds of posting, and a plain parcel's after that.
+- A **crate**'s fee is twice a plain parcel's. Its chair flies 1.2 m lower until it hands it over. A pickup is always judged by where the empty chair flies.
+- The tide moves the four masts up and down, twice a day. The four roofs stay put. While only the tide keeps a parcel from its next handover, the board says "Wait for tide".
 
-The browser remembers your best day, and whether the sound is off.
+| Day | Tide | Most open jobs | Every third job |
+|-|-|-|-|
+| Monday | none | 5 | plain |
+| Tuesday | ±1 m | 7 | plain |
+| Wednesday | ±1 m | 7 | express |
+| Thursday | ±1 m | 7 | crate |
+| Friday | ±2 m | 7 | express and crate in turn |
+
+Monday and Tuesday are always open. Each later day opens once the day before has been finished with 400 coins. The browser remembers each day's best, and whether the sound is off. A best from before there was a week is Tuesday's. A reload or "Start over" drops an unfinished day.
+
+"Ordinary tides" are all those from −1 m to +1 m, whatever the day. A job is posted only if one chair reaches the sender empty and the addressee loaded, both at all ordinary tides and at that moment's tide. If no job of the kind that's due qualifies, none comes then. An empty chair grabs a close parcel just when, loaded with it, it reaches the addressee at all ordinary tides.
 
 ## The rules that it keeps
 
@@ -76,9 +81,9 @@ The forecast panics if a parcel's chair has no speed that reaches its addressee,
 
 ## Where the brief was silent
 
-- An empty chair flies past a parcel unless it can reach the addressee at every tide, since it could be stuck with it. The chart only shows the chairs that will take one.
+- The chart only shows the chairs that will take a parcel.
 - A chair can hand over one parcel and grab another in the same pass.
-- Jobs never expire. Two are open at dawn, and there's room for one more every 15 seconds, up to seven. If there's room, one comes every two seconds, with at most one waiting at each stop.
+- Jobs never expire. Two are open at dawn, and there's room for one more every 15 seconds, up to the day's limit. If there's room, one comes every two seconds until dark, with at most one waiting at each stop.
 - Chairs don't collide with anything, and the ride never quite stops.
 - The game pauses when you leave its window. On a tall or a short screen, the board of jobs is left out to make room for the chart.
 
