@@ -37,7 +37,7 @@ pub live coming: List<forecast.Chance> = if @today.is_over() {
   forecast.chances(@today)
 }
 
-fn new_shift() -> Shift { Shift(Random.below(1 << 30)) }
+fn new_shift() -> Shift { Shift(:tuesday, Random.below(1 << 30)) }
 
 // A release may never be heard once the screen has changed, so each change lets go of the motor.
 fn enter(next: Phase) {

@@ -17,7 +17,7 @@ test "a pair of gates doesn't hide the one that comes just after them" {
 test "all day, no gate covers another, and one that has room stands just where it's due" {
   set_time_limit(2m)
   plot = Plot { ..phone, width: each(280.0, 440.0) }
-  var shift = Shift(each(1, 2, 3))
+  var shift = Shift(:tuesday, each(1, 2, 3))
   while not shift.is_over() {
     coming = forecast.chances(shift)
     columns = plot.columns(coming)

@@ -51,7 +51,7 @@ fn next_chance(shift: Shift, id: Int, chair: Chair) -> Chance? {
   stop = parcel.next_stop()
   angle = shift.motor.angle_until(chair, stop)
   wait_ms = (F64(angle) / shift.motor.turn_rate()).to_int_clamped()
-  band = try reach.band(chair, stop, tide_at(shift.time_ms + wait_ms))
+  band = try reach.band(chair, stop, tide_at(shift.day, shift.time_ms + wait_ms))
   Chance { id, addressee: parcel.to, chair, stop, angle, wait_ms, band }
 }
 

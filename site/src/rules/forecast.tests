@@ -1,7 +1,7 @@
 import ./pilot
 
 test "at dawn, each chair that could carry an opening job has a chance at it" {
-  coming = chances(Shift(1))
+  coming = chances(Shift(:tuesday, 1))
   expect coming.map(it => (it.id, it.chair.number, it.angle / 1_000_000))
     == [(0, 4, 55), (1, 3, 105), (1, 2, 225), (0, 5, 295)]
   expect [0, 200, 600].map(speed => advise(coming, 0, speed)) == [:faster, :steady, :slower]
@@ -10,7 +10,7 @@ test "at dawn, each chair that could carry an opening job has a chance at it" {
 
 test "all day, parcels change hands when the forecast said that they would, and only then" {
   set_time_limit(120s)
-  var shift = Shift(each(1, 2)), pay = 0
+  var shift = Shift(:tuesday, each(1, 2)), pay = 0
   while not shift.is_over() {
     (coming, before) = (chances(shift), shift.motor)
     handovers = shift.advance(100, pilot.should_drive(coming, before.speed()))
@@ -38,7 +38,7 @@ test "all day, parcels change hands when the forecast said that they would, and 
 
 // Chair 4 has 293 degrees to go, which takes 6.26 seconds, and the tide rises from 10 cm to 52.
 test "a mast's gate is set for the tide that the chair will find there" {
-  var shift = Shift(1)
+  var shift = Shift(:tuesday, 1)
   _ = shift.advance(1100, true)
   _ = shift.advance(400, false)
   delivery = chances(shift).first_where(it => it.is_delivery()) else panic("nothing is aboard")
@@ -50,7 +50,7 @@ test "a mast's gate is set for the tide that the chair will find there" {
 // Chair 4 reaches Albatross's mast only when the tide is over a third of the way up.
 test "a chair that needs the tide's help has a gate only while it has that help" {
   (time_ms, numbers) = each((110_000, [4, 5]), (155_000, [5]))
-  var shift = Shift(2)
+  var shift = Shift(:tuesday, 2)
   _ = shift.advance(time_ms, false)
   gates = chances(shift).filter(it => it.stop == :albatross and it.addressee == :lighthouse)
   expect gates.map(it => it.chair.number).sorted() == numbers

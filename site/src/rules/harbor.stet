@@ -1,11 +1,13 @@
 // The boats and buildings round the ride, and the tide that lifts the boats.
 import math { tau }
+import ./day { Day }
 import ./ride { Spot }
 
-pub const high_tide = 100
+pub const highest_tide = 200
+pub const ordinary_high_tide = 100
 pub const tide_period_ms = 90_000
 
-pub type Tide = Int where -high_tide <= it <= high_tide
+pub type Tide = Int where -highest_tide <= it <= highest_tide
 
 // A bearing is in degrees, clockwise from the right. A height is the one at mean tide.
 pub table Stop | title: Str    | is_afloat: Bool | bearing: Int | distance: Int | height: Int {
@@ -27,8 +29,15 @@ pub fn perch(stop: Stop, tide: Tide) -> Spot {
   Spot { out: stop.distance, up: stop.height + if stop.is_afloat { tide } else { 0 } }
 }
 
-pub fn tide_at(time_ms: Int) -> Tide {
-  (F64(high_tide) * tide_phase(time_ms).sin()).round().to_int_clamped(-high_tide, high_tide)
+pub fn tide_at(day: Day, time_ms: Int) -> Tide {
+  claim result.abs() <= match day {
+    :monday => 0
+    :friday => 200
+    else => 100
+  }
+
+  high = day.high_tide
+  (F64(high) * tide_phase(time_ms).sin()).round().to_int_clamped(-high, high)
 }
 
 pub fn is_tide_rising(time_ms: Int) -> Bool { tide_phase(time_ms).cos() > 0.0 }

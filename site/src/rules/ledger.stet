@@ -1,5 +1,6 @@
 // What it means for a day's books to be right. These are only for claims, and share no code or
 // figures with the till, so that a slip there can't hide here.
+import ./day { Day }
 import ./harbor { tide_at }
 import ./post { Parcel }
 import ./reach { is_close }
@@ -23,10 +24,10 @@ pub spec fn pays_each_end_once(ledger: [Handover], parcels: [Parcel]) -> Bool {
 
 // The chair was close to the parcel's own stop, at the tide of that moment, and the pay was the fee
 // times the streak.
-pub spec fn is_fair(entry: Handover, parcel: Parcel) -> Bool {
+pub spec fn is_fair(entry: Handover, parcel: Parcel, day: Day) -> Bool {
   fee = if entry.is_delivery { max(20 - (entry.time_ms - parcel.posted_ms) / 3000, 10) } else { 2 }
   entry.stop == (if entry.is_delivery { parcel.to } else { parcel.from })
-    and is_close(entry.chair, entry.stop, tide_at(entry.time_ms), entry.speed)
+    and is_close(entry.chair, entry.stop, tide_at(day, entry.time_ms), entry.speed)
     and 1 <= entry.streak <= 5
     and entry.pay == fee * entry.streak
 }

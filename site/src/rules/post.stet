@@ -66,25 +66,25 @@ pub fn Post.id_at(self, place: Place) -> Int? {
   @parcels.find_where(parcel => parcel.place == place)
 }
 
-pub fn Post.can_offer(self, from: Stop, to: Stop) -> Bool {
+pub fn Post.can_offer(self, from: Stop, to: Stop, tide: Tide) -> Bool {
   from != to
     and @id_at(:waiting(from)) is none
-    and Chair.all.any(chair => can_carry(chair, from, to))
+    and Chair.all.any(chair => can_carry(chair, from, to, tide))
 }
 
 // Returns false if the job is refused.
-pub fn Post.offer(edit self, from: Stop, to: Stop, posted_ms: Int) -> Bool {
+pub fn Post.offer(edit self, from: Stop, to: Stop, tide: Tide, posted_ms: Int) -> Bool {
   spec is_free = every parcel in old @parcels { parcel.place != :waiting(from) }
-  spec has_carrier = any chair: Chair { can_carry(chair, from, to) }
+  spec has_carrier = any chair: Chair { can_carry(chair, from, to, tide) }
   claim result == (from != to and is_free and has_carrier)
-  claim result == old @can_offer(from, to)
+  claim result == old @can_offer(from, to, tide)
   claim if result {
     @parcels == old @parcels + [Parcel { from, to, posted_ms, place: :waiting(from) }]
   }
 
   claim if not result { identical(self, old self) }
 
-  if not @can_offer(from, to) { return false }
+  if not @can_offer(from, to, tide) { return false }
   @parcels.push(Parcel { from, to, posted_ms, place: :waiting(from) })
   true
 }

@@ -1,5 +1,5 @@
 // Which chairs can reach which stops, and at what speeds.
-import ./harbor { Stop, Tide, high_tide, perch }
+import ./harbor { Stop, Tide, ordinary_high_tide, perch }
 import ./ride { Chair, Speed, Spot, seat, top_speed }
 
 pub const arms_length = 160
@@ -18,12 +18,22 @@ spec fn is_within(distance: Int, one: Spot, other: Spot) -> Bool {
   across * across + up * up <= distance * distance
 }
 
-// A chair has to reach a stop at every tide to count, or a job could be left high and dry.
+// Some speed in the ride's range brings the chair close enough.
+pub fn reaches(chair: Chair, stop: Stop, tide: Tide) -> Bool {
+  claim result == any speed: Speed { is_close(chair, stop, tide, speed) }
+
+  band(chair, stop, tide) is not none
+}
+
+// A chair has to reach a stop at all ordinary tides to count, whatever the day, or a job could be
+// left high and dry.
 pub spec fn always_reaches(chair: Chair, stop: Stop) -> Bool {
   opaque
 
   every tide: Tide {
-    any speed: Speed { is_close(chair, stop, tide, speed) }
+    if -100 <= tide <= 100 {
+      any speed: Speed { is_close(chair, stop, tide, speed) }
+    }
   }
 }
 
@@ -53,7 +63,7 @@ fn survey(chair: Chair, stop: Stop) -> Bool {
 
   // A speed that suits one tide mostly suits the next, which saves a search.
   var speed: Speed = 0
-  for tide in -high_tide..=high_tide {
+  for tide in -ordinary_high_tide..=ordinary_high_tide {
     if is_close(chair, stop, tide, speed) { continue }
     speed = band(chair, stop, tide)?.fastest else return false
   }
@@ -100,8 +110,13 @@ pub fn calls_at(chair: Chair, stop: Stop) -> Bool {
   timetable.calls.has((chair, stop))
 }
 
-pub fn can_carry(chair: Chair, from: Stop, to: Stop) -> Bool {
-  claim result == (always_reaches(chair, from) and always_reaches(chair, to))
+// The chair reaches both ends at all ordinary tides, and at this one too.
+pub fn can_carry(chair: Chair, from: Stop, to: Stop, tide: Tide) -> Bool {
+  spec is_usual = always_reaches(chair, from) and always_reaches(chair, to)
+  claim result == (is_usual and reaches(chair, from, tide) and reaches(chair, to, tide))
 
-  calls_at(chair, from) and calls_at(chair, to)
+  calls_at(chair, from)
+    and calls_at(chair, to)
+    and reaches(chair, from, tide)
+    and reaches(chair, to, tide)
 }

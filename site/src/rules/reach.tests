@@ -6,7 +6,7 @@ fn callers(stop: Stop) -> List<Int> {
 test "a stop is served by just the chairs whose chains are about the right length" {
   stop = each(Stop.all)
   fitting = Chair.all.filter(chair => {
-    [-high_tide, high_tide].all(tide => {
+    [-ordinary_high_tide, ordinary_high_tide].all(tide => {
       spot = perch(stop, tide)
       F64(spot.out - 400).hypot(F64(2000 - spot.up)).is_near(F64(chair.chain), 160.0)
     })
@@ -18,13 +18,13 @@ test "a stop is served by just the chairs whose chains are about the right lengt
 
 test "two stops that are each reached, but by different chairs, have no carrier" {
   expect callers(:kittiwake) == [1, 2] and callers(:albatross) == [5, 6]
-  expect not Chair.all.any(chair => can_carry(chair, :kittiwake, :albatross))
-  expect Chair.all.filter(chair => can_carry(chair, :inn, :lighthouse)) == [:three]
+  expect not Chair.all.any(chair => can_carry(chair, :kittiwake, :albatross, 0))
+  expect Chair.all.filter(chair => can_carry(chair, :inn, :lighthouse, 0)) == [:three]
 }
 
 test "each band is unbroken, wide enough to hold, and clear of both ends of the range" {
   for (chair, stop) in timetable.calls {
-    for tide in -high_tide..=high_tide by 20 {
+    for tide in -ordinary_high_tide..=ordinary_high_tide by 20 {
       Band { slowest, fastest } = band(chair, stop, tide) else panic("out of reach")
       expect fastest - slowest >= 60 and 100 < slowest and fastest < top_speed
       for speed in slowest..=fastest { expect is_close(chair, stop, tide, speed) }
@@ -33,8 +33,20 @@ test "each band is unbroken, wide enough to hold, and clear of both ends of the 
 }
 
 test "a higher tide takes more speed at a mast, and the same at a roof" {
-  at_low = band(:six, :albatross, -high_tide) else panic("out of reach")
-  at_high = band(:six, :albatross, high_tide) else panic("out of reach")
+  at_low = band(:six, :albatross, -ordinary_high_tide) else panic("out of reach")
+  at_high = band(:six, :albatross, ordinary_high_tide) else panic("out of reach")
   expect at_high.slowest > at_low.slowest + 80
-  expect band(:six, :bakery, -high_tide) == band(:six, :bakery, high_tide)
+  expect band(:six, :bakery, -ordinary_high_tide) == band(:six, :bakery, ordinary_high_tide)
+}
+
+fn carriers(from: Stop, to: Stop, tide: Tide) -> List<Int> {
+  Chair.all.filter(chair => can_carry(chair, from, to, tide)).map(chair => chair.number)
+}
+
+// At +2 m chair 4 reaches both Albatross and Dolly, but it misses Albatross at most ordinary tides.
+test "a carrier has to suit the tide of the moment, as well as the ordinary ones" {
+  expect carriers(:bakery, :dolly, 0) == [4, 5] and carriers(:bakery, :dolly, 200) == [4]
+  expect carriers(:albatross, :dolly, 0) == [5] and carriers(:albatross, :dolly, 200) == []
+  expect carriers(:dolly, :albatross, 200) == []
+  expect reaches(:four, :albatross, 200) and reaches(:four, :dolly, 200)
 }

@@ -1,11 +1,12 @@
 // One day's work, from dawn to dark: the clock, the jobs that come in and the chairs that pass.
 import random
+import ./day { Day }
 import ./harbor { Stop, Tide, tide_at }
 import ./ledger { is_fair, pays_each_end_once, streak_after }
 import ./motor { Motor, degree, turn_between }
 import ./passes { are_served, serve_next }
 import ./post { Parcel, Pass, Place, Post, carries_on }
-import ./reach { calls_at, is_close }
+import ./reach { calls_at, can_carry, is_close }
 import ./ride { Chair, Speed }
 import ./till { Till, delivery_fee, pickup_fee }
 
@@ -29,6 +30,7 @@ pub data Handover {
 }
 
 pub type Shift {
+  pub readonly day: Day,
   pub readonly time_ms: Int = 0,
   pub readonly motor: Motor = Motor(),
   pub readonly till: Till = Till(),
@@ -43,9 +45,16 @@ pub type Shift {
   claim every parcel in @post.parcels { parcel.posted_ms < 180_000 }
   // Two jobs may be open at dawn, and one more for every 15 seconds, but never more than seven.
   claim @post.open_count() <= 2 + @time_ms / 15_000 and @post.open_count() <= 7
+  claim if @day == :monday { @post.open_count() <= 5 }
+  // One chair could have carried each job at the very tide at which it was posted.
+  claim every parcel in @post.parcels {
+    any chair: Chair {
+      can_carry(chair, parcel.from, parcel.to, tide_at(@day, parcel.posted_ms))
+    }
+  }
   claim pays_each_end_once(@ledger, @post.parcels)
   claim every entry in @ledger {
-    0 <= entry.id < @post.parcels.size and is_fair(entry, @post.parcels[entry.id])
+    0 <= entry.id < @post.parcels.size and is_fair(entry, @post.parcels[entry.id], @day)
   }
   claim @till.coins == @ledger.sum(entry => entry.pay)
   // A handover within two seconds of the last adds one to the streak, and any other starts afresh.
@@ -60,19 +69,22 @@ pub type Shift {
   claim every method {
     carries_on(old @post.parcels, @post.parcels) and @time_ms >= old @time_ms
   }
+  claim every method { @day == old @day }
   // After hours, nothing is offered, changes hands or is paid for.
   claim every pub method {
     if old @time_ms == 180_000 { identical(@post, old @post) and identical(@till, old @till) }
   }
 
-pub fn Shift.new(seed: Int) -> Shift {
-  var post = Post()
-  for (from, to) in opening_jobs { _ = post.offer(from, to, 0) }
+pub fn Shift.new(day: Day, seed: Int) -> Shift {
+  claim result.day == day
 
-  Shift { post, rng: random.new(seed) }
+  var post = Post()
+  for (from, to) in opening_jobs { _ = post.offer(from, to, tide_at(day, 0), 0) }
+
+  Shift { day, post, rng: random.new(seed) }
 }
 
-pub fn Shift.tide(self) -> Tide { tide_at(@time_ms) }
+pub fn Shift.tide(self) -> Tide { tide_at(@day, @time_ms) }
 pub fn Shift.is_over(self) -> Bool { @time_ms >= shift_ms }
 pub fn Shift.delivered_count(self) -> Int { @post.parcels.count(parcel => not parcel.is_open()) }
 
@@ -129,7 +141,7 @@ pub fn Shift.coast(edit self, ms: Int) {
 
 // The ride has turned a little, and each pass was judged by the tide and the speed of that moment.
 spec fn is_fair_step(was: Shift, now: Shift) -> Bool {
-  (tide, speed) = (tide_at(now.time_ms), now.motor.speed())
+  (tide, speed) = (tide_at(now.day, now.time_ms), now.motor.speed())
   0 < turn_between(was.motor, now.motor) <= degree
     and are_served(
       was.post.parcels,
@@ -227,14 +239,14 @@ fn Shift.exchange(edit self, chair: Chair, stop: Stop, is_delivery: Bool) -> Han
 }
 
 // The harbor gets busier as the day goes on.
-fn job_limit(time_ms: Int) -> Int { min(2 + time_ms / 15_000, 7) }
+fn job_limit(day: Day, time_ms: Int) -> Int { min(2 + time_ms / 15_000, day.most_jobs) }
 
 fn Shift.offer_job(edit self) {
-  if @is_over() or @post.open_count() >= job_limit(@time_ms) { return }
+  if @is_over() or @post.open_count() >= job_limit(@day, @time_ms) { return }
   routes = Stop.all.flat_map(from => {
-    Stop.all.filter(to => @post.can_offer(from, to)).map(to => (from, to))
+    Stop.all.filter(to => @post.can_offer(from, to, @tide())).map(to => (from, to))
   })
 
   (from, to) = @rng.choice(routes) else return
-  _ = @post.offer(from, to, @time_ms)
+  _ = @post.offer(from, to, @tide(), @time_ms)
 }

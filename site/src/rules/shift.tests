@@ -7,7 +7,7 @@ fn Shift.hover(edit self, speed: Int, ms: Int) -> List<Handover> {
 }
 
 test "the first job is picked up low down, and delivered a little higher" {
-  var shift = Shift(1)
+  var shift = Shift(:tuesday, 1)
   [pickup] = shift.hover(200, 9000) else panic("expected one pickup")
   expect (pickup.id, pickup.stop, pickup.is_delivery, pickup.pay) == (0, :bakery, false, 2)
 
@@ -17,7 +17,7 @@ test "the first job is picked up low down, and delivered a little higher" {
 }
 
 test "an idle ride earns nothing, jobs stop piling up at seven, and the day ends on time" {
-  var shift = Shift(1)
+  var shift = Shift(:tuesday, 1)
   expect shift.advance(14_000, false).is_empty() and shift.post.parcels.size == 2
   expect shift.advance(165_999, false).is_empty() and not shift.is_over()
   expect shift.advance(5000, true).is_empty() and shift.is_over()
@@ -25,17 +25,17 @@ test "an idle ride earns nothing, jobs stop piling up at seven, and the day ends
 }
 
 test "a ride that's flat out flies over everything" {
-  var shift = Shift(1)
+  var shift = Shift(:tuesday, 1)
   _ = shift.advance(5000, true)
   expect shift.advance(shift_ms, true).is_empty()
 }
 
 test "a chair can hand over one parcel and leave with another" {
-  var shift = Shift(1)
+  var shift = Shift(:tuesday, 1)
   expect shift.post.grab(Pass { chair: :four, stop: :bakery, tide: 0, speed: 220 }) == 0
   while shift.motor.speed() < 440 { shift.motor.run(true) }
 
-  expect shift.post.offer(:dolly, :lighthouse, 0)
+  expect shift.post.offer(:dolly, :lighthouse, 0, 0)
   expect shift.call_at(:four, :dolly).map(it => (it.id, it.is_delivery, it.pay))
     == [(0, true, 20), (2, false, 4)]
 }
@@ -58,7 +58,7 @@ fn Shift.play(edit self, ms: Int, is_driving: Bool, frames: [Int]) -> List<Hando
 
 // Sweeps the speed up and down, and expects the frames to make no difference to anything.
 fn expect_same_game(seed: Int, presses: Int, frames: [Int]) {
-  var whole = Shift(seed), cut = Shift(seed)
+  var whole = Shift(:tuesday, seed), cut = Shift(:tuesday, seed)
   for press in 0..presses {
     held_ms = if press % 24 < 10 { 500 } else { 250 }
     for (ms, is_driving) in [(held_ms, true), (770 - held_ms, false)] {
@@ -81,7 +81,7 @@ test "uneven frames play the same game too" (frames: Frames) {
 }
 
 test "with no deliveries, a third job comes at 16 seconds and the seventh at 76" {
-  var shift = Shift(each(1..=4))
+  var shift = Shift(:tuesday, each(1..=4))
   _ = shift.advance(shift_ms, false)
   expect shift.post.parcels.map(parcel => parcel.posted_ms)
     == [0, 0, 16_000, 30_000, 46_000, 60_000, 76_000]
@@ -97,7 +97,7 @@ table allowed_jobs(seconds: Int) -> Int {
 }
 
 test "all day, a job comes every two seconds if there's room for it, and at no other time" {
-  var shift = Shift(each(1, 2))
+  var shift = Shift(:tuesday, each(1, 2))
   for seconds in 1..=180 {
     count_before = shift.post.parcels.size
     _ = shift.hover(150 + (seconds % 28 - 14).abs() * 55, 1000)
@@ -111,14 +111,14 @@ test "all day, a job comes every two seconds if there's room for it, and at no o
 }
 
 test "no job is posted as the day ends, though there's room for one" {
-  var shift = Shift(1)
+  var shift = Shift(:tuesday, 1)
   shift.time_ms = 177_999
   _ = shift.advance(5000, false)
   expect shift.post.parcels.map(parcel => parcel.posted_ms) == [0, 0, 178_000]
 }
 
 test "after hours the ride winds down past waiting parcels, and leaves them there" {
-  var shift = Shift(1)
+  var shift = Shift(:tuesday, 1)
   _ = shift.advance(shift_ms, true)
   closed = shift
   expect shift.advance(5000, false).is_empty() and shift.motor == closed.motor
@@ -131,7 +131,7 @@ test "after hours the ride winds down past waiting parcels, and leaves them ther
 test "the third job may be any that one chair could carry" {
   var offered = Set<(Stop, Stop)>()
   for seed in 0..400 {
-    var shift = Shift(seed)
+    var shift = Shift(:tuesday, seed)
     shift.time_ms = 15_999
     _ = shift.advance(1, false)
     offered.add((shift.post.parcels[2].from, shift.post.parcels[2].to))
@@ -139,8 +139,48 @@ test "the third job may be any that one chair could carry" {
 
   for from in Stop.all {
     for to in Stop.all {
-      has_carrier = Chair.all.any(chair => reach.can_carry(chair, from, to))
+      has_carrier = Chair.all.any(chair => reach.can_carry(chair, from, to, 0))
       expect offered.has((from, to)) == (has_carrier and from != to and from is not :bakery | :inn)
     }
   }
+}
+
+// These figures are from the game as it was before it had a week. The last adds up each payment
+// times its moment.
+test "Tuesday offers and pays just what the one-day game did" {
+  (seed, coins, jobs, fingerprint) =
+    each((1, 654, 29, 59_871_162), (2, 712, 34, 80_033_020), (3, 427, 26, 41_213_491))
+  var shift = Shift(:tuesday, seed), handovers = List<Handover>()
+  for seconds in 1..=180 {
+    handovers.append(shift.hover(150 + (seconds % 28 - 14).abs() * 55, 1000))
+  }
+
+  expect shift.till.coins == coins and shift.post.parcels.size == jobs
+  expect handovers.sum(it => it.time_ms * it.pay) == fingerprint
+}
+
+test "an idle Monday has five jobs from 46 seconds until dark, and any other day has seven" {
+  var shift = Shift(each(Day.all), each(1..=4))
+  _ = shift.advance(shift_ms, false)
+  posted = shift.post.parcels.map(parcel => parcel.posted_ms)
+  expect posted[..5] == [0, 0, 16_000, 30_000, 46_000]
+  expect posted.size == if shift.day == :monday { 5 } else { 7 }
+}
+
+// Every route that the next job takes at this moment, on one seed or another, with no job open.
+fn routes_offered(day: Day, time_ms: Int) -> Set<(Stop, Stop)> {
+  var offered = Set<(Stop, Stop)>()
+  for seed in 0..400 {
+    var shift = Shift { day, time_ms: time_ms - 1, post: Post(), rng: random.new(seed) }
+    _ = shift.advance(1, false)
+    offered.add((shift.post.parcels[0].from, shift.post.parcels[0].to))
+  }
+
+  offered
+}
+
+test "Friday's high water holds back a job that no chair could carry just then" {
+  (at_high, at_mean) = (routes_offered(:friday, 22_000), routes_offered(:friday, 44_000))
+  expect at_high.has((:bakery, :dolly)) and not at_high.has((:albatross, :dolly))
+  expect at_mean.has((:albatross, :dolly))
 }
