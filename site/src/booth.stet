@@ -39,7 +39,8 @@ pub view Jobs() {
     <ul>
       for id, parcel in game.today.post.parcels key id {
         if not parcel.is_open() { continue }
-        <Job parcel={parcel} advice={forecast.advise(game.coming, id, game.today.motor.speed())}/>
+        advice = forecast.advise(game.today, game.coming, id, game.today.motor.speed())
+        <Job parcel={parcel} advice={advice}/>
       }
     </ul>
     if game.today.delivered_count() == game.today.post.parcels.size {

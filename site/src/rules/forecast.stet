@@ -23,19 +23,19 @@ pub fn Chance.suits(self, speed: Speed) -> Bool { @band.slowest <= speed <= @ban
 pub fn chances(shift: Shift) -> List<Chance> {
   var found = List<Chance>()
   for id, parcel in shift.post.parcels {
-    match parcel.place {
-      :waiting(_) => {
-        chairs = Chair.all.filter(chair => could_collect(shift.post, chair, parcel))
-        found.append(chairs.filter_map(chair => next_chance(shift, id, chair)))
-      }
-      :aboard(chair) => found.push(
-        next_chance(shift, id, chair) else panic("a parcel's chair always reaches its addressee")
-      )
-      :delivered(_) => continue
-    }
+    found.append(chairs_for(shift.post, parcel).filter_map(chair => next_chance(shift, id, chair)))
   }
 
   found.sorted_by(chance => chance.angle)
+}
+
+// The chairs that would make the parcel's next handover, if they came close enough.
+fn chairs_for(post: Post, parcel: Parcel) -> List<Chair> {
+  match parcel.place {
+    :waiting(_) => Chair.all.filter(chair => could_collect(post, chair, parcel))
+    :aboard(chair) => [chair]
+    :delivered(_) => []
+  }
 }
 
 // A full chair counts too, if it will be emptied at the very stop where the parcel is waiting.
@@ -60,11 +60,24 @@ pub table Advice | label: Str {
   slower         | "Slower"
   steady         | "Steady"
   wait           | "Chairs full"
+  tide           | "Wait for tide"
 }
 
 // What the player should do for one parcel.
-pub fn advise(coming: [Chance], id: Int, speed: Speed) -> Advice {
-  next = coming.first_where(chance => chance.id == id) else return :wait
+pub fn advise(shift: Shift, coming: [Chance], id: Int, speed: Speed) -> Advice {
+  next = coming.first_where(chance => chance.id == id) else {
+    return if would_tide_help(shift, shift.post.parcels[id]) { :tide } else { :wait }
+  }
+
   if coming.any(chance => chance.id == id and chance.suits(speed)) { return :steady }
   if speed < next.band.slowest { :faster } else { :slower }
+}
+
+// Whether a chair that's free for the parcel would reach it at some tide of this day. One that ever
+// does so does at low, mean or high water.
+fn would_tide_help(shift: Shift, parcel: Parcel) -> Bool {
+  high = shift.day.high_tide
+  chairs_for(shift.post, parcel).any(chair => {
+    [-high, 0, high].any(tide => reach.reaches(chair, parcel.next_stop(), tide))
+  })
 }

@@ -1,16 +1,17 @@
+import ./day { Day }
 import ./pilot
 
 test "at dawn, each chair that could carry an opening job has a chance at it" {
-  coming = chances(Shift(:tuesday, 1))
+  shift = Shift(:tuesday, 1)
+  coming = chances(shift)
   expect coming.map(it => (it.id, it.chair.number, it.angle / 1_000_000))
     == [(0, 4, 55), (1, 3, 105), (1, 2, 225), (0, 5, 295)]
-  expect [0, 200, 600].map(speed => advise(coming, 0, speed)) == [:faster, :steady, :slower]
-  expect advise([], 0, 200) == :wait
+  expect [0, 200, 600].map(speed => advise(shift, coming, 0, speed)) == [:faster, :steady, :slower]
 }
 
 test "all day, parcels change hands when the forecast said that they would, and only then" {
   set_time_limit(120s)
-  var shift = Shift(:tuesday, each(1, 2)), pay = 0
+  var shift = Shift(each(Day.all), each(1, 2)), pay = 0
   while not shift.is_over() {
     (coming, before) = (chances(shift), shift.motor)
     handovers = shift.advance(100, pilot.should_drive(coming, before.speed()))
@@ -54,4 +55,69 @@ test "a chair that needs the tide's help has a gate only while it has that help"
   _ = shift.advance(time_ms, false)
   gates = chances(shift).filter(it => it.stop == :albatross and it.addressee == :lighthouse)
   expect gates.map(it => it.chair.number).sorted() == numbers
+}
+
+fn advice_for(shift: Shift, id: Int) -> Advice {
+  advise(shift, chances(shift), id, shift.motor.speed())
+}
+
+fn hover(edit shift: Shift, speed: Int) { _ = shift.advance(20, shift.motor.speed() < speed) }
+
+// Only chair 5 reaches the bakery at 15% of the range, and it can't reach Dolly above +1.34 m.
+test "on Friday a chair waits for the water, with no gate, and delivers once it has fallen" {
+  var shift = Shift(:friday, 1), waits = 0
+  while shift.post.parcels[0].place != :aboard(:five) { hover(edit shift, 150) }
+
+  while shift.post.parcels[0].is_open() {
+    due_ms = shift.time_ms
+      + (F64(shift.motor.angle_until(:five, :dolly)) / shift.motor.turn_rate()).to_int_clamped()
+    is_waiting = advice_for(shift, 0) == :tide
+    expect is_waiting == chances(shift).all(chance => chance.id != 0)
+    if 10_600 <= due_ms <= 34_400 { expect is_waiting }
+    if due_ms < 10_500 or 34_500 < due_ms { expect not is_waiting }
+    if is_waiting { waits += 1 }
+    hover(edit shift, if shift.time_ms < 11_000 { 150 } else { 470 })
+  }
+
+  expect waits > 1000 and 34_400 < shift.time_ms < 45_000
+}
+
+// The board's advice, worked out by trying every tide of the day.
+fn slow_reason(shift: Shift, parcel: Parcel) -> Advice {
+  for chair in Chair.all {
+    load = shift.post.parcels.first_where(it => it.place == :aboard(chair))
+    is_free = reach.calls_at(chair, parcel.to) and (load is none or load?.to == parcel.from)
+    is_its_chair = if parcel.place is :waiting(_) {
+      is_free
+    } else {
+      parcel.place == :aboard(chair)
+    }
+
+    if not is_its_chair { continue }
+    for tide in -shift.day.high_tide..=shift.day.high_tide {
+      if reach.band(chair, parcel.next_stop(), tide) is not none { return :tide }
+    }
+  }
+
+  :wait
+}
+
+test "a parcel with no gate waits for the tide if any tide of the day would do, or else a chair" {
+  set_time_limit(2m)
+  var shift = Shift(each(Day.all), 3), seen = Set<Advice>()
+  while not shift.is_over() {
+    coming = chances(shift)
+    for id, parcel in shift.post.parcels {
+      if not parcel.is_open() or shift.time_ms % 1000 != 0 { continue }
+      if coming.any(chance => chance.id == id) { continue }
+      expect advice_for(shift, id) == slow_reason(shift, parcel)
+      seen.add(advice_for(shift, id))
+    }
+
+    _ = shift.advance(100, pilot.should_drive(coming, shift.motor.speed()))
+  }
+
+  expect seen.has(:wait)
+  if shift.day == :monday { expect not seen.has(:tide) }
+  if shift.day == :friday { expect seen.has(:tide) }
 }
