@@ -2,6 +2,7 @@
 // figures with the till, so that a slip there can't hide here.
 import ./day { Day }
 import ./harbor { tide_at }
+import ./kind { Kind }
 import ./post { Parcel }
 import ./reach { is_close }
 import ./shift { Handover }
@@ -22,10 +23,21 @@ pub spec fn pays_each_end_once(ledger: [Handover], parcels: [Parcel]) -> Bool {
   }
 }
 
+pub spec fn fee_due(kind: Kind, waited_ms: Int) -> Int {
+  plain = max(20 - waited_ms / 3000, 10)
+  if kind == :express and waited_ms <= 15_000 {
+    50
+  } else if kind == :crate {
+    2 * plain
+  } else {
+    plain
+  }
+}
+
 // The chair was close to the parcel's own stop, at the tide of that moment, and the pay was the fee
 // times the streak.
 pub spec fn is_fair(entry: Handover, parcel: Parcel, day: Day) -> Bool {
-  fee = if entry.is_delivery { max(20 - (entry.time_ms - parcel.posted_ms) / 3000, 10) } else { 2 }
+  fee = if entry.is_delivery { fee_due(parcel.kind, entry.time_ms - parcel.posted_ms) } else { 2 }
   entry.stop == (if entry.is_delivery { parcel.to } else { parcel.from })
     and is_close(entry.chair, entry.stop, tide_at(day, entry.time_ms), entry.speed)
     and 1 <= entry.streak <= 5

@@ -1,6 +1,7 @@
 // The parcels, and where each of them is. The brief's three rules are claims on the types here, and
 // no other file can make or move a parcel.
 import ./harbor { Stop, Tide }
+import ./kind { Kind }
 import ./reach { always_reaches, calls_at, can_carry, is_close }
 import ./ride { Chair, Speed }
 
@@ -9,6 +10,7 @@ pub type Place = waiting(Stop) | aboard(Chair) | delivered(Stop)
 // Chairs and stops keep no lists of their own, so a parcel's one `place` is all that says where it
 // is.
 pub type Parcel {
+  pub readonly kind: Kind,
   pub readonly from: Stop,
   pub readonly to: Stop,
   pub readonly posted_ms: Int,
@@ -35,14 +37,15 @@ pub fn Parcel.next_stop(self) -> Stop {
   if @place is :waiting(_) { @from } else { @to }
 }
 
-// Every parcel is still there, with the same sender, addressee and date. None has gone back a
+// Every parcel is still there, with the same kind, sender, addressee and date. None has gone back a
 // stage, or from one chair to another.
 pub spec fn carries_on(before: [Parcel], after: [Parcel]) -> Bool {
   before.size <= after.size and every id in 0..before.size { leads_to(before[id], after[id]) }
 }
 
 spec fn leads_to(was: Parcel, now: Parcel) -> Bool {
-  now.from == was.from
+  now.kind == was.kind
+    and now.from == was.from
     and now.to == was.to
     and now.posted_ms == was.posted_ms
     and (now.place == was.place or was.place is :waiting(_) or now.place is :delivered(_))
@@ -73,19 +76,19 @@ pub fn Post.can_offer(self, from: Stop, to: Stop, tide: Tide) -> Bool {
 }
 
 // Returns false if the job is refused.
-pub fn Post.offer(edit self, from: Stop, to: Stop, tide: Tide, posted_ms: Int) -> Bool {
+pub fn Post.offer(edit self, kind: Kind, from: Stop, to: Stop, tide: Tide, posted_ms: Int) -> Bool {
   spec is_free = every parcel in old @parcels { parcel.place != :waiting(from) }
   spec has_carrier = any chair: Chair { can_carry(chair, from, to, tide) }
   claim result == (from != to and is_free and has_carrier)
   claim result == old @can_offer(from, to, tide)
   claim if result {
-    @parcels == old @parcels + [Parcel { from, to, posted_ms, place: :waiting(from) }]
+    @parcels == old @parcels + [Parcel { kind, from, to, posted_ms, place: :waiting(from) }]
   }
 
   claim if not result { identical(self, old self) }
 
   if not @can_offer(from, to, tide) { return false }
-  @parcels.push(Parcel { from, to, posted_ms, place: :waiting(from) })
+  @parcels.push(Parcel { kind, from, to, posted_ms, place: :waiting(from) })
   true
 }
 
@@ -100,6 +103,7 @@ spec fn has_moved(before: [Parcel], after: [Parcel], id: Int, from: Place, to: P
     and 0 <= id < before.size
     and before[id].place == from
     and after[id].place == to
+    and after[id].kind == before[id].kind
     and after[id].from == before[id].from
     and after[id].to == before[id].to
     and after[id].posted_ms == before[id].posted_ms

@@ -9,7 +9,7 @@ fn places(post: Post) -> List<Place> { post.parcels.map(parcel => parcel.place) 
 
 test "a parcel goes from its sender, by one chair, to its addressee" {
   var post = Post()
-  expect post.offer(:bakery, :dolly, 0, 0)
+  expect post.offer(:plain, :bakery, :dolly, 0, 0)
   expect post.grab(close_pass(:four, :bakery)) == 0
   expect post.grab(close_pass(:five, :bakery)) is none
   expect post.hand_over(close_pass(:four, :lighthouse)) is none
@@ -22,14 +22,15 @@ test "a parcel goes from its sender, by one chair, to its addressee" {
 
 test "a chair that's a hair too slow misses" {
   var post = Post()
-  expect post.offer(:bakery, :dolly, 0, 0)
+  expect post.offer(:plain, :bakery, :dolly, 0, 0)
   pass = close_pass(:four, :bakery)
   expect post.grab(Pass { ..pass, speed: pass.speed - 1 }) is none
 }
 
 test "a full chair leaves a second parcel for an empty one" {
   var post = Post()
-  expect post.offer(:bakery, :lighthouse, 0, 0) and post.offer(:dolly, :lighthouse, 0, 0)
+  expect post.offer(:plain, :bakery, :lighthouse, 0, 0)
+    and post.offer(:plain, :dolly, :lighthouse, 0, 0)
   expect post.grab(close_pass(:four, :bakery)) == 0
   expect post.grab(close_pass(:four, :dolly)) is none
   expect post.grab(close_pass(:five, :dolly)) == 1
@@ -38,7 +39,7 @@ test "a full chair leaves a second parcel for an empty one" {
 
 test "a chair leaves a parcel that it couldn't deliver" {
   var post = Post()
-  expect post.offer(:inn, :lighthouse, 0, 0)
+  expect post.offer(:plain, :inn, :lighthouse, 0, 0)
   expect post.grab(close_pass(:one, :inn)) is none
   expect post.grab(close_pass(:three, :inn)) == 0
 }
@@ -46,7 +47,7 @@ test "a chair leaves a parcel that it couldn't deliver" {
 // Chair 4 reaches the bakery at any time, and Albatross's mast only when the tide is high.
 test "a chair grabs a parcel that the tide has lifted within its reach" {
   var post = Post()
-  expect post.offer(:albatross, :bakery, 0, 0)
+  expect post.offer(:plain, :albatross, :bakery, 0, 0)
   speed = band(:four, :albatross, 100)?.slowest else panic("out of reach")
   expect post.grab(Pass { chair: :four, stop: :albatross, tide: 0, speed }) is none
   expect post.grab(Pass { chair: :four, stop: :albatross, tide: 100, speed }) == 0
@@ -55,7 +56,9 @@ test "a chair grabs a parcel that the tide has lifted within its reach" {
 
 test "no job is offered that needs two chairs, goes nowhere or starts at a busy stop" {
   var post = Post()
-  expect not post.offer(:kittiwake, :albatross, 0, 0) and not post.offer(:inn, :inn, 0, 0)
-  expect post.offer(:inn, :marigold, 0, 0) and not post.offer(:inn, :kittiwake, 0, 0)
+  expect not post.offer(:plain, :kittiwake, :albatross, 0, 0)
+    and not post.offer(:plain, :inn, :inn, 0, 0)
+  expect post.offer(:plain, :inn, :marigold, 0, 0)
+    and not post.offer(:plain, :inn, :kittiwake, 0, 0)
   expect places(post) == [:waiting(:inn)]
 }

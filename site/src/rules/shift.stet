@@ -2,13 +2,14 @@
 import random
 import ./day { Day }
 import ./harbor { Stop, Tide, tide_at }
-import ./ledger { is_fair, pays_each_end_once, streak_after }
+import ./kind { Kind }
+import ./ledger { fee_due, is_fair, pays_each_end_once, streak_after }
 import ./motor { Motor, degree, turn_between }
 import ./passes { are_served, serve_next }
 import ./post { Parcel, Pass, Place, Post, carries_on }
 import ./reach { calls_at, can_carry, is_close }
 import ./ride { Chair, Speed }
-import ./till { Till, delivery_fee, pickup_fee }
+import ./till { Till, delivery_fee, express_ms, pickup_fee }
 
 pub const shift_ms = 180_000
 
@@ -46,6 +47,7 @@ pub type Shift {
   // Two jobs may be open at dawn, and one more for every 15 seconds, but never more than seven.
   claim @post.open_count() <= 2 + @time_ms / 15_000 and @post.open_count() <= 7
   claim if @day == :monday { @post.open_count() <= 5 }
+  claim every id, parcel in @post.parcels { is_kind_due(@day, id + 1, parcel.kind) }
   // One chair could have carried each job at the very tide at which it was posted.
   claim every parcel in @post.parcels {
     any chair: Chair {
@@ -75,11 +77,18 @@ pub type Shift {
     if old @time_ms == 180_000 { identical(@post, old @post) and identical(@till, old @till) }
   }
 
+// Every third job is of the day's own kind, and Friday's take turns, express first.
+spec fn is_kind_due(day: Day, number: Int, kind: Kind) -> Bool {
+  is_express = (day == :wednesday and number % 3 == 0) or (day == :friday and number % 6 == 3)
+  is_crate = (day == :thursday and number % 3 == 0) or (day == :friday and number % 6 == 0)
+  (kind == :express) == is_express and (kind == :crate) == is_crate
+}
+
 pub fn Shift.new(day: Day, seed: Int) -> Shift {
   claim result.day == day
 
   var post = Post()
-  for (from, to) in opening_jobs { _ = post.offer(from, to, tide_at(day, 0), 0) }
+  for (from, to) in opening_jobs { _ = post.offer(:plain, from, to, tide_at(day, 0), 0) }
 
   Shift { day, post, rng: random.new(seed) }
 }
@@ -91,10 +100,21 @@ pub fn Shift.delivered_count(self) -> Int { @post.parcels.count(parcel => not pa
 // What delivering the parcel now would pay, before any streak.
 pub fn Shift.fee_for(self, parcel: Parcel) -> Int {
   claim if parcel.posted_ms <= @time_ms {
-    result == max(20 - (@time_ms - parcel.posted_ms) / 3000, 10)
+    result == fee_due(parcel.kind, @time_ms - parcel.posted_ms)
   }
 
-  delivery_fee(@time_ms - parcel.posted_ms)
+  delivery_fee(parcel.kind, @time_ms - parcel.posted_ms)
+}
+
+// How long an open parcel has left to earn the express fee, rounded up, if it still can.
+pub fn Shift.express_seconds_left(self, parcel: Parcel) -> Int? {
+  claim if parcel.is_open() and parcel.posted_ms <= @time_ms < 180_000 {
+    (result is not none) == (@fee_for(parcel) == 50)
+  }
+
+  left_ms = parcel.posted_ms + express_ms - @time_ms
+  if parcel.kind != :express or not parcel.is_open() or left_ms < 0 or @is_over() { return none }
+  left_ms.ceil_div(1000)
 }
 
 // Every frame is cut into steps of one millisecond, so that all screens play exactly the same game.
@@ -228,7 +248,8 @@ fn Shift.exchange(edit self, chair: Chair, stop: Stop, is_delivery: Bool) -> Han
   (time_ms, speed) = (@time_ms, @motor.speed())
   pass = Pass { chair, stop, tide: @tide(), speed }
   id = try if is_delivery { @post.hand_over(pass) } else { @post.grab(pass) }
-  fee = if is_delivery { delivery_fee(time_ms - @post.parcels[id].posted_ms) } else { pickup_fee }
+  (kind, waited_ms) = (@post.parcels[id].kind, time_ms - @post.parcels[id].posted_ms)
+  fee = if is_delivery { delivery_fee(kind, waited_ms) } else { pickup_fee }
   prove @till.streak_at(time_ms) == streak_after(@ledger, @ledger.size, time_ms)
   pay = @till.ring_up(fee, time_ms)
   streak = @till.streak_at(time_ms)
@@ -243,10 +264,11 @@ fn job_limit(day: Day, time_ms: Int) -> Int { min(2 + time_ms / 15_000, day.most
 
 fn Shift.offer_job(edit self) {
   if @is_over() or @post.open_count() >= job_limit(@day, @time_ms) { return }
+  kind = @day.kind_of_job(@post.parcels.size + 1)
   routes = Stop.all.flat_map(from => {
     Stop.all.filter(to => @post.can_offer(from, to, @tide())).map(to => (from, to))
   })
 
   (from, to) = @rng.choice(routes) else return
-  _ = @post.offer(from, to, @tide(), @time_ms)
+  _ = @post.offer(kind, from, to, @tide(), @time_ms)
 }

@@ -35,7 +35,7 @@ test "a chair can hand over one parcel and leave with another" {
   expect shift.post.grab(Pass { chair: :four, stop: :bakery, tide: 0, speed: 220 }) == 0
   while shift.motor.speed() < 440 { shift.motor.run(true) }
 
-  expect shift.post.offer(:dolly, :lighthouse, 0, 0)
+  expect shift.post.offer(:plain, :dolly, :lighthouse, 0, 0)
   expect shift.call_at(:four, :dolly).map(it => (it.id, it.is_delivery, it.pay))
     == [(0, true, 20), (2, false, 4)]
 }
@@ -183,4 +183,60 @@ test "Friday's high water holds back a job that no chair could carry just then" 
   (at_high, at_mean) = (routes_offered(:friday, 22_000), routes_offered(:friday, 44_000))
   expect at_high.has((:bakery, :dolly)) and not at_high.has((:albatross, :dolly))
   expect at_mean.has((:albatross, :dolly))
+}
+
+table first_kinds(day: Day) -> Str {
+  :monday or :tuesday => "ppppppppppppppppp"
+  :wednesday          => "ppeppeppeppeppepp"
+  :thursday           => "ppcppcppcppcppcpp"
+  :friday             => "ppeppcppeppcppepp"
+}
+
+test "every third job is of the day's own kind, counting the opening two" {
+  var shift = Shift(each(Day.all), 1)
+  for seconds in 1..=180 { _ = shift.hover(150 + (seconds % 28 - 14).abs() * 55, 1000) }
+
+  kinds = shift.post.parcels[..17].map(parcel => parcel.kind.name.first_bytes(1))
+  expect kinds.join("") == first_kinds(shift.day)
+}
+
+// A Monday with no jobs, on which the ride has just come up to this speed.
+fn shift_at(speed: Speed) -> Shift {
+  var shift = Shift { day: :monday, post: Post(), rng: random.new(1) }
+  while shift.motor.speed() < speed { shift.motor.run(true) }
+
+  shift
+}
+
+// Posts a parcel at 30 seconds, and has chair 4 grab it.
+fn Shift.load_chair_four(edit self, kind: Kind, to: Stop) {
+  id = @post.parcels.size
+  expect @post.offer(kind, :bakery, to, 0, 30_000)
+  expect @post.grab(Pass { chair: :four, stop: :bakery, tide: 0, speed: 220 }) == id
+}
+
+test "a delivery pays by its parcel's kind, its wait and the streak" {
+  (kind, time_ms, streak, pay) = each(
+    (Kind.express, 45_000, 3, 150),
+    (Kind.express, 45_001, 3, 45),
+    (Kind.crate, 37_000, 1, 36),
+    (Kind.crate, 70_000, 1, 20),
+  )
+  var shift = shift_at(450)
+  shift.time_ms = time_ms
+  shift.load_chair_four(kind, :dolly)
+  for _ in 1..streak { _ = shift.till.ring_up(2, time_ms) }
+
+  expect shift.call_at(:four, :dolly).map(it => it.pay) == [pay]
+}
+
+test "an express parcel's seconds count down for as long as it would pay 50" {
+  var shift = shift_at(0), left = List<Int?>()
+  shift.load_chair_four(:express, :dolly)
+  for time_ms in [30_000, 30_999, 31_000, 44_999, 45_000, 45_001] {
+    shift.time_ms = time_ms
+    left.push(shift.express_seconds_left(shift.post.parcels[0]))
+  }
+
+  expect left == [15, 15, 14, 1, 0, none]
 }

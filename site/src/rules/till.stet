@@ -1,16 +1,37 @@
 // What the work pays. The claims give their figures as README.md does, and not by these names, so
 // that a slip in a constant breaks them.
+import ./kind { Kind }
 
 pub const streak_gap_ms = 2000
 pub const longest_streak = 5
 pub const pickup_fee = 2
+pub const express_ms = 15_000
 
+const express_fee = 50
 const fare = 10
 const full_tip = 10
 const ms_per_lost_coin = 3000
 
-// A delivery pays a fare, and a tip that shrinks while the addressee waits.
-pub fn delivery_fee(waited_ms: Int) -> Int {
+pub fn delivery_fee(kind: Kind, waited_ms: Int) -> Int {
+  spec plain = max(20 - waited_ms / 3000, 10)
+  claim 10 <= result <= 50
+  claim if waited_ms >= 0 {
+    result == match kind {
+      :plain => plain
+      :express => if waited_ms <= 15_000 { 50 } else { plain }
+      :crate => 2 * plain
+    }
+  }
+
+  match kind {
+    :express if waited_ms <= express_ms => express_fee
+    :crate => 2 * plain_fee(waited_ms)
+    else => plain_fee(waited_ms)
+  }
+}
+
+// A plain parcel pays a fare, and a tip that shrinks while the addressee waits.
+fn plain_fee(waited_ms: Int) -> Int {
   claim 10 <= result <= 20
   claim if waited_ms >= 0 { result == max(20 - waited_ms / 3000, 10) }
 

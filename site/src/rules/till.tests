@@ -1,4 +1,8 @@
-expect [0, 2999, 3000, 29_999, 30_000, 170_000].map(delivery_fee) == [20, 20, 19, 11, 10, 10]
+fn fees(kind: Kind, waits_ms: [Int]) -> List<Int> { waits_ms.map(ms => delivery_fee(kind, ms)) }
+
+expect fees(:plain, [0, 2999, 3000, 29_999, 30_000, 170_000]) == [20, 20, 19, 11, 10, 10]
+expect fees(:express, [0, 15_000, 15_001, 40_000]) == [50, 50, 15, 10]
+expect fees(:crate, [0, 7000, 40_000]) == [40, 36, 20]
 
 test "a streak grows with each quick handover, up to five, and ends after a gap" {
   var till = Till(), pay = List<Int>()

@@ -1,0 +1,7 @@
+// The three kinds of parcel.
+
+pub table Kind | title: Str {
+  plain        | "Plain"
+  express      | "Express"
+  crate        | "Crate"
+}
