@@ -128,6 +128,7 @@ test "a delivery and a pickup in the same pass both show" {
   band = reach.Band { slowest: 200, fastest: 300 }
   drop = Chance {
     id: 0,
+    kind: :plain,
     addressee: :bakery,
     chair: :four,
     stop: :bakery,

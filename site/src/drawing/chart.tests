@@ -5,7 +5,16 @@ const phone = Plot { width: 336.0, height: 200.0 }
 
 fn chance_at(id: Int, degrees: Int, slowest: Speed, fastest: Speed) -> Chance {
   band = reach.Band { slowest, fastest }
-  Chance { id, addressee: :inn, chair: :two, stop: :inn, angle: degrees * degree, wait_ms: 0, band }
+  Chance {
+    id,
+    kind: :plain,
+    addressee: :inn,
+    chair: :two,
+    stop: :inn,
+    angle: degrees * degree,
+    wait_ms: 0,
+    band,
+  }
 }
 
 // Chair 2 swaps parcels at the inn, and chair 5 comes to Dolly 15 degrees later.

@@ -3,7 +3,7 @@ import math { tau }
 import /site/src/rules/forecast { Chance }
 import /site/src/rules/harbor { Stop, perch }
 import /site/src/rules/reach { arms_length }
-import /site/src/rules/ride { Spot, seat }
+import /site/src/rules/ride { Spot, flight }
 import /site/src/rules/shift { Shift }
 import ./camera { project }
 import ./color { cream, ink, shaded, timber, white }
@@ -43,8 +43,10 @@ pub fn hoop(pen: Pen, shift: Shift, stop: Stop, coming: [Chance]) {
   chance = coming.first_where(it => it.stop == stop) else return
   hue = livery.hue(chance.addressee)
   rim = rim_of(stop, perch(stop, tide))
-  dot = project(seat(chance.chair, speed), F64(stop.bearing))
-  is_lined_up = chance.suits(speed)
+  dot = project(flight(chance.chair, shift.post.load_on(chance.chair), speed), F64(stop.bearing))
+
+  // A chair may be on course to hand over a crate, though not to grab what's waiting there.
+  is_lined_up = coming.any(it => it.stop == stop and it.chair == chance.chair and it.suits(speed))
   if is_lined_up {
     pen.faded(0.75).glow(hue, perch_point(shift, stop), 3.6)
     pen.faded(0.4).shape(white, rim)

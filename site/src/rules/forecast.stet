@@ -1,5 +1,6 @@
 // Looks one turn ahead, for the chances that each parcel has to change hands.
-import ./harbor { Stop, tide_at }
+import ./harbor { Stop, Tide, tide_at }
+import ./kind { Kind }
 import ./post { Parcel, Post }
 import ./reach { Band }
 import ./ride { Chair, Speed }
@@ -8,6 +9,7 @@ import ./shift { Shift }
 // A chair will pass a stop after the ride turns by `angle`, and will serve it at a speed in `band`.
 pub data Chance {
   id: Int,
+  kind: Kind,
   addressee: Stop,
   chair: Chair,
   stop: Stop,
@@ -41,7 +43,7 @@ fn chairs_for(post: Post, parcel: Parcel) -> List<Chair> {
 // A full chair counts too, if it will be emptied at the very stop where the parcel is waiting.
 fn could_collect(post: Post, chair: Chair, parcel: Parcel) -> Bool {
   load = post.id_at(:aboard(chair)) else return post.would_grab(chair, parcel)
-  post.parcels[load].to == parcel.from and reach.calls_at(chair, parcel.to)
+  post.parcels[load].to == parcel.from and reach.calls_at(chair, parcel.kind.load, parcel.to)
 }
 
 // The band allows for how far the tide will have moved by the time that the chair gets there.
@@ -51,8 +53,22 @@ fn next_chance(shift: Shift, id: Int, chair: Chair) -> Chance? {
   stop = parcel.next_stop()
   angle = shift.motor.angle_until(chair, stop)
   wait_ms = (F64(angle) / shift.motor.turn_rate()).to_int_clamped()
-  band = try reach.band(chair, stop, tide_at(shift.day, shift.time_ms + wait_ms))
-  Chance { id, addressee: parcel.to, chair, stop, angle, wait_ms, band }
+  band = try band_for(shift.post, chair, parcel, tide_at(shift.day, shift.time_ms + wait_ms))
+  Chance { id, kind: parcel.kind, addressee: parcel.to, chair, stop, angle, wait_ms, band }
+}
+
+// A chair that arrives with a crate has to come close enough to hand that over, and then close
+// enough, empty, to grab the next parcel.
+fn band_for(post: Post, chair: Chair, parcel: Parcel, tide: Tide) -> Band? {
+  (stop, load) = (parcel.next_stop(), post.load_on(chair))
+  arriving = try reach.band(chair, load, stop, tide)
+  if parcel.place is :aboard(_) or load == :light { return arriving }
+
+  emptied = try reach.band(chair, :light, stop, tide)
+  slowest = max(arriving.slowest, emptied.slowest)
+  fastest = min(arriving.fastest, emptied.fastest)
+  if slowest > fastest { return none }
+  Band { slowest, fastest }
 }
 
 pub table Advice | label: Str {
@@ -78,6 +94,6 @@ pub fn advise(shift: Shift, coming: [Chance], id: Int, speed: Speed) -> Advice {
 fn would_tide_help(shift: Shift, parcel: Parcel) -> Bool {
   high = shift.day.high_tide
   chairs_for(shift.post, parcel).any(chair => {
-    [-high, 0, high].any(tide => reach.reaches(chair, parcel.next_stop(), tide))
+    [-high, 0, high].any(tide => band_for(shift.post, chair, parcel, tide) is not none)
   })
 }

@@ -44,8 +44,8 @@ test "a mast's gate is set for the tide that the chair will find there" {
   _ = shift.advance(400, false)
   delivery = chances(shift).first_where(it => it.is_delivery()) else panic("nothing is aboard")
   expect delivery.wait_ms / 100 == 62 and shift.tide() == 10
-  expect delivery.band == reach.band(:four, :dolly, 52)
-  expect delivery.band != reach.band(:four, :dolly, 10)
+  expect delivery.band == reach.band(:four, :light, :dolly, 52)
+  expect delivery.band != reach.band(:four, :light, :dolly, 10)
 }
 
 // Chair 4 reaches Albatross's mast only when the tide is over a third of the way up.
@@ -82,11 +82,12 @@ test "on Friday a chair waits for the water, with no gate, and delivers once it 
   expect waits > 1000 and 34_400 < shift.time_ms < 45_000
 }
 
-// The board's advice, worked out by trying every tide of the day.
+// The board's advice, worked out by trying every speed at every tide of the day.
 fn slow_reason(shift: Shift, parcel: Parcel) -> Advice {
   for chair in Chair.all {
     load = shift.post.parcels.first_where(it => it.place == :aboard(chair))
-    is_free = reach.calls_at(chair, parcel.to) and (load is none or load?.to == parcel.from)
+    is_free = reach.calls_at(chair, parcel.kind.load, parcel.to)
+      and (load is none or load?.to == parcel.from)
     is_its_chair = if parcel.place is :waiting(_) {
       is_free
     } else {
@@ -95,7 +96,13 @@ fn slow_reason(shift: Shift, parcel: Parcel) -> Advice {
 
     if not is_its_chair { continue }
     for tide in -shift.day.high_tide..=shift.day.high_tide {
-      if reach.band(chair, parcel.next_stop(), tide) is not none { return :tide }
+      for speed in 0..=1000 {
+        (stop, weight) = (parcel.next_stop(), load?.kind.load else :light)
+        if reach.is_close(chair, weight, stop, tide, speed)
+            and (parcel.place is :aboard(_) or reach.is_close(chair, :light, stop, tide, speed)) {
+          return :tide
+        }
+      }
     }
   }
 

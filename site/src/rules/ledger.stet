@@ -5,6 +5,7 @@ import ./harbor { tide_at }
 import ./kind { Kind }
 import ./post { Parcel }
 import ./reach { is_close }
+import ./ride { Load }
 import ./shift { Handover }
 
 pub spec fn is_collected(parcels: [Parcel], id: Int) -> Bool {
@@ -35,11 +36,12 @@ pub spec fn fee_due(kind: Kind, waited_ms: Int) -> Int {
 }
 
 // The chair was close to the parcel's own stop, at the tide of that moment, and the pay was the fee
-// times the streak.
+// times the streak. Only a crate that's being delivered weighs its chair down.
 pub spec fn is_fair(entry: Handover, parcel: Parcel, day: Day) -> Bool {
   fee = if entry.is_delivery { fee_due(parcel.kind, entry.time_ms - parcel.posted_ms) } else { 2 }
+  load = if entry.is_delivery and parcel.kind == :crate { Load.heavy } else { Load.light }
   entry.stop == (if entry.is_delivery { parcel.to } else { parcel.from })
-    and is_close(entry.chair, entry.stop, tide_at(day, entry.time_ms), entry.speed)
+    and is_close(entry.chair, load, entry.stop, tide_at(day, entry.time_ms), entry.speed)
     and 1 <= entry.streak <= 5
     and entry.pay == fee * entry.streak
 }

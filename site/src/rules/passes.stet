@@ -18,12 +18,12 @@ pub spec fn are_served(
       :waiting(stop) => after[id].place is not :delivered(_) and every chair: Chair {
         (after[id].place == :aboard(chair))
           == (passes.has((chair, stop))
-            and is_close(chair, stop, tide, speed)
-            and calls_at(chair, was.to)
-            and has_room(before, chair, stop))
+            and is_close(chair, :light, stop, tide, speed)
+            and calls_at(chair, was.kind.load, was.to)
+            and has_room(before, chair, stop, tide, speed))
       }
       :aboard(chair) => after[id].place
-        == if passes.has((chair, was.to)) and is_close(chair, was.to, tide, speed) {
+        == if passes.has((chair, was.to)) and is_close(chair, was.kind.load, was.to, tide, speed) {
           Place.delivered(was.to)
         } else {
           was.place
@@ -34,9 +34,17 @@ pub spec fn are_served(
 }
 
 // The chair is empty, or will be once it has handed over here.
-pub spec fn has_room(parcels: [Parcel], chair: Chair, stop: Stop) -> Bool {
+pub spec fn has_room(
+  parcels: [Parcel],
+  chair: Chair,
+  stop: Stop,
+  tide: Tide,
+  speed: Speed,
+) -> Bool {
   every parcel in parcels {
-    if parcel.place == :aboard(chair) { parcel.to == stop }
+    if parcel.place == :aboard(chair) {
+      parcel.to == stop and is_close(chair, parcel.kind.load, stop, tide, speed)
+    }
   }
 }
 
@@ -63,7 +71,7 @@ pub proof fn serve_next(
     (start[id].place == :aboard(chair)) == (before[id].place == :aboard(chair))
   }
 
-  prove has_room(start, chair, stop) == has_room(before, chair, stop)
+  prove has_room(start, chair, stop, tide, speed) == has_room(before, chair, stop, tide, speed)
   prove every c: Chair {
     every s: Stop {
       passes[..at + 1].has((c, s)) == (passes[..at].has((c, s)) or (c == chair and s == stop))

@@ -3,7 +3,7 @@
 import ./harbor { Stop, Tide }
 import ./kind { Kind }
 import ./reach { always_reaches, calls_at, can_carry, is_close }
-import ./ride { Chair, Speed }
+import ./ride { Chair, Load, Speed }
 
 pub type Place = waiting(Stop) | aboard(Chair) | delivered(Stop)
 
@@ -17,11 +17,13 @@ pub type Parcel {
   pub readonly place: Place,
 }
   claim @from != @to
-  // A single chair can reach both ends of the job.
-  claim any chair: Chair { always_reaches(chair, @from) and always_reaches(chair, @to) }
+  // A single chair can reach both ends of the job: the sender empty, and the addressee loaded.
+  claim any chair: Chair {
+    always_reaches(chair, :light, @from) and always_reaches(chair, @kind.load, @to)
+  }
   claim if @place is :waiting(stop) { stop == @from }
   // No parcel is ever stranded on a chair that can't take it home.
-  claim if @place is :aboard(chair) { always_reaches(chair, @to) }
+  claim if @place is :aboard(chair) { always_reaches(chair, @kind.load, @to) }
   // Nobody but the addressee ever gets it.
   claim if @place is :delivered(stop) { stop == @to }
 
@@ -69,25 +71,29 @@ pub fn Post.id_at(self, place: Place) -> Int? {
   @parcels.find_where(parcel => parcel.place == place)
 }
 
-pub fn Post.can_offer(self, from: Stop, to: Stop, tide: Tide) -> Bool {
+pub fn Post.load_on(self, chair: Chair) -> Load {
+  @parcels[@id_at(:aboard(chair)) else return :light].kind.load
+}
+
+pub fn Post.can_offer(self, kind: Kind, from: Stop, to: Stop, tide: Tide) -> Bool {
   from != to
     and @id_at(:waiting(from)) is none
-    and Chair.all.any(chair => can_carry(chair, from, to, tide))
+    and Chair.all.any(chair => can_carry(chair, kind.load, from, to, tide))
 }
 
 // Returns false if the job is refused.
 pub fn Post.offer(edit self, kind: Kind, from: Stop, to: Stop, tide: Tide, posted_ms: Int) -> Bool {
   spec is_free = every parcel in old @parcels { parcel.place != :waiting(from) }
-  spec has_carrier = any chair: Chair { can_carry(chair, from, to, tide) }
+  spec has_carrier = any chair: Chair { can_carry(chair, kind.load, from, to, tide) }
   claim result == (from != to and is_free and has_carrier)
-  claim result == old @can_offer(from, to, tide)
+  claim result == old @can_offer(kind, from, to, tide)
   claim if result {
     @parcels == old @parcels + [Parcel { kind, from, to, posted_ms, place: :waiting(from) }]
   }
 
   claim if not result { identical(self, old self) }
 
-  if not @can_offer(from, to, tide) { return false }
+  if not @can_offer(kind, from, to, tide) { return false }
   @parcels.push(Parcel { kind, from, to, posted_ms, place: :waiting(from) })
   true
 }
@@ -95,7 +101,7 @@ pub fn Post.offer(edit self, kind: Kind, from: Stop, to: Stop, tide: Tide, poste
 // The moment at which a chair goes by a stop.
 pub data Pass { chair: Chair, stop: Stop, tide: Tide, speed: Speed }
 
-fn Pass.is_near(self) -> Bool { is_close(@chair, @stop, @tide, @speed) }
+fn Pass.is_near(self, load: Load) -> Bool { is_close(@chair, load, @stop, @tide, @speed) }
 
 // The two lists differ only in that one parcel has gone from one place to another.
 spec fn has_moved(before: [Parcel], after: [Parcel], id: Int, from: Place, to: Place) -> Bool {
@@ -113,10 +119,12 @@ spec fn has_moved(before: [Parcel], after: [Parcel], id: Int, from: Place, to: P
 // Returns the id of the parcel that the chair hands over, if any.
 pub fn Post.hand_over(edit self, pass: Pass) -> Int? {
   spec is_due = any parcel in old @parcels {
-    parcel.place == :aboard(pass.chair) and parcel.to == pass.stop
+    parcel.place == :aboard(pass.chair)
+      and parcel.to == pass.stop
+      and pass.is_near(parcel.kind.load)
   }
 
-  claim (result is not none) == (is_due and pass.is_near())
+  claim (result is not none) == is_due
   claim if result is some(id) {
     has_moved(old @parcels, @parcels, id, :aboard(pass.chair), :delivered(pass.stop))
   }
@@ -124,24 +132,24 @@ pub fn Post.hand_over(edit self, pass: Pass) -> Int? {
   claim if result is none { identical(self, old self) }
 
   id = try @id_at(:aboard(pass.chair))
-  if @parcels[id].to != pass.stop or not pass.is_near() { return none }
+  if @parcels[id].to != pass.stop or not pass.is_near(@parcels[id].kind.load) { return none }
   @parcels[id].place = :delivered(pass.stop)
   id
 }
 
 // A chair leaves alone a parcel that it might be stuck with.
 pub fn Post.would_grab(self, chair: Chair, parcel: Parcel) -> Bool {
-  @id_at(:aboard(chair)) is none and calls_at(chair, parcel.to)
+  @id_at(:aboard(chair)) is none and calls_at(chair, parcel.kind.load, parcel.to)
 }
 
 // Returns the id of the parcel that the chair grabs, if any.
 pub fn Post.grab(edit self, pass: Pass) -> Int? {
   spec is_empty = every parcel in old @parcels { parcel.place != :aboard(pass.chair) }
   spec is_wanted = any parcel in old @parcels {
-    parcel.place == :waiting(pass.stop) and always_reaches(pass.chair, parcel.to)
+    parcel.place == :waiting(pass.stop) and always_reaches(pass.chair, parcel.kind.load, parcel.to)
   }
 
-  claim (result is not none) == (is_empty and is_wanted and pass.is_near())
+  claim (result is not none) == (is_empty and is_wanted and pass.is_near(:light))
   claim if result is some(id) {
     has_moved(old @parcels, @parcels, id, :waiting(pass.stop), :aboard(pass.chair))
   }
@@ -149,7 +157,7 @@ pub fn Post.grab(edit self, pass: Pass) -> Int? {
   claim if result is none { identical(self, old self) }
 
   id = try @id_at(:waiting(pass.stop))
-  if not @would_grab(pass.chair, @parcels[id]) or not pass.is_near() { return none }
+  if not @would_grab(pass.chair, @parcels[id]) or not pass.is_near(:light) { return none }
   @parcels[id].place = :aboard(pass.chair)
   id
 }

@@ -2,7 +2,12 @@ import ./reach { band }
 
 // A pass at mean tide, at a speed that brings the chair close.
 fn close_pass(chair: Chair, stop: Stop) -> Pass {
-  Pass { chair, stop, tide: 0, speed: band(chair, stop, 0)?.slowest else panic("out of reach") }
+  Pass {
+    chair,
+    stop,
+    tide: 0,
+    speed: band(chair, :light, stop, 0)?.slowest else panic("out of reach"),
+  }
 }
 
 fn places(post: Post) -> List<Place> { post.parcels.map(parcel => parcel.place) }
@@ -48,7 +53,7 @@ test "a chair leaves a parcel that it couldn't deliver" {
 test "a chair grabs a parcel that the tide has lifted within its reach" {
   var post = Post()
   expect post.offer(:plain, :albatross, :bakery, 0, 0)
-  speed = band(:four, :albatross, 100)?.slowest else panic("out of reach")
+  speed = band(:four, :light, :albatross, 100)?.slowest else panic("out of reach")
   expect post.grab(Pass { chair: :four, stop: :albatross, tide: 0, speed }) is none
   expect post.grab(Pass { chair: :four, stop: :albatross, tide: 100, speed }) == 0
   expect post.hand_over(close_pass(:four, :bakery)) == 0
@@ -61,4 +66,20 @@ test "no job is offered that needs two chairs, goes nowhere or starts at a busy 
   expect post.offer(:plain, :inn, :marigold, 0, 0)
     and not post.offer(:plain, :inn, :kittiwake, 0, 0)
   expect places(post) == [:waiting(:inn)]
+}
+
+test "a crate for the Clock Tower is left by chair 4, which it would weigh down too far" {
+  var post = Post()
+  expect post.offer(:crate, :lighthouse, :clock_tower, 0, 0)
+  expect post.grab(Pass { chair: :four, stop: :lighthouse, tide: 0, speed: 800 }) is none
+  expect post.grab(Pass { chair: :three, stop: :lighthouse, tide: 0, speed: 800 }) == 0
+  expect post.load_on(:three) == :heavy and post.load_on(:four) == :light
+}
+
+test "some routes suit only a crate, and some only a light parcel" {
+  fits = Kind.all.map(kind => {
+    (Post().can_offer(kind, :bakery, :clock_tower, 0), Post().can_offer(kind, :inn, :bakery, 0))
+  })
+
+  expect fits == [(true, false), (true, false), (false, true)]
 }

@@ -1,15 +1,15 @@
 // Which chairs can reach which stops, and at what speeds.
 import ./harbor { Stop, Tide, ordinary_high_tide, perch }
-import ./ride { Chair, Speed, Spot, seat, top_speed }
+import ./ride { Chair, Load, Speed, Spot, flight, top_speed }
 
 pub const arms_length = 160
 
 // Whether a chair that passes a stop comes close enough to grab or hand over a parcel.
-pub fn is_close(chair: Chair, stop: Stop, tide: Tide, speed: Speed) -> Bool {
-  claim result == is_within(160, seat(chair, speed), perch(stop, tide))
+pub fn is_close(chair: Chair, load: Load, stop: Stop, tide: Tide, speed: Speed) -> Bool {
+  claim result == is_within(160, flight(chair, load, speed), perch(stop, tide))
 
-  across = seat(chair, speed).out - perch(stop, tide).out
-  up = seat(chair, speed).up - perch(stop, tide).up
+  across = flight(chair, load, speed).out - perch(stop, tide).out
+  up = flight(chair, load, speed).up - perch(stop, tide).up
   across * across + up * up <= arms_length * arms_length
 }
 
@@ -19,20 +19,20 @@ spec fn is_within(distance: Int, one: Spot, other: Spot) -> Bool {
 }
 
 // Some speed in the ride's range brings the chair close enough.
-pub fn reaches(chair: Chair, stop: Stop, tide: Tide) -> Bool {
-  claim result == any speed: Speed { is_close(chair, stop, tide, speed) }
+pub fn reaches(chair: Chair, load: Load, stop: Stop, tide: Tide) -> Bool {
+  claim result == any speed: Speed { is_close(chair, load, stop, tide, speed) }
 
-  band(chair, stop, tide) is not none
+  band(chair, load, stop, tide) is not none
 }
 
 // A chair has to reach a stop at all ordinary tides to count, whatever the day, or a job could be
 // left high and dry.
-pub spec fn always_reaches(chair: Chair, stop: Stop) -> Bool {
+pub spec fn always_reaches(chair: Chair, load: Load, stop: Stop) -> Bool {
   opaque
 
   every tide: Tide {
     if -100 <= tide <= 100 {
-      any speed: Speed { is_close(chair, stop, tide, speed) }
+      any speed: Speed { is_close(chair, load, stop, tide, speed) }
     }
   }
 }
@@ -40,83 +40,93 @@ pub spec fn always_reaches(chair: Chair, stop: Stop) -> Bool {
 pub data Band { slowest: Speed, fastest: Speed }
 
 // The speeds at which a chair comes close enough to a stop.
-pub fn band(chair: Chair, stop: Stop, tide: Tide) -> Band? {
+pub fn band(chair: Chair, load: Load, stop: Stop, tide: Tide) -> Band? {
   claim if result is some(found) {
-    is_close(chair, stop, tide, found.slowest) and is_close(chair, stop, tide, found.fastest)
+    is_close(chair, load, stop, tide, found.slowest)
+      and is_close(chair, load, stop, tide, found.fastest)
   }
 
   claim every speed: Speed {
-    if is_close(chair, stop, tide, speed) {
+    if is_close(chair, load, stop, tide, speed) {
       result is some(found) and found.slowest <= speed <= found.fastest
     }
   }
 
   var slowest = 0, fastest = top_speed
-  while slowest <= top_speed and not is_close(chair, stop, tide, slowest) { slowest += 1 }
+  while slowest <= top_speed and not is_close(chair, load, stop, tide, slowest) { slowest += 1 }
   if slowest > top_speed { return none }
-  while fastest > slowest and not is_close(chair, stop, tide, fastest) { fastest -= 1 }
+  while fastest > slowest and not is_close(chair, load, stop, tide, fastest) { fastest -= 1 }
   Band { slowest, fastest }
 }
 
-fn survey(chair: Chair, stop: Stop) -> Bool {
-  claim result == always_reaches(chair, stop)
+fn survey(chair: Chair, load: Load, stop: Stop) -> Bool {
+  claim result == always_reaches(chair, load, stop)
 
   // A speed that suits one tide mostly suits the next, which saves a search.
   var speed: Speed = 0
   for tide in -ordinary_high_tide..=ordinary_high_tide {
-    if is_close(chair, stop, tide, speed) { continue }
-    speed = band(chair, stop, tide)?.fastest else return false
+    if is_close(chair, load, stop, tide, speed) { continue }
+    speed = band(chair, load, stop, tide)?.fastest else return false
   }
 
   true
 }
 
-type Timetable { calls: List<(Chair, Stop)> }
+type Timetable { load: Load, calls: List<(Chair, Stop)> }
   claim every chair: Chair {
-    every stop: Stop { @calls.has((chair, stop)) == always_reaches(chair, stop) }
-  }
-
-fn Timetable.new() -> Timetable {
-  var calls = List<(Chair, Stop)>()
-  for row, chair in Chair.all {
-    invariant is_surveyed_up_to(calls, row, 0)
-
-    for column, stop in Stop.all {
-      invariant is_surveyed_up_to(calls, row, column)
-
-      if survey(chair, stop) { calls.push((chair, stop)) }
+    every stop: Stop {
+      @calls.has((chair, stop)) == always_reaches(chair, @load, stop)
     }
   }
 
-  Timetable { calls }
+fn Timetable.new(load: Load) -> Timetable {
+  claim result.load == load
+
+  var calls = List<(Chair, Stop)>()
+  for row, chair in Chair.all {
+    invariant is_surveyed_up_to(calls, load, row, 0)
+
+    for column, stop in Stop.all {
+      invariant is_surveyed_up_to(calls, load, row, column)
+
+      if survey(chair, load, stop) { calls.push((chair, stop)) }
+    }
+  }
+
+  Timetable { load, calls }
 }
 
-spec fn is_surveyed_up_to(calls: [(Chair, Stop)], row: Int, column: Int) -> Bool {
+spec fn is_surveyed_up_to(calls: [(Chair, Stop)], load: Load, row: Int, column: Int) -> Bool {
   every chair: Chair {
     every stop: Stop {
       is_done = Int(chair) < row or (Int(chair) == row and Int(stop) < column)
-      calls.has((chair, stop)) == (is_done and always_reaches(chair, stop))
+      calls.has((chair, stop)) == (is_done and always_reaches(chair, load, stop))
     }
   }
 }
 
 // The survey is slow, so it's made when the page is built.
-const timetable = Timetable()
+const light_timetable = Timetable(:light)
+const heavy_timetable = Timetable(:heavy)
 
 // Claims about a whole step call this in place of `always_reaches`, which keeps their proofs quick.
-pub fn calls_at(chair: Chair, stop: Stop) -> Bool {
-  claim result == always_reaches(chair, stop)
+pub fn calls_at(chair: Chair, load: Load, stop: Stop) -> Bool {
+  claim result == always_reaches(chair, load, stop)
 
-  timetable.calls.has((chair, stop))
+  match load {
+    :light => light_timetable.calls.has((chair, stop))
+    :heavy => heavy_timetable.calls.has((chair, stop))
+  }
 }
 
-// The chair reaches both ends at all ordinary tides, and at this one too.
-pub fn can_carry(chair: Chair, from: Stop, to: Stop, tide: Tide) -> Bool {
-  spec is_usual = always_reaches(chair, from) and always_reaches(chair, to)
-  claim result == (is_usual and reaches(chair, from, tide) and reaches(chair, to, tide))
+// The chair reaches the sender empty and the addressee loaded, at all ordinary tides and this one.
+pub fn can_carry(chair: Chair, load: Load, from: Stop, to: Stop, tide: Tide) -> Bool {
+  spec is_usual = always_reaches(chair, :light, from) and always_reaches(chair, load, to)
+  claim result
+    == (is_usual and reaches(chair, :light, from, tide) and reaches(chair, load, to, tide))
 
-  calls_at(chair, from)
-    and calls_at(chair, to)
-    and reaches(chair, from, tide)
-    and reaches(chair, to, tide)
+  calls_at(chair, :light, from)
+    and calls_at(chair, load, to)
+    and reaches(chair, :light, from, tide)
+    and reaches(chair, load, to, tide)
 }

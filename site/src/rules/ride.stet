@@ -5,6 +5,7 @@ pub const top_speed = 1000
 pub const crown_radius = 400
 pub const crown_height = 2000
 
+const heavy_sag = 120
 const gravity = 981.0
 
 // These are in radians a second.
@@ -24,6 +25,9 @@ pub table Chair | number: Int | chain: Int | bearing: Int {
   six           | 6           | 1700       | 300
 }
 
+// An empty chair flies just as one with a light load does.
+pub type Load = light | heavy
+
 // A place as seen from the side: how far out from the ride's axis, and how far above mean tide.
 pub data Spot { out: Int, up: Int }
 
@@ -37,6 +41,15 @@ const seats: List<List<Spot>> = Chair.all.map(chair => {
 })
 
 pub fn seat(chair: Chair, speed: Speed) -> Spot { seats[Int(chair)][speed] }
+
+// Where a chair flies with its load.
+pub fn flight(chair: Chair, load: Load, speed: Speed) -> Spot {
+  claim result.out == seat(chair, speed).out
+  claim seat(chair, speed).up - result.up == if load == :heavy { 120 } else { 0 }
+
+  Spot { out, up } = seat(chair, speed)
+  Spot { out, up: if load == :heavy { up - heavy_sag } else { up } }
+}
 
 // A chain lines up with the sum of gravity and the outward pull. That pull grows as the chair moves
 // out, so the angle is found by repeating the sum until it settles.

@@ -51,7 +51,7 @@ pub type Shift {
   // One chair could have carried each job at the very tide at which it was posted.
   claim every parcel in @post.parcels {
     any chair: Chair {
-      can_carry(chair, parcel.from, parcel.to, tide_at(@day, parcel.posted_ms))
+      can_carry(chair, parcel.kind.load, parcel.from, parcel.to, tide_at(@day, parcel.posted_ms))
     }
   }
   claim pays_each_end_once(@ledger, @post.parcels)
@@ -228,19 +228,24 @@ fn Shift.call_at(edit self, chair: Chair, stop: Stop) -> List<Handover> {
 
 // Moves a parcel and pays for it, if there's one to move. Its claims keep `call_at`'s proof quick.
 fn Shift.exchange(edit self, chair: Chair, stop: Stop, is_delivery: Bool) -> Handover? {
-  spec is_near = is_close(chair, stop, old @tide(), old @motor.speed())
+  spec is_near = is_close(chair, :light, stop, old @tide(), old @motor.speed())
   spec is_empty = every parcel in old @post.parcels { parcel.place != :aboard(chair) }
   claim @post.parcels.size == old @post.parcels.size
   claim if is_delivery {
     every id, was in old @post.parcels {
-      is_due = is_near and was.place == :aboard(chair) and was.to == stop
+      is_due = was.place == :aboard(chair)
+        and was.to == stop
+        and is_close(chair, was.kind.load, stop, old @tide(), old @motor.speed())
       @post.parcels[id].place == if is_due { Place.delivered(stop) } else { was.place }
     }
   }
 
   claim if not is_delivery {
     every id, was in old @post.parcels {
-      is_due = is_near and is_empty and was.place == :waiting(stop) and calls_at(chair, was.to)
+      is_due = is_near
+        and is_empty
+        and was.place == :waiting(stop)
+        and calls_at(chair, was.kind.load, was.to)
       @post.parcels[id].place == if is_due { Place.aboard(chair) } else { was.place }
     }
   }
@@ -266,7 +271,7 @@ fn Shift.offer_job(edit self) {
   if @is_over() or @post.open_count() >= job_limit(@day, @time_ms) { return }
   kind = @day.kind_of_job(@post.parcels.size + 1)
   routes = Stop.all.flat_map(from => {
-    Stop.all.filter(to => @post.can_offer(from, to, @tide())).map(to => (from, to))
+    Stop.all.filter(to => @post.can_offer(kind, from, to, @tide())).map(to => (from, to))
   })
 
   (from, to) = @rng.choice(routes) else return

@@ -1,3 +1,5 @@
+import ./forecast
+
 // Feathers the motor to stay near one speed, as a player would.
 fn Shift.hover(edit self, speed: Int, ms: Int) -> List<Handover> {
   var handovers = List<Handover>()
@@ -97,17 +99,19 @@ table allowed_jobs(seconds: Int) -> Int {
 }
 
 test "all day, a job comes every two seconds if there's room for it, and at no other time" {
-  var shift = Shift(:tuesday, each(1, 2))
+  var shift = Shift(each(Day.all), each(1, 2))
   for seconds in 1..=180 {
     count_before = shift.post.parcels.size
     _ = shift.hover(150 + (seconds % 28 - 14).abs() * 55, 1000)
     open = shift.post.parcels[..count_before].count(parcel => parcel.place is not :delivered(_))
-    is_due = seconds % 2 == 0 and seconds < 180 and open < allowed_jobs(seconds)
+    has_room = open < allowed_jobs(seconds) and (open < 5 or shift.day != :monday)
+    is_due = seconds % 2 == 0 and seconds < 180 and has_room
     expect shift.post.parcels[count_before..].map(parcel => parcel.posted_ms)
       == if is_due { [seconds * 1000][..] } else { [] }
   }
 
-  expect shift.post.parcels.size >= 20
+  // With fewer jobs open, a blind sweep gets through fewer.
+  expect shift.post.parcels.size >= if shift.day == :monday { 15 } else { 20 }
 }
 
 test "no job is posted as the day ends, though there's room for one" {
@@ -139,7 +143,7 @@ test "the third job may be any that one chair could carry" {
 
   for from in Stop.all {
     for to in Stop.all {
-      has_carrier = Chair.all.any(chair => reach.can_carry(chair, from, to, 0))
+      has_carrier = Chair.all.any(chair => reach.can_carry(chair, :light, from, to, 0))
       expect offered.has((from, to)) == (has_carrier and from != to and from is not :bakery | :inn)
     }
   }
@@ -239,4 +243,41 @@ test "an express parcel's seconds count down for as long as it would pay 50" {
   }
 
   expect left == [15, 15, 14, 1, 0, none]
+}
+
+test "a crate is handed over from where its chair sags to, and the next parcel grabbed from above" {
+  (kind, speed, moved) = each(
+    (Kind.plain, 750, "delivery pickup"),
+    (Kind.crate, 750, ""),
+    (Kind.crate, 900, "delivery pickup"),
+    (Kind.crate, 990, "delivery"),
+  )
+  var shift = shift_at(speed)
+  shift.time_ms = 30_000
+  shift.load_chair_four(kind, :lighthouse)
+  expect shift.post.offer(:plain, :lighthouse, :dolly, 0, 30_000)
+
+  gates = forecast.chances(shift).filter(it => it.chair == :four and it.suits(speed))
+  handovers = shift.call_at(:four, :lighthouse)
+  expect handovers.map(it => if it.is_delivery { "delivery" } else { "pickup" }).join(" ") == moved
+  expect gates.map(it => it.id) == handovers.map(it => it.id)
+}
+
+test "a chair that couldn't deliver a crate has no gate for it" {
+  var shift = shift_at(800)
+  expect shift.post.offer(:crate, :lighthouse, :clock_tower, 0, 0)
+  expect forecast.chances(shift).map(it => it.chair) == [:three]
+}
+
+test "a crate is only offered on a route that suits a crate" {
+  var offered = Set<(Stop, Stop)>()
+  for seed in 0..400 {
+    var shift = Shift { day: :thursday, time_ms: 29_999, post: Post(), rng: random.new(seed) }
+    for from in [Stop.kittiwake, :marigold] { expect shift.post.offer(:plain, from, :inn, 0, 0) }
+
+    _ = shift.advance(1, false)
+    offered.add((shift.post.parcels[2].from, shift.post.parcels[2].to))
+  }
+
+  expect offered.has((:inn, :bakery)) and not offered.has((:bakery, :clock_tower))
 }
