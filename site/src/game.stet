@@ -62,8 +62,8 @@ action close_day() {
   skip if running
 
   enter(:closing)
-  @is_new_best = @today.till.coins > saved.best_coins
-  saved.record_day(@today.till.coins)
+  @is_new_best = @today.till.coins > saved.progress.best(@today.day)
+  saved.record_day(@today.day, @today.till.coins)
   await sleep(2500ms)
   enter(:results)
 }

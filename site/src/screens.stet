@@ -77,7 +77,9 @@ pub view Results() {
 }
 
 view BestDay() {
-  if saved.best_coins > 0 {
-    <p class="best">"Your best day: {saved.best_coins.with_commas()} coins"</p>
+  best = saved.progress.best(game.today.day)
+
+  if best > 0 {
+    <p class="best">"Your best day: {best.with_commas()} coins"</p>
   }
 }

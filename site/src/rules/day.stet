@@ -1,4 +1,5 @@
 // The five days of the working week, and what sets each one apart.
+import json { Json }
 import ./kind { Kind }
 
 // A day's tide goes this many centimeters above the mean, and as many below.
@@ -9,6 +10,11 @@ pub table Day | title: Str  | high_tide: Int | most_jobs: Int {
   thursday    | "Thursday"  | 100            | 7
   friday      | "Friday"    | 200            | 7
 }
+
+pub Day is Json
+
+pub fn Day.previous(self) -> Day? { Day.all.get(Int(self) - 1) }
+pub fn Day.next(self) -> Day? { Day.all.get(Int(self) + 1) }
 
 // A day's jobs are numbered from 1, and the opening two count.
 pub fn Day.kind_of_job(self, number: Int) -> Kind {
