@@ -56,13 +56,14 @@ main {
     linear-gradient(90deg, #e04a3f 50%, var(--cream) 0) 0 0 / 56px 14px repeat-x local;
 }
 
-h1 { color: var(--gold); font-size: 2.3rem; line-height: 1.05 }
+h1 { margin: 0; color: var(--gold); font-size: 1.8rem; line-height: 1.05 }
 
-.booth > p { font-size: 1.05rem }
-.lessons { display: grid; gap: 0.5rem; margin: 0 0 0.5rem; padding-left: 1.2rem; color: var(--mist); font-size: 0.95rem }
+.booth > p { margin: 0; font-size: 0.95rem }
+.lessons { display: grid; gap: 0.5rem; margin: 0 0 0.5rem; padding-left: 1.2rem; color: var(--mist); font-size: 0.9rem }
 .lessons b { color: var(--cream) }
 
-.start, .motor { position: sticky; bottom: 0; flex: none; margin-top: auto }
+.start, .motor { flex: none }
+.motor { position: sticky; bottom: 0; margin-top: auto }
 .start, .motor button { width: 100%; height: 3.5rem; border: 0; border-radius: 2rem; font-size: 1.2rem }
 
 .motor button {
@@ -80,6 +81,37 @@ h1 { color: var(--gold); font-size: 2.3rem; line-height: 1.05 }
   color: var(--ink);
 }
 
+/* The days, on the title */
+
+.days { display: flex; flex: none; gap: 3px; margin: 0; padding: 0; overflow: visible; border: 0; box-shadow: none }
+
+.days [role="tab"] {
+  display: flex;
+  flex: auto;
+  flex-direction: column;
+  gap: 0;
+  align-items: center;
+  height: auto;
+  margin: 0;
+  padding: 0.3rem 0;
+  border: 2px solid transparent;
+  border-radius: 8px;
+  background: var(--panel);
+  box-shadow: none;
+  color: var(--cream);
+  font-size: 0.7rem;
+  line-height: 1rem;
+  opacity: 1;
+}
+
+.days [role="tab"][aria-selected="true"] { border-color: var(--gold); color: var(--gold) }
+.days [role="tab"]:is(:disabled, [aria-disabled="true"]) { border: 2px dashed #3a5375; background: none; color: var(--mist) }
+
+.days small { color: inherit; font-size: 0.66rem; font-weight: 400 }
+
+/* There's room for two lines, so that the Start button stays put. */
+.summary { flex: none; min-height: 2lh; margin: 0; padding: 0; font-size: 0.9rem; line-height: 1.3 }
+
 /* Dialogs */
 
 dialog { width: 26rem; border: 2px solid #ffc94d66; background: var(--ink); color: var(--cream) }
@@ -95,7 +127,8 @@ dialog h2 { color: var(--gold); font-size: 1.8rem }
 .results dt, .goal { color: var(--mist) }
 .results dd { margin: 0; font-size: 1.7rem; font-weight: 700 }
 .results .start { margin-top: 1rem }
-.stars { color: #3a5375; font-size: 2.6rem; line-height: 1 }
+.results .stars { font-size: 2.6rem; line-height: 1 }
+.stars { display: block; color: #3a5375 }
 .stars svg { fill: currentColor }
 .stars .is-earned { color: var(--gold) }
 
@@ -107,8 +140,9 @@ dialog h2 { color: var(--gold); font-size: 1.8rem }
 
 @media (max-width: 600px), (max-height: 560px) {
   .booth { gap: 0.5rem; padding: 0.75rem 0.75rem 1rem; background: none }
-  .booth > p, .lessons { font-size: 0.85rem }
+  .booth > p, .lessons, .summary { font-size: 0.85rem }
   .lessons { gap: 0.15rem; margin-bottom: 0 }
   .top-bar { inset: 0.5rem 0.5rem auto }
+  .booth > .start { height: 3rem }
   h1 { font-size: 1.5rem }
 }

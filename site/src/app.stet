@@ -30,6 +30,7 @@ view Page() {
       if game.phase == :title {
         <screens.Welcome/>
       } else {
+        <booth.Today/>
         <booth.Chart/>
         <booth.Jobs/>
         <MotorButton/>

@@ -5,6 +5,9 @@ h2 {
   text-transform: uppercase;
 }
 
+.today { display: flex; flex: none; gap: 0.6rem; align-items: center; height: 1.4rem }
+.today h2 { margin: 0 auto 0 0; color: var(--gold); font: 700 1.15rem var(--font-heading); letter-spacing: 0; text-transform: none }
+
 .chart { display: flex; flex: 1; flex-direction: column; gap: 0.4rem; min-height: 9rem }
 .chart header { display: flex; flex-wrap: wrap; gap: 0.2rem 0.6rem; align-items: center }
 .chart h2 { margin: 0 auto 0 0 }

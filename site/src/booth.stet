@@ -9,6 +9,10 @@ import ./game
 import ./rules/forecast { Advice }
 import ./rules/post { Parcel }
 
+pub view Today() {
+  <header class="today"><h2>{game.today.day.title}</h2></header>
+}
+
 pub view Chart() {
   <section class="chart">
     <header>

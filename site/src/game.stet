@@ -1,5 +1,6 @@
 // What the page knows: the shift that's being worked, and whether the motor is held.
 import ./drawing/cheers { Cheer }
+import ./rules/day { Day }
 import ./rules/forecast
 import ./rules/pilot
 import ./rules/shift { Shift }
@@ -16,7 +17,9 @@ pub type Phase = title | playing | paused | closing | results
 pub type Grip = key(Text) | pointer(Int)
 
 pub var phase = Phase.title
-pub var today = new_shift()
+
+// On the title, this is a demonstration of the chosen day.
+pub var today = new_shift(saved.progress.first_choice())
 pub var is_new_best = false
 
 // This clock is for decoration, and goes on after a shift ends.
@@ -37,7 +40,7 @@ pub live coming: List<forecast.Chance> = if @today.is_over() {
   forecast.chances(@today)
 }
 
-fn new_shift() -> Shift { Shift(:tuesday, Random.below(1 << 30)) }
+fn new_shift(day: Day) -> Shift { Shift(day, Random.below(1 << 30)) }
 
 // A release may never be heard once the screen has changed, so each change lets go of the motor.
 fn enter(next: Phase) {
@@ -45,18 +48,24 @@ fn enter(next: Phase) {
   @grips = Set<Grip>()
 }
 
-fn begin_day(next: Phase) {
-  @today = new_shift()
+fn begin_day(next: Phase, day: Day) {
+  @today = new_shift(day)
   @recent = []
   enter(next)
 }
 
-pub fn start() {
+// A day that was chosen can be shut after all, if the browser's storage has been wiped since.
+pub fn start(day: Day) {
+  if not saved.progress.is_open(day) { return show_title() }
   sound.wake()
-  begin_day(:playing)
+  begin_day(:playing, day)
 }
 
-pub fn show_title() { begin_day(:title) }
+pub fn show_title() { begin_day(:title, saved.progress.first_choice()) }
+
+pub fn choose(day: Day) {
+  if day != @today.day { begin_day(:title, day) }
+}
 
 action close_day() {
   skip if running
@@ -103,7 +112,7 @@ fn play_frame(ms: Int) {
   match @phase {
     :title => {
       work(ms, pilot.should_drive(@coming, @today.motor.speed()))
-      if @today.is_over() { @today = new_shift() }
+      if @today.is_over() { begin_day(:title, @today.day) }
     }
     :playing => {
       work(ms, @is_driving)

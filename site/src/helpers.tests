@@ -1,9 +1,22 @@
-import test_tabs { BrowserTab, css, open_tab, wait }
+import test_tabs { BrowserTab, css, open_blank_tab, open_tab, wait }
+import ./rules/day { Day }
+
+pub fn tile(day: Day) -> Text { css("[role=tab]", showing: day.title) }
+
+// Opens the page with these bests saved, from Monday on.
+pub fn open_with_bests(bests: [Int]) -> BrowserTab {
+  pairs = List.filled_by(bests.size, at => `["` + Day.all[at].name + `",` + "{bests[at]}]")
+  tab = open_blank_tab()
+  tab.store(:local, "swing-chair-delivery-week", `{"bests":[` + pairs.join(",") + "]}")
+  tab.visit("/")
+  tab
+}
 
 // Starts a shift at a low frame rate, which keeps long tests quick.
-pub fn start(frame_rate: Int = 10) -> BrowserTab {
-  tab = open_tab("/")
+pub fn start(frame_rate: Int = 10, day: Day = :tuesday) -> BrowserTab {
+  tab = if day is :monday | :tuesday { open_tab("/") } else { open_with_bests([0, 400, 400, 400]) }
   tab.set_frame_rate(frame_rate)
+  tab.click(tile(day))
   tab.click("Start the shift")
   tab
 }

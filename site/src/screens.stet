@@ -1,9 +1,9 @@
 // What's shown before a shift, during a break and at the end.
-import icons { Icon }
 import widgets/dialog
 import widgets/shortcuts
 import ./booth
 import ./controls
+import ./days
 import ./game
 import ./rules/rank
 import ./saved
@@ -11,10 +11,10 @@ import ./saved
 pub view Welcome() {
   <h1>"Swing Chair Delivery"</h1>
   <p>"The harbor's mail goes by fairground ride, and today you're at the motor."</p>
+  <days.Choice/>
+  <button class="primary start" autofocus on.click={game.start(game.today.day)}>"Start the shift"</button>
   <Lessons/>
   <booth.Chart/>
-  <BestDay/>
-  <button class="primary start" autofocus on.click={game.start()}>"Start the shift"</button>
 }
 
 view Lessons() {
@@ -44,7 +44,7 @@ pub view Paused() {
     <Lessons/>
     <shortcuts.Sheet commands={controls.commands}/>
     <footer>
-      <button on.click={game.start()}>"Start over"</button>
+      <button on.click={game.start(game.today.day)}>"Start over"</button>
       <button class="primary" autofocus on.click={game.resume()}>"Back to work"</button>
     </footer>
   </dialog.Dialog>
@@ -57,11 +57,7 @@ pub view Results() {
   earned = rank.earned_by(coins)
 
   <dialog.AlertDialog class="results" aria-label="The shift is over" on.close={game.show_title()}>
-    <p class="stars" role="img" aria-label="{Int(earned)} of 3 stars">
-      for star in 1..=3 {
-        <span class.is-earned={star <= Int(earned)}><Icon name={icons.star}/></span>
-      }
-    </p>
+    <days.Stars coins={coins}/>
     <h2 tabindex="-1" autofocus>{earned.title}</h2>
     <dl>
       <div><dt>"Coins"</dt><dd>{coins.with_commas()}</dd></div>
@@ -72,7 +68,7 @@ pub view Results() {
     if rank.next_above(coins) is some(next) {
       <p class="goal">"Earn {next.coins.with_commas()} coins in a day to make {next.title}."</p>
     }
-    <button class="primary start" on.click={game.start()}>"Work another day"</button>
+    <button class="primary start" on.click={game.start(game.today.day)}>"Work another day"</button>
   </dialog.AlertDialog>
 }
 

@@ -26,7 +26,7 @@ test "a whole day ends in its results, and its takings are remembered" {
   tab.click("Work another day")
   expect tab.texts(css(".clock")) == ["3:00"] and tab.texts(css(".coins b")) == ["0"]
   tab.reload()
-  expect tab.texts(css(".best")) == ["Your best day: {coins} coins"]
+  expect tab.texts(helpers.tile(:tuesday)) == ["Tuesday {coins}"]
 }
 
 test "a poor day leaves the best alone, and a late press doesn't skip its results" {

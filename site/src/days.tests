@@ -1,0 +1,94 @@
+import test_tabs { BrowserTab, css, open_blank_tab, open_tab, wait }
+import ./helpers { open_with_bests, start, tile }
+
+with test_tabs
+
+fn chosen(tab: BrowserTab) -> Text { tab.texts(css("[aria-selected=true] b"))[0] }
+fn tiles(tab: BrowserTab) -> List<Text> { tab.texts(css("[role=tab]")) }
+
+fn stars(tab: BrowserTab) -> List<Int> {
+  List.filled_by(5, at => tab.count(css("[role=tab]:nth-child({at + 1}) .is-earned")))
+}
+
+test "with nothing saved, Monday is chosen, and the later days say what opens them" {
+  tab = open_tab("/")
+  expect chosen(tab) == "Monday"
+  expect tiles(tab) == [
+    "Monday No best",
+    "Tuesday No best",
+    "Wednesday Earn 400 on Tue",
+    "Thursday Earn 400 on Wed",
+    "Friday Earn 400 on Thu",
+  ]
+  expect Day.all.map(day => tab.is_disabled(tile(day))) == [false, false, true, true, true]
+}
+
+test "the one-day game's best becomes Tuesday's, and its mute setting stays" {
+  tab = open_blank_tab()
+  tab.store(:local, "swing-chair-delivery", `{"best_coins":1500,"is_muted":true}`)
+  tab.visit("/")
+  expect chosen(tab) == "Monday" and tab.is_visible("Unmute") and stars(tab) == [0, 2, 0, 0, 0]
+  tab.click("Unmute")
+  tab.reload()
+  expect tiles(tab)[..4]
+    == ["Monday No best", "Tuesday 1,500", "Wednesday No best", "Thursday Earn 400 on Wed"]
+}
+
+test "the choice starts on the first open day that's short of 400, or else on Friday" {
+  (bests, expected): (List<Int>, Text) =
+    each(([400, 2400, 399], "Wednesday"), ([400, 400, 400, 400, 400], "Friday"))
+  tab = open_with_bests(bests)
+  expect chosen(tab) == expected
+  tab.click("Start the shift")
+  expect tab.texts(css(".today h2")) == [expected]
+}
+
+test "the keyboard chooses among the open days, and passes over the shut ones" {
+  tab = open_with_bests([0, 400])
+  while not tab.is_focused(tile(:monday)) { tab.press("shift+tab") }
+
+  var seen = List<Text>()
+  for key in ["right", "right", "right", "end"] {
+    tab.press(key)
+    seen.push(chosen(tab))
+  }
+
+  expect seen == ["Tuesday", "Wednesday", "Monday", "Wednesday"]
+  while not tab.is_focused("Start the shift") { tab.press("tab") }
+
+  tab.press("enter")
+  expect tab.texts(css(".today h2")) == ["Wednesday"]
+}
+
+test "a finger chooses a day, which the title explains and the demonstration plays" {
+  (day, words, tide) = each(
+    (Day.monday, "no tide", "Tide 0.0 m, still"),
+    (Day.wednesday, "express", "Tide +0.2 m, rising"),
+    (Day.friday, "two-meter tide", "Tide +0.4 m, rising"),
+  )
+  tab = open_with_bests([0, 400, 400, 400])
+  tab.set_frame_rate(5)
+  tab.tap(tile(day))
+  wait(3s)
+  expect tab.has_text(css(".summary"), words) and tab.texts(css(".tide")) == [tide]
+}
+
+test "a chosen day can't be started once the bests that opened it have been wiped" {
+  tab = open_with_bests([400, 400])
+  expect chosen(tab) == "Wednesday"
+  tab.store(:local, "swing-chair-delivery-week", "\{}")
+  tab.click("Start the shift")
+  expect tab.is_visible("Start the shift") and chosen(tab) == "Monday"
+}
+
+test "starting over keeps the day, and neither that nor a reload saves an unfinished day" {
+  tab = start(day: :friday)
+  helpers.make_first_pickup(tab)
+  tab.click("Pause")
+  tab.click("Start over")
+  expect tab.texts(css(".today h2")) == ["Friday"]
+  helpers.make_first_pickup(tab)
+  expect tab.texts(css(".coins b")) == ["2"]
+  tab.reload()
+  expect tiles(tab)[4] == "Friday No best"
+}
