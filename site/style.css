@@ -124,9 +124,10 @@ dialog h2 { color: var(--gold); font-size: 1.8rem }
 .results h2 { outline: none }
 .results dl { display: grid; grid-template-columns: repeat(3, 1fr); gap: 0.5rem; margin: 1rem 0 }
 .results dl div { display: block; padding: 0.6rem 0; border-radius: var(--radius); background: var(--panel) }
-.results dt, .goal { color: var(--mist) }
+.results dt, .results .day, .goal { color: var(--mist) }
 .results dd { margin: 0; font-size: 1.7rem; font-weight: 700 }
-.results .start { margin-top: 1rem }
+.onward { display: flex; flex-wrap: wrap; gap: 0.5rem; margin-top: 1rem }
+.onward button { flex: auto; min-height: 2.75rem; border-radius: 2rem }
 .results .stars { font-size: 2.6rem; line-height: 1 }
 .stars { display: block; color: #3a5375 }
 .stars svg { fill: currentColor }
@@ -145,4 +146,14 @@ dialog h2 { color: var(--gold); font-size: 1.8rem }
   .top-bar { inset: 0.5rem 0.5rem auto }
   .booth > .start { height: 3rem }
   h1 { font-size: 1.5rem }
+}
+
+/* On a short screen the results close up, so that their buttons show. */
+@media (max-height: 560px) {
+  .results { width: 34rem; padding: 0.6rem 1rem }
+  .results :is(p, h2) { margin: 0.1rem 0 }
+  .results h2, .results dd, .results .stars { font-size: 1.3rem }
+  .results dl, .onward { margin: 0.4rem 0 0.2rem }
+  .results dl div { padding: 0.2rem 0 }
+  .onward .start { width: auto; height: auto; font-size: inherit }
 }

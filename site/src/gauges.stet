@@ -36,7 +36,13 @@ pub view Tide() {
   <p class="gauge tide">
     <Icon name={icons.anchor}/>
     "Tide {in_meters(game.today.tide())}, "
-    if game.today.day.high_tide == 0 { "still" } else if is_tide_rising(game.today.time_ms) { "rising" } else { "falling" }
+    if game.today.day.high_tide == 0 {
+      "still"
+    } else if is_tide_rising(game.today.time_ms) {
+      "rising"
+    } else {
+      "falling"
+    }
   </p>
 }
 

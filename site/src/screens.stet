@@ -5,6 +5,7 @@ import ./booth
 import ./controls
 import ./days
 import ./game
+import ./rules/day { Day }
 import ./rules/rank
 import ./saved
 
@@ -12,7 +13,9 @@ pub view Welcome() {
   <h1>"Swing Chair Delivery"</h1>
   <p>"The harbor's mail goes by fairground ride, and today you're at the motor."</p>
   <days.Choice/>
-  <button class="primary start" autofocus on.click={game.start(game.today.day)}>"Start the shift"</button>
+  <button class="primary start" autofocus on.click={game.start(game.today.day)}>
+    "Start the shift"
+  </button>
   <Lessons/>
   <booth.Chart/>
 }
@@ -53,10 +56,12 @@ pub view Paused() {
 // The player may still be tapping away, so the focus starts on no button, and a click outside does
 // nothing.
 pub view Results() {
-  coins = game.today.till.coins
+  (day, coins) = (game.today.day, game.today.till.coins)
   earned = rank.earned_by(coins)
+  following = saved.progress.open_day_after(day)
 
-  <dialog.AlertDialog class="results" aria-label="The shift is over" on.close={game.show_title()}>
+  <dialog.AlertDialog class="results" aria-label="{day.title} is over" on.close={game.show_title()}>
+    <p class="day">"{day.title} is over"</p>
     <days.Stars coins={coins}/>
     <h2 tabindex="-1" autofocus>{earned.title}</h2>
     <dl>
@@ -64,18 +69,30 @@ pub view Results() {
       <div><dt>"Delivered"</dt><dd>"{game.today.delivered_count()}"</dd></div>
       <div><dt>"Best streak"</dt><dd>"×{game.today.till.best_streak}"</dd></div>
     </dl>
-    if game.is_new_best { <p class="best">"That's your best day yet!"</p> } else { <BestDay/> }
+    if game.is_new_best {
+      <p class="best">"That's your best {day.title} yet!"</p>
+    } else {
+      <Best day={day}/>
+    }
     if rank.next_above(coins) is some(next) {
       <p class="goal">"Earn {next.coins.with_commas()} coins in a day to make {next.title}."</p>
     }
-    <button class="primary start" on.click={game.start(game.today.day)}>"Work another day"</button>
+    <div class="onward">
+      if following is some(next) {
+        <button class="primary start" on.click={game.start(next)}>"On to {next.title}"</button>
+      }
+      <button class.primary={following is none} on.click={game.start(day)}>
+        "Work {day.title} again"
+      </button>
+      <button on.click={game.show_title()}>"Back to the title"</button>
+    </div>
   </dialog.AlertDialog>
 }
 
-view BestDay() {
-  best = saved.progress.best(game.today.day)
+view Best(day: Day) {
+  best = saved.progress.best(day)
 
   if best > 0 {
-    <p class="best">"Your best day: {best.with_commas()} coins"</p>
+    <p class="best">"Your best {day.title}: {best.with_commas()} coins"</p>
   }
 }

@@ -20,10 +20,12 @@ test "a whole day ends in its results, and its takings are remembered" {
   coins = tab.texts(css(".coins b"))[0]
   wait_for_nightfall(tab)
   expect tab.texts(css(".results dd"))[..2] == [coins, "1"]
-  expect tab.is_visible("Apprentice") and tab.is_visible("That's your best day yet!")
+  expect tab.is_visible("Apprentice") and tab.is_visible("That's your best Tuesday yet!")
   expect tab.is_visible("Earn 400 coins in a day to make Courier.")
 
-  tab.click("Work another day")
+  expect tab.texts(css(".results button")) == ["Work Tuesday again", "Back to the title"]
+  tab.click("Work Tuesday again")
+  expect tab.texts(css(".today h2")) == ["Tuesday"]
   expect tab.texts(css(".clock")) == ["3:00"] and tab.texts(css(".coins b")) == ["0"]
   tab.reload()
   expect tab.texts(helpers.tile(:tuesday)) == ["Tuesday {coins}"]
@@ -37,9 +39,10 @@ test "a poor day leaves the best alone, and a late press doesn't skip its result
   wait_for_nightfall(tab)
   tab.press("space")
   expect tab.texts(css(".results dd")) == ["6", "0", "×2"]
-  expect tab.texts(css(".best")) == ["Your best day: 1,500 coins"]
+  expect tab.texts(css(".best")) == ["Your best Tuesday: 1,500 coins"]
   expect tab.texts(css(".advice")) == List.filled(7, "Too late")
-  expect tab.count(css(".stars span")) == 3 and tab.count(css(".is-earned")) == 0
+  expect tab.count(css(".results .stars span")) == 3 and tab.count(css(".is-earned")) == 0
+  expect tab.is_visible("On to Wednesday")
   tab.press("escape")
   expect tab.is_visible("Start the shift")
 }
@@ -53,7 +56,7 @@ test "the pilot works the ride behind the title, and its takings aren't the play
   expect tab.texts(css(".coins b")) == ["0"]
 }
 
-test "a day of sweeping slowly up and down earns one star" {
+test "a day of sweeping slowly up and down earns one star, which opens the next day for good" {
   set_time_limit(10m)
   tab = start(frame_rate: 4)
   tab.resize(360, 480)
@@ -68,4 +71,26 @@ test "a day of sweeping slowly up and down earns one star" {
 
   expect tab.is_visible("Courier") and tab.count(css(".is-earned")) == 1
   expect tab.is_visible("Earn 1,200 coins in a day to make Postmaster.")
+  expect tab.is_visible("Tuesday is over")
+
+  coins = tab.texts(css(".results dd"))[0]
+  tab.click("On to Wednesday")
+  expect tab.texts(css(".today h2")) == ["Wednesday"] and tab.texts(css(".clock")) == ["3:00"]
+  tab.reload()
+  expect tab.texts(css("[role=tab]"))[..4]
+    == ["Monday No best", "Tuesday {coins}", "Wednesday No best", "Thursday Earn 400 on Wed"]
+}
+
+test "a poor Friday leaves its best alone, and its results lead to no later day" {
+  set_time_limit(10m)
+  tab = helpers.open_with_bests([400, 400, 400, 400, 400])
+  tab.set_frame_rate(10)
+  tab.click("Start the shift")
+  make_first_pickup(tab)
+  wait_for_nightfall(tab)
+  expect tab.texts(css(".best")) == ["Your best Friday: 400 coins"]
+  expect tab.texts(css(".results button")) == ["Work Friday again", "Back to the title"]
+  tab.click("Back to the title")
+  tab.reload()
+  expect tab.texts(helpers.tile(:friday)) == ["Friday 400"]
 }

@@ -14,7 +14,6 @@ pub table Day | title: Str  | high_tide: Int | most_jobs: Int {
 pub Day is Json
 
 pub fn Day.previous(self) -> Day? { Day.all.get(Int(self) - 1) }
-pub fn Day.next(self) -> Day? { Day.all.get(Int(self) + 1) }
 
 // A day's jobs are numbered from 1, and the opening two count.
 pub fn Day.kind_of_job(self, number: Int) -> Kind {

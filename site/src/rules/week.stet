@@ -35,6 +35,15 @@ pub fn opener_of(day: Day) -> Day? {
   if day == :tuesday { none } else { day.previous() }
 }
 
+pub fn Week.open_day_after(self, day: Day) -> Day? {
+  claim every other: Day {
+    (result == other) == (Int(other) == Int(day) + 1 and @is_open(other))
+  }
+
+  next = try Day.all.get(Int(day) + 1)
+  if @is_open(next) { next } else { none }
+}
+
 pub fn Week.finish(edit self, day: Day, coins: Int) {
   claim @best(day) == max(old @best(day), coins)
   claim every other: Day { other == day or @best(other) == old @best(other) }

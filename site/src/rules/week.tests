@@ -9,7 +9,9 @@ test "400 coins open the next day, 399 don't, and a poorer day takes nothing bac
   week.finish(:tuesday, 1500)
   week.finish(:wednesday, 399)
   expect open_days(week) == [:monday, :tuesday, :wednesday]
+  expect week.open_day_after(:wednesday) is none
   week.finish(:wednesday, 400)
+  expect week.open_day_after(:wednesday) == Day.thursday
   week.finish(:wednesday, 100)
   expect open_days(week) == [:monday, :tuesday, :wednesday, :thursday]
   expect Day.all.map(day => week.best(day)) == [0, 1500, 400, 0, 0]
