@@ -8,6 +8,8 @@ h2 {
 .today { display: flex; flex: none; gap: 0.6rem; align-items: center; height: 1.4rem }
 .today h2 { margin: 0 auto 0 0; color: var(--gold); font: 700 1.15rem var(--font-heading); letter-spacing: 0; text-transform: none }
 
+.countdown { position: relative; display: none; gap: 0.4rem; align-items: center; font-size: 0.8rem; font-variant-numeric: tabular-nums; white-space: nowrap }
+
 .chart { display: flex; flex: 1; flex-direction: column; gap: 0.4rem; min-height: 9rem }
 .chart header { display: flex; flex-wrap: wrap; gap: 0.2rem 0.6rem; align-items: center }
 .chart h2 { margin: 0 auto 0 0 }
@@ -36,10 +38,28 @@ li {
   font-size: 0.85rem;
 }
 
-.stamp { display: grid; flex: none; place-content: center; width: 1.3rem; height: 1.3rem; border: 2px solid; border-radius: 5px; font-weight: 700 }
+.stamp { position: relative; display: grid; flex: none; place-content: center; width: 1.3rem; height: 1.3rem; border: 2px solid; border-radius: 5px; font-weight: 700 }
 .aboard .stamp { background: currentColor }
 .aboard .stamp span { color: var(--ink) }
-.route { flex: 1; overflow: hidden; text-overflow: ellipsis; white-space: nowrap }
+
+/* A kind's mark sits on its stamp's corner. They're the same marks that the chart has. */
+.stamp i { position: absolute; top: -7px; right: -8px; display: grid; width: 12px; height: 12px; font-size: 12px }
+.stamp-express { border-radius: 50% }
+.stamp-express i { color: white; filter: drop-shadow(0 0 1px var(--ink)) }
+.stamp-express i svg { fill: white }
+.stamp-crate { border-radius: 0 }
+
+.stamp-crate i {
+  border: 1.5px solid #5a3a22;
+  background:
+    linear-gradient(45deg, transparent 43%, #5a3a22 0 57%, transparent 0),
+    linear-gradient(-45deg, transparent 43%, #5a3a22 0 57%, transparent 0),
+    #e0b06c;
+}
+
+.job { flex: 1; min-width: 0; line-height: 1.1 }
+.kind { color: var(--gold); font-size: 0.7rem; font-variant-numeric: tabular-nums; font-weight: 700; white-space: nowrap }
+.route { overflow: hidden; text-overflow: ellipsis; white-space: nowrap }
 .fee { display: flex; gap: 0.2rem; align-items: center; color: var(--gold) }
 
 .advice { flex: none; width: 4.6rem; border-radius: 1rem; color: var(--mist); font-size: 0.78rem; text-align: center }
@@ -51,4 +71,5 @@ li {
 /* Where room is short, the chart is enough to play by. */
 @media (max-aspect-ratio: 1), (max-height: 600px) {
   .jobs { display: none }
+  .countdown { display: flex }
 }

@@ -9,8 +9,19 @@ import ./game
 import ./rules/forecast { Advice }
 import ./rules/post { Parcel }
 
+// The countdowns here stand in for the board's, on a screen that has no room for it.
 pub view Today() {
-  <header class="today"><h2>{game.today.day.title}</h2></header>
+  <header class="today">
+    <h2>{game.today.day.title}</h2>
+    for id, parcel in game.today.post.parcels key id {
+      seconds = game.today.express_seconds_left(parcel) else continue
+      <span class="countdown" class.aboard={parcel.place is :aboard(_)}>
+        <Stamp parcel={parcel}/>
+        <span class="sr-only">"Express for {parcel.to.title}: "</span>
+        <b>"{seconds} s"</b>
+      </span>
+    }
+  </header>
 }
 
 pub view Chart() {
@@ -54,20 +65,41 @@ pub view Jobs() {
 }
 
 view Job(parcel: Parcel, advice: Advice) {
-  (red, green, blue) = color.channels(livery.hue(parcel.to))
-
   <li class.aboard={parcel.place is :aboard(_)}>
-    <span class="stamp" aria-hidden="true" style.color="rgb({red} {green} {blue})">
-      <span>{livery.letter(parcel.to)}</span>
-    </span>
-    <span class="route">
-      if parcel.place is :aboard(chair) { "Chair {chair.number}" } else { "{parcel.from.title}" }
-      " → "
-      <b>{parcel.to.title}</b>
-    </span>
+    <Stamp parcel={parcel}/>
+    <div class="job">
+      <div class="route">
+        if parcel.place is :aboard(chair) { "Chair {chair.number}" } else { "{parcel.from.title}" }
+        " → "
+        <b>{parcel.to.title}</b>
+      </div>
+      if parcel.kind != :plain {
+        <div class="kind">
+          {parcel.kind.title}
+          if game.today.express_seconds_left(parcel) is some(seconds) { ", {seconds} s left" }
+        </div>
+      }
+    </div>
     <span class="fee"><Icon name={icons.coins}/>"{game.today.fee_for(parcel)}"</span>
     <span class="advice advice-{advice.name}">
       if game.today.is_over() { "Too late" } else { "{advice.label}" }
     </span>
   </li>
+}
+
+view Stamp(parcel: Parcel) {
+  (red, green, blue) = color.channels(livery.hue(parcel.to))
+
+  <span
+    class="stamp stamp-{parcel.kind.name}"
+    aria-hidden="true"
+    style.color="rgb({red} {green} {blue})"
+  >
+    <span>{livery.letter(parcel.to)}</span>
+    match parcel.kind {
+      :plain => {}
+      :express => <i><Icon name={icons.zap}/></i>
+      :crate => <i></i>
+    }
+  </span>
 }

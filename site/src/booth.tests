@@ -1,5 +1,6 @@
 import test_tabs { BrowserTab, css, wait }
 import ./helpers { follow_advice, harbor_color, make_first_pickup, pixel, start }
+import ./rules/day { Day }
 
 with test_tabs
 
@@ -98,4 +99,54 @@ test "there's no streak zone until a parcel has changed hands" {
   tab = start()
   wait(200ms)
   expect in_streak_zone(tab, [5.0, 25.0, 77.0]).is_empty()
+}
+
+// With no deliveries, the third job comes at 16 seconds.
+fn wait_for_third_job(day: Day, width: Int, height: Int) -> BrowserTab {
+  tab = start(frame_rate: 4, day: day)
+  tab.resize(360, 480)
+  wait(16_600ms)
+  tab.resize(width, height)
+  tab
+}
+
+test "the board names a crate, and shows its double fee" {
+  set_time_limit(2m)
+  tab = wait_for_third_job(:thursday, 1280, 800)
+  expect tab.texts(css(".kind")) == ["Crate"] and tab.texts(css(".fee")) == ["15", "15", "40"]
+  expect tab.count(css("li:nth-child(3) .stamp-crate")) == 1
+}
+
+test "the board counts down an express parcel's seconds, and then its fee is a plain one" {
+  set_time_limit(5m)
+  tab = wait_for_third_job(:wednesday, 1280, 800)
+  expect tab.texts(css(".kind")) == ["Express, 15 s left"] and tab.texts(css(".fee"))[2] == "50"
+  expect tab.texts(css(".countdown b")).is_empty()
+  wait(14s)
+  expect tab.texts(css(".kind")) == ["Express, 1 s left"] and tab.texts(css(".fee"))[2] == "50"
+  wait(1s)
+  expect tab.texts(css(".kind")) == ["Express"] and tab.texts(css(".fee"))[2] == "15"
+}
+
+test "a phone, which has no board, shows an express parcel's seconds over the chart" {
+  set_time_limit(5m)
+  (width, height) = each((360, 640), (740, 360))
+  tab = wait_for_third_job(:wednesday, width, height)
+  expect not tab.is_visible(css(".jobs")) and tab.texts(css(".countdown b")) == ["15 s"]
+  wait(2s)
+  expect tab.texts(css(".countdown b")) == ["13 s"]
+}
+
+// A late press leaves the parcel for chair 5, which can't reach Dolly near Friday's high water.
+test "the board says when a chair has to wait for the tide" {
+  set_time_limit(2m)
+  tab = start(frame_rate: 4, day: :friday)
+  wait(6500ms)
+  tab.key_down("space")
+  wait(1s)
+  tab.key_up("space")
+  wait(500ms)
+  expect tab.texts(css(".route"))[0] == "Chair 5 → Dolly"
+  expect tab.texts(css(".advice"))[0] == "Wait for tide"
+  expect not tab.overflows_horizontally(css(".advice"))
 }
