@@ -130,7 +130,7 @@ dialog h2 { color: var(--gold); font-size: 1.8rem }
 .onward button { flex: auto; min-height: 2.75rem; border-radius: 2rem }
 .results .stars { font-size: 2.6rem; line-height: 1 }
 .stars { display: block; color: #3a5375 }
-.stars svg { fill: currentColor }
+.stars svg, .stamp svg { fill: currentColor }
 .stars .is-earned { color: var(--gold) }
 
 /* A tall screen has the booth below the harbor. */

@@ -46,7 +46,6 @@ li {
 .stamp i { position: absolute; top: -7px; right: -8px; display: grid; width: 12px; height: 12px; font-size: 12px }
 .stamp-express { border-radius: 50% }
 .stamp-express i { color: white; filter: drop-shadow(0 0 1px var(--ink)) }
-.stamp-express i svg { fill: white }
 .stamp-crate { border-radius: 0 }
 
 .stamp-crate i {
@@ -57,7 +56,7 @@ li {
     #e0b06c;
 }
 
-.job { flex: 1; min-width: 0; line-height: 1.1 }
+.job { flex: 1; margin-left: 0.1rem; min-width: 0; line-height: 1.1 }
 .kind { color: var(--gold); font-size: 0.7rem; font-variant-numeric: tabular-nums; font-weight: 700; white-space: nowrap }
 .route { overflow: hidden; text-overflow: ellipsis; white-space: nowrap }
 .fee { display: flex; gap: 0.2rem; align-items: center; color: var(--gold) }

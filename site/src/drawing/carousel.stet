@@ -105,7 +105,7 @@ pub fn draw_chair(pen: Pen, shift: Shift, chair: Chair, lamps: F64) {
   pen.placed(at, tilt: tilt, () => {
     pen.box(0xa82f2f, (-0.75, -0.9), 1.5, 1.3, rounding: 0.45)
     if shift.post.id_at(:aboard(chair)) is some(id) {
-      parcels.parcel(pen, shift.post.parcels[id].to, (0.0, -0.68))
+      parcels.parcel(pen, shift.post.parcels[id], (0.0, -0.68))
     }
 
     pen.bright().box(gold, (-0.98, -0.08), 1.96, 1.1, rounding: 0.42)

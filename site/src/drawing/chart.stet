@@ -9,6 +9,7 @@ import /site/src/rules/shift { Shift }
 import ./cheers { Cheer }
 import ./color { cream, gold, ink, white }
 import ./livery
+import ./marks
 import ./pen { Pen, for_canvas }
 
 const paper = 0x1d3350
@@ -40,6 +41,7 @@ pub fn draw(
   streak_zone(pen, plot, shift)
   columns = plot.columns(coming)
   for at, chance in reverse coming { gate(pen, plot, chance, columns[at], shift.motor.speed()) }
+  for at, chance in reverse coming { mark(pen, plot, chance, columns[at]) }
 
   marker(pen, plot, shift.motor.speed())
   if recent.last() is some(cheer) { flash(pen, plot.y(shift.motor.speed()), cheer, seconds) }
@@ -92,17 +94,40 @@ fn gate(pen: Pen, plot: Plot, chance: Chance, x: F64, speed: Speed) {
   top = plot.y(chance.band.fastest)
   height = plot.y(chance.band.slowest) - top
   hue = livery.hue(chance.addressee)
+  rounding = match chance.kind {
+    :plain => 6.0
+    :express => 9.0
+    :crate => 0.0
+  }
+
   if chance.suits(speed) {
     pen.faded(0.4).box(hue, (x - 13.0, top - 4.0), 26.0, height + 8.0, rounding: 10.0)
   }
 
-  pen.box(hue, (x - gate_width / 2.0, top), gate_width, height, rounding: 6.0)
+  pen.box(hue, (x - gate_width / 2.0, top), gate_width, height, rounding: rounding)
   if not chance.is_delivery() {
-    pen.box(paper, (x - 7.0, top + 2.0), 14.0, max(height - 4.0, 0.0), rounding: 4.0)
+    pen.box(
+      paper,
+      (x - 7.0, top + 2.0),
+      14.0,
+      max(height - 4.0, 0.0),
+      rounding: max(rounding - 2.0, 0.0),
+    )
   }
 
   lettering = if chance.is_delivery() { ink } else { hue }
   pen.write(lettering, livery.letter(chance.addressee), (x, top + height / 2.0), 12.0)
+}
+
+// A kind's mark stands on top of its gate, since a gate can be too thin to hold it.
+fn mark(pen: Pen, plot: Plot, chance: Chance, x: F64) {
+  middle = (plot.y(chance.band.fastest) + plot.y(chance.band.slowest)) / 2.0
+  above = (x, min(plot.y(chance.band.fastest), middle - 6.0) - 7.0)
+  match chance.kind {
+    :plain => {}
+    :express => marks.bolt(pen, above, 16.0)
+    :crate => marks.crate(pen, above, 13.0)
+  }
 }
 
 fn marker(pen: Pen, plot: Plot, speed: Speed) {

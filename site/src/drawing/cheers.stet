@@ -16,7 +16,7 @@ pub data Cheer { handover: Handover, began: F64 }
 pub fn Cheer.age(self, seconds: F64) -> F64 { (seconds - @began) / cheer_seconds }
 
 pub fn draw(pen: Pen, shift: Shift, cheer: Cheer, seconds: F64) {
-  Handover { stop, is_delivery, pay, streak, .. } = cheer.handover
+  Handover { id, stop, is_delivery, pay, streak, .. } = cheer.handover
   age = cheer.age(seconds)
   (x, y) = parcels.perch_point(shift, stop)
   ripple = 1.0 + eased(age) * 2.6
@@ -24,7 +24,7 @@ pub fn draw(pen: Pen, shift: Shift, cheer: Cheer, seconds: F64) {
   if is_delivery {
     burst(pen, livery.hue(stop), (x, y), 3.0 + F64(streak) * 0.7, age)
     sinking = (x, y + age * age * 12.0)
-    parcels.parcel(pen.faded(2.0 - age * 4.0), stop, sinking, scale: 1.0 - age)
+    parcels.parcel(pen.faded(2.0 - age * 4.0), shift.post.parcels[id], sinking, scale: 1.0 - age)
   }
 
   (hue, size) = if is_delivery { (gold, 1.4 + F64(streak) * 0.2) } else { (cream, 1.1) }

@@ -2,27 +2,44 @@
 import math { tau }
 import /site/src/rules/forecast { Chance }
 import /site/src/rules/harbor { Stop, perch }
+import /site/src/rules/post { Parcel }
 import /site/src/rules/reach { arms_length }
 import /site/src/rules/ride { Spot, flight }
 import /site/src/rules/shift { Shift }
 import ./camera { project }
 import ./color { cream, ink, shaded, timber, white }
 import ./livery
+import ./marks
 import ./pen { Pen, Point }
 
 pub fn perch_point(shift: Shift, stop: Stop) -> Point {
   camera.above(stop, perch(stop, shift.tide()).up)
 }
 
-pub fn parcel(pen: Pen, addressee: Stop, center: Point, scale: F64 = 1.0) {
-  (lit, hue) = (pen.bright(), livery.hue(addressee))
-  pen.placed(center, scale: scale, () => {
-    for side in [-0.24, 0.24] { lit.ring(cream, 0.1, (side, -0.82), 0.22, 0.14) }
+// A plain parcel is a box with a bow, an express one is round with a bolt, and a crate is wooden.
+pub fn parcel(pen: Pen, item: Parcel, center: Point, scale: F64 = 1.0) {
+  (lit, hue, letter) = (pen.bright(), livery.hue(item.to), livery.letter(item.to))
+  pen.placed(center, scale: scale, () => match item.kind {
+    :plain => {
+      for side in [-0.24, 0.24] { lit.ring(cream, 0.1, (side, -0.82), 0.22, 0.14) }
 
-    lit.box(ink, (-0.8, -0.72), 1.6, 1.44, rounding: 0.24)
-    lit.box(shaded(hue), (-0.72, -0.64), 1.44, 1.28, rounding: 0.18)
-    lit.box(hue, (-0.72, -0.64), 1.44, 1.12, rounding: 0.18)
-    lit.write(ink, livery.letter(addressee), (0.0, -0.06), 1.0)
+      lit.box(ink, (-0.8, -0.72), 1.6, 1.44, rounding: 0.24)
+      lit.box(shaded(hue), (-0.72, -0.64), 1.44, 1.28, rounding: 0.18)
+      lit.box(hue, (-0.72, -0.64), 1.44, 1.12, rounding: 0.18)
+      lit.write(ink, letter, (0.0, -0.06), 1.0)
+    }
+    :express => {
+      lit.disc(ink, (0.0, -0.14), 0.92)
+      lit.disc(hue, (0.0, -0.14), 0.83)
+      lit.write(ink, letter, (0.0, -0.14), 1.0)
+      marks.bolt(lit, (0.85, -1.15), 1.9)
+    }
+    :crate => {
+      marks.crate(lit, (0.0, -0.4), 2.1)
+      lit.box(ink, (-0.56, -0.96), 1.12, 1.12)
+      lit.box(hue, (-0.5, -0.9), 1.0, 1.0)
+      lit.write(ink, letter, (0.0, -0.4), 0.95)
+    }
   })
 }
 
@@ -32,7 +49,7 @@ pub fn tray(pen: Pen, shift: Shift, stop: Stop) {
   id = shift.post.id_at(:waiting(stop)) else return
   waiting = shift.post.parcels[id]
   growth = min(F64(shift.time_ms - waiting.posted_ms) / 250.0, 1.0)
-  parcel(pen, waiting.to, (x, y), scale: growth)
+  parcel(pen, waiting, (x, y), scale: growth)
 }
 
 // A hoop encloses just the places that are within reach of the stop. The dot is where a chair would
