@@ -1,5 +1,6 @@
 import test_tabs { BrowserTab, css, wait }
 import ./helpers { follow_advice, harbor_color, make_first_pickup, start }
+import ./rules/day { Day }
 
 with test_tabs
 
@@ -67,4 +68,19 @@ test "a stall costs the player a quarter of a second at most" {
   tab = start(frame_rate: 1)
   wait(10s)
   expect tab.texts(css(".clock")) == ["2:58"]
+}
+
+test "the gauge, a masthead and the sea show Monday's still water and Friday's high water" {
+  set_time_limit(5m)
+  (day, gauge, tray_y, is_quay_dry) = each(
+    (Day.monday, "Tide 0.0 m, still", -7.42, true),
+    (Day.friday, "Tide +2.0 m, rising", -9.42, false),
+  )
+  tab = start(frame_rate: 4, day: day)
+  wait(22_300ms)
+  expect tab.texts(css(".tide")) == [gauge]
+  expect harbor_color(tab, 17.2, tray_y).starts_with("7a")
+
+  // This is the paving in front of the lighthouse's door.
+  expect harbor_color(tab, -16.6, -2.8).starts_with("dc") == is_quay_dry
 }

@@ -8,19 +8,32 @@ import ./livery
 import ./pen { Pen, Point }
 
 const quay_height = 1.5
+const paving = 0xdccfb6
 
 // A round stone quay. The origin is at mean tide, and `tide` is in meters.
 pub fn quay(pen: Pen, radius: F64, tide: F64, seconds: F64) {
   foam = radius + 0.35 + 0.12 * (seconds * 1.4 + radius * 9.0).sin()
   pen.faded(0.3).oval(white, (0.0, -tide), foam, foam * squash)
 
-  // Weed grows up to the high-water mark.
-  for (hue, bottom, top) in [(0x3f6156, tide, 1.0), (0x9a9187, 1.0, quay_height)] {
+  // Friday's high water covers the quay, which shows faintly through it.
+  if tide > quay_height {
+    return pen.faded(0.7 - (tide - quay_height))
+      .oval(paving, (0.0, -quay_height), radius, radius * squash)
+  }
+
+  // Weed grows up to the ordinary high-water mark.
+  for (hue, bottom, top) in [(0x3f6156, tide, 1.0), (0x9a9187, max(tide, 1.0), quay_height)] {
+    if bottom > top { continue }
     pen.oval(hue, (0.0, -bottom), radius, radius * squash)
     pen.box(hue, (-radius, -top), radius * 2.0, top - bottom)
   }
 
-  pen.oval(0xdccfb6, (0.0, -quay_height), radius, radius * squash)
+  pen.oval(paving, (0.0, -quay_height), radius, radius * squash)
+}
+
+// Leaves out as much of a building as the water covers. Its front wall stands a little forward.
+pub fn above_water(pen: Pen, tide: F64, draw_building: fn()) {
+  if tide > quay_height { pen.above(0.4 - tide, draw_building) } else { draw_building() }
 }
 
 pub fn draw(pen: Pen, stop: Stop, day: F64, seconds: F64) {

@@ -24,7 +24,8 @@ pub fn chair_nearness(shift: Shift, chair: Chair) -> F64 {
 }
 
 pub fn tower(pen: Pen, shift: Shift, lamps: F64, seconds: F64) {
-  stripes(pen, turned(shift), red, Spot { out: 230, up: 150 }, Spot { out: 230, up: 230 })
+  foot = Spot { out: 230, up: max(shift.tide(), 150) }
+  stripes(pen, turned(shift), red, foot, Spot { out: 230, up: 230 })
   stripes(pen, turned(shift), red, Spot { out: 230, up: 230 }, Spot { out: 90, up: 360 })
   column(pen)
   crown(pen, turned(shift))

@@ -46,6 +46,16 @@ pub fn Pen.placed(self, at: Point, scale: F64 = 1.0, tilt: F64 = 0.0, draw: fn()
   @context.restore()
 }
 
+// Runs `draw`, which leaves no mark below `y`.
+pub fn Pen.above(self, y: F64, draw: fn()) {
+  @context.save()
+  @context.begin_path()
+  @context.rect(-1000, y - 1000.0, 2000, 1000)
+  @context.clip()
+  draw()
+  @context.restore()
+}
+
 fn Pen.paint(self, hue: Color) -> Text { color.css(color.lit_by(hue, @light), opacity: @opacity) }
 
 fn Pen.fill(self, hue: Color) {

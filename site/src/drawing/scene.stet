@@ -64,7 +64,11 @@ fn draw_stop(pen: Pen, shift: Shift, stop: Stop, seconds: F64) {
   } else {
     pen.placed(camera.above(stop, 0), () => {
       buildings.quay(pen, 2.6, meters(shift.tide()), seconds)
-      buildings.draw(pen, stop, day, seconds)
+      buildings.above_water(
+        pen,
+        meters(shift.tide()),
+        () => buildings.draw(pen, stop, day, seconds),
+      )
     })
   }
 }
