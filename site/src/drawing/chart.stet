@@ -65,13 +65,23 @@ fn streak_zone(pen: Pen, plot: Plot, shift: Shift) {
   pen.faded(0.16).box(gold, (now_x, 0.0), plot.x(angle) - now_x, plot.height)
 }
 
-// Where the middle of each gate is drawn. One that would lie behind a sooner gate waits beside it.
+// Where the middle of each gate is drawn. One that would lie behind a sooner gate waits beside it,
+// and a crowd that would run over the right edge backs up from there.
 fn Plot.columns(self, coming: [Chance]) -> List<F64> {
   var columns = coming.map(chance => @x(F64(chance.angle)) + sidestep(chance, coming))
   for at, chance in coming {
     for sooner_at, sooner in coming[..at] {
       if share_a_speed(sooner, chance) {
         columns[at] = max(columns[at], columns[sooner_at] + gate_width)
+      }
+    }
+  }
+
+  for at, chance in reverse coming {
+    columns[at] = min(columns[at], @x(F64(full_turn)))
+    for later in at + 1..coming.size {
+      if share_a_speed(chance, coming[later]) {
+        columns[at] = min(columns[at], columns[later] - gate_width)
       }
     }
   }

@@ -1,3 +1,4 @@
+import /site/src/rules/day { Day }
 import /site/src/rules/motor { degree }
 import /site/src/rules/pilot
 
@@ -23,16 +24,23 @@ test "a pair of gates doesn't hide the one that comes just after them" {
   expect phone.columns(coming) == [35.0, 53.0, 71.0]
 }
 
-test "all day, no gate covers another, and one that has room stands just where it's due" {
+test "a crowd of gates at the right edge backs up, and none is cut off" {
+  coming = [chance_at(0, 355, 300, 485), chance_at(1, 360, 300, 485), chance_at(2, 360, 358, 481)]
+  expect phone.columns(coming) == [286.0, 304.0, 322.0]
+}
+
+test "all day, no gate is covered or cut off, and one that has room stands just where it's due" {
   set_time_limit(2m)
   plot = Plot { ..phone, width: each(280.0, 440.0) }
-  var shift = Shift(:tuesday, each(1, 2, 3))
+  var shift = Shift(each(Day.tuesday, Day.friday), each(1, 2, 3))
   while not shift.is_over() {
     coming = forecast.chances(shift)
     columns = plot.columns(coming)
     for at, chance in coming {
       (due, slowest, fastest) =
         (plot.x(F64(chance.angle)), chance.band.slowest, chance.band.fastest)
+      expect 9.0 <= columns[at] <= plot.width - 13.0
+
       var has_room = true
       for other_at, other in coming {
         if other_at == at or other.band.fastest < slowest or fastest < other.band.slowest {
