@@ -26,4 +26,7 @@
   .streak, .clock { height: 1.8rem; font-size: 0.95rem }
   .clock { position: absolute; top: 2.9rem; right: 0 }
   .tide { bottom: 0.25rem; left: 0.4rem; height: 1.4rem; font-size: 0.72rem }
+
+  /* The title's harbor is so small that names reach its foot, but it has no takings in this corner. */
+  .tide.on-title { top: 0.5rem; bottom: auto }
 }

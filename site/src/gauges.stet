@@ -33,7 +33,7 @@ pub view TimeLeft() {
 }
 
 pub view Tide() {
-  <p class="gauge tide">
+  <p class="gauge tide" class.on-title={game.phase == :title}>
     <Icon name={icons.anchor}/>
     "Tide {in_meters(game.today.tide())}, "
     if game.today.day.high_tide == 0 {

@@ -10,11 +10,10 @@ import ./buildings
 import ./camera { meters }
 import ./carousel
 import ./cheers { Cheer }
-import ./color { ink }
 import ./daylight
-import ./livery
 import ./parcels
 import ./pen { Pen, for_canvas }
+import ./plates
 
 type Piece = tower | chair(Chair) | stop(Stop) | plate(Stop)
 
@@ -40,7 +39,7 @@ pub fn draw(
       match piece {
         :tower => carousel.tower(pen, shift, now.lamps, seconds)
         :chair(chair) => carousel.draw_chair(pen, shift, chair, now.lamps)
-        :plate(stop) => name_plate(pen.bright(), shift, stop, frame.scale)
+        :plate(stop) => plates.draw(pen.bright(), stop, shift.tide(), frame.scale)
         :stop(stop) => {
           draw_stop(pen, shift, stop, seconds)
           parcels.hoop(pen.bright(), shift, stop, coming)
@@ -71,16 +70,6 @@ fn draw_stop(pen: Pen, shift: Shift, stop: Stop, seconds: F64) {
       )
     })
   }
-}
-
-// On a small screen, a plate is enlarged until it can be read.
-fn name_plate(pen: Pen, shift: Shift, stop: Stop, pixels_a_meter: F64) {
-  half = pen.width_of(stop.title, 0.72) / 2.0 + 0.45
-  at = camera.above(stop, if stop.is_afloat { shift.tide() - 120 } else { -160 })
-  pen.placed(at, scale: max(1.0, 13.0 / pixels_a_meter), () => {
-    pen.faded(0.8).box(ink, (-half, -0.56), half * 2.0, 1.12, rounding: 0.56)
-    pen.write(livery.hue(stop), stop.title, (0.0, 0.0), 0.72)
-  })
 }
 
 fn back_to_front(shift: Shift) -> List<Piece> {
