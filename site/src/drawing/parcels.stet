@@ -56,14 +56,11 @@ pub fn tray(pen: Pen, shift: Shift, stop: Stop) {
 // go by at the present speed. The hoop lights up if it will be round the dot when the chair
 // arrives.
 pub fn hoop(pen: Pen, shift: Shift, stop: Stop, coming: [Chance]) {
-  (tide, speed) = (shift.tide(), shift.motor.speed())
   chance = coming.first_where(it => it.stop == stop) else return
   hue = livery.hue(chance.addressee)
-  rim = rim_of(stop, perch(stop, tide))
-  dot = project(flight(chance.chair, shift.post.load_on(chance.chair), speed), F64(stop.bearing))
-
-  // A chair may be on course to hand over a crate, though not to grab what's waiting there.
-  is_lined_up = coming.any(it => it.stop == stop and it.chair == chance.chair and it.suits(speed))
+  rim = rim_of(stop, perch(stop, shift.tide()))
+  (spot, is_lined_up) = aim(shift, chance, coming)
+  dot = project(spot, F64(stop.bearing))
   if is_lined_up {
     pen.faded(0.75).glow(hue, perch_point(shift, stop), 3.6)
     pen.faded(0.4).shape(white, rim)
@@ -75,6 +72,14 @@ pub fn hoop(pen: Pen, shift: Shift, stop: Stop, coming: [Chance]) {
   pen.line(if is_lined_up { white } else { hue }, 0.22, rim)
   pen.disc(ink, dot, 0.36)
   pen.disc(hue, dot, 0.27)
+}
+
+// Where the chance's chair would go by, and whether anything would change hands. It may be on
+// course to hand over a crate, though not to grab what's waiting there.
+fn aim(shift: Shift, chance: Chance, coming: [Chance]) -> (Spot, Bool) {
+  (chair, speed) = (chance.chair, shift.motor.speed())
+  is_lined_up = coming.any(it => it.stop == chance.stop and it.chair == chair and it.suits(speed))
+  (flight(chair, shift.post.load_on(chair), speed), is_lined_up)
 }
 
 fn rim_of(stop: Stop, center: Spot) -> List<Point> {
