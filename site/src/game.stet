@@ -54,9 +54,13 @@ fn begin_day(next: Phase, day: Day) {
   enter(next)
 }
 
+fn is_open(day: Day) -> Bool { saved.progress.is_open(day) }
+
 // A day that was chosen can be shut after all, if the browser's storage has been wiped since.
 pub fn start(day: Day) {
-  if not saved.progress.is_open(day) { return show_title() }
+  claim before begin_day(next, begun) { next != :playing or last is_open(begun) returned true }
+
+  if not is_open(day) { return show_title() }
   sound.wake()
   begin_day(:playing, day)
 }

@@ -4,7 +4,7 @@ import ./day { Day }
 import ./harbor { tide_at }
 import ./kind { Kind }
 import ./post { Parcel }
-import ./reach { is_close }
+import ./reach { comes_close }
 import ./ride { Load }
 import ./shift { Handover }
 
@@ -41,7 +41,7 @@ pub spec fn is_fair(entry: Handover, parcel: Parcel, day: Day) -> Bool {
   fee = if entry.is_delivery { fee_due(parcel.kind, entry.time_ms - parcel.posted_ms) } else { 2 }
   load = if entry.is_delivery and parcel.kind == :crate { Load.heavy } else { Load.light }
   entry.stop == (if entry.is_delivery { parcel.to } else { parcel.from })
-    and is_close(entry.chair, load, entry.stop, tide_at(day, entry.time_ms), entry.speed)
+    and comes_close(entry.chair, load, entry.stop, tide_at(day, entry.time_ms), entry.speed)
     and 1 <= entry.streak <= 5
     and entry.pay == fee * entry.streak
 }

@@ -2,7 +2,7 @@
 import ./harbor { Stop, Tide }
 import ./motor { are_apart }
 import ./post { Parcel, Place, carries_on }
-import ./reach { calls_at, is_close }
+import ./reach { calls_at, comes_close }
 import ./ride { Chair, Speed }
 
 // Each parcel has changed hands if, and only if, one of the passes called for it.
@@ -18,16 +18,17 @@ pub spec fn are_served(
       :waiting(stop) => after[id].place is not :delivered(_) and every chair: Chair {
         (after[id].place == :aboard(chair))
           == (passes.has((chair, stop))
-            and is_close(chair, :light, stop, tide, speed)
+            and comes_close(chair, :light, stop, tide, speed)
             and calls_at(chair, was.kind.load, was.to)
             and has_room(before, chair, stop, tide, speed))
       }
       :aboard(chair) => after[id].place
-        == if passes.has((chair, was.to)) and is_close(chair, was.kind.load, was.to, tide, speed) {
-          Place.delivered(was.to)
-        } else {
-          was.place
-        }
+        == if passes.has((chair, was.to))
+            and comes_close(chair, was.kind.load, was.to, tide, speed) {
+              Place.delivered(was.to)
+            } else {
+              was.place
+            }
       :delivered(_) => after[id].place == was.place
     }
   }
@@ -43,7 +44,7 @@ pub spec fn has_room(
 ) -> Bool {
   every parcel in parcels {
     if parcel.place == :aboard(chair) {
-      parcel.to == stop and is_close(chair, parcel.kind.load, stop, tide, speed)
+      parcel.to == stop and comes_close(chair, parcel.kind.load, stop, tide, speed)
     }
   }
 }

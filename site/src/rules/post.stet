@@ -2,7 +2,7 @@
 // no other file can make or move a parcel.
 import ./harbor { Stop, Tide }
 import ./kind { Kind }
-import ./reach { always_reaches, calls_at, can_carry, is_close }
+import ./reach { always_reaches, calls_at, can_carry, comes_close, is_close }
 import ./ride { Chair, Load, Speed }
 
 pub type Place = waiting(Stop) | aboard(Chair) | delivered(Stop)
@@ -103,6 +103,10 @@ pub data Pass { chair: Chair, stop: Stop, tide: Tide, speed: Speed }
 
 fn Pass.is_near(self, load: Load) -> Bool { is_close(@chair, load, @stop, @tide, @speed) }
 
+spec fn Pass.comes_near(self, load: Load) -> Bool {
+  comes_close(@chair, load, @stop, @tide, @speed)
+}
+
 // The two lists differ only in that one parcel has gone from one place to another.
 spec fn has_moved(before: [Parcel], after: [Parcel], id: Int, from: Place, to: Place) -> Bool {
   after.size == before.size
@@ -121,7 +125,7 @@ pub fn Post.hand_over(edit self, pass: Pass) -> Int? {
   spec is_due = any parcel in old @parcels {
     parcel.place == :aboard(pass.chair)
       and parcel.to == pass.stop
-      and pass.is_near(parcel.kind.load)
+      and pass.comes_near(parcel.kind.load)
   }
 
   claim (result is not none) == is_due
@@ -149,7 +153,7 @@ pub fn Post.grab(edit self, pass: Pass) -> Int? {
     parcel.place == :waiting(pass.stop) and always_reaches(pass.chair, parcel.kind.load, parcel.to)
   }
 
-  claim (result is not none) == (is_empty and is_wanted and pass.is_near(:light))
+  claim (result is not none) == (is_empty and is_wanted and pass.comes_near(:light))
   claim if result is some(id) {
     has_moved(old @parcels, @parcels, id, :waiting(pass.stop), :aboard(pass.chair))
   }

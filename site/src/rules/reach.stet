@@ -1,26 +1,30 @@
 // Which chairs can reach which stops, and at what speeds.
 import ./harbor { Stop, Tide, ordinary_high_tide, perch }
-import ./ride { Chair, Load, Speed, Spot, flight, top_speed }
+import ./ride { Chair, Load, Speed, flight, seat, top_speed }
 
 pub const arms_length = 160
 
 // Whether a chair that passes a stop comes close enough to grab or hand over a parcel.
 pub fn is_close(chair: Chair, load: Load, stop: Stop, tide: Tide, speed: Speed) -> Bool {
-  claim result == is_within(160, flight(chair, load, speed), perch(stop, tide))
+  claim result == comes_close(chair, load, stop, tide, speed)
 
   across = flight(chair, load, speed).out - perch(stop, tide).out
   up = flight(chair, load, speed).up - perch(stop, tide).up
   across * across + up * up <= arms_length * arms_length
 }
 
-spec fn is_within(distance: Int, one: Spot, other: Spot) -> Bool {
-  (across, up) = (one.out - other.out, one.up - other.up)
-  across * across + up * up <= distance * distance
+// Claims call this in place of `is_close`, which keeps its squares out of their proofs.
+pub spec fn comes_close(chair: Chair, load: Load, stop: Stop, tide: Tide, speed: Speed) -> Bool {
+  opaque
+
+  across = seat(chair, speed).out - perch(stop, tide).out
+  up = seat(chair, speed).up - (if load == :heavy { 120 } else { 0 }) - perch(stop, tide).up
+  across * across + up * up <= 160 * 160
 }
 
 // Some speed in the ride's range brings the chair close enough.
 pub fn reaches(chair: Chair, load: Load, stop: Stop, tide: Tide) -> Bool {
-  claim result == any speed: Speed { is_close(chair, load, stop, tide, speed) }
+  claim result == any speed: Speed { comes_close(chair, load, stop, tide, speed) }
 
   band(chair, load, stop, tide) is not none
 }
@@ -32,7 +36,7 @@ pub spec fn always_reaches(chair: Chair, load: Load, stop: Stop) -> Bool {
 
   every tide: Tide {
     if -100 <= tide <= 100 {
-      any speed: Speed { is_close(chair, load, stop, tide, speed) }
+      any speed: Speed { comes_close(chair, load, stop, tide, speed) }
     }
   }
 }
@@ -42,12 +46,12 @@ pub data Band { slowest: Speed, fastest: Speed }
 // The speeds at which a chair comes close enough to a stop.
 pub fn band(chair: Chair, load: Load, stop: Stop, tide: Tide) -> Band? {
   claim if result is some(found) {
-    is_close(chair, load, stop, tide, found.slowest)
-      and is_close(chair, load, stop, tide, found.fastest)
+    comes_close(chair, load, stop, tide, found.slowest)
+      and comes_close(chair, load, stop, tide, found.fastest)
   }
 
   claim every speed: Speed {
-    if is_close(chair, load, stop, tide, speed) {
+    if comes_close(chair, load, stop, tide, speed) {
       result is some(found) and found.slowest <= speed <= found.fastest
     }
   }
@@ -72,15 +76,23 @@ fn survey(chair: Chair, load: Load, stop: Stop) -> Bool {
   true
 }
 
-type Timetable { load: Load, calls: List<(Chair, Stop)> }
-  claim every chair: Chair {
+type Timetable { light: List<(Chair, Stop)>, heavy: List<(Chair, Stop)> }
+  claim lists_calls(@light, :light) and lists_calls(@heavy, :heavy)
+
+spec fn lists_calls(calls: [(Chair, Stop)], load: Load) -> Bool {
+  every chair: Chair {
     every stop: Stop {
-      @calls.has((chair, stop)) == always_reaches(chair, @load, stop)
+      calls.has((chair, stop)) == always_reaches(chair, load, stop)
     }
   }
+}
 
-fn Timetable.new(load: Load) -> Timetable {
-  claim result.load == load
+fn Timetable.new() -> Timetable {
+  Timetable { light: survey_all(:light), heavy: survey_all(:heavy) }
+}
+
+fn survey_all(load: Load) -> List<(Chair, Stop)> {
+  claim lists_calls(result, load)
 
   var calls = List<(Chair, Stop)>()
   for row, chair in Chair.all {
@@ -93,7 +105,7 @@ fn Timetable.new(load: Load) -> Timetable {
     }
   }
 
-  Timetable { load, calls }
+  calls
 }
 
 spec fn is_surveyed_up_to(calls: [(Chair, Stop)], load: Load, row: Int, column: Int) -> Bool {
@@ -106,16 +118,15 @@ spec fn is_surveyed_up_to(calls: [(Chair, Stop)], load: Load, row: Int, column: 
 }
 
 // The survey is slow, so it's made when the page is built.
-const light_timetable = Timetable(:light)
-const heavy_timetable = Timetable(:heavy)
+const timetable = Timetable()
 
 // Claims about a whole step call this in place of `always_reaches`, which keeps their proofs quick.
 pub fn calls_at(chair: Chair, load: Load, stop: Stop) -> Bool {
   claim result == always_reaches(chair, load, stop)
 
   match load {
-    :light => light_timetable.calls.has((chair, stop))
-    :heavy => heavy_timetable.calls.has((chair, stop))
+    :light => timetable.light.has((chair, stop))
+    :heavy => timetable.heavy.has((chair, stop))
   }
 }
 

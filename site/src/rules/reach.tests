@@ -23,7 +23,7 @@ test "two stops that are each reached, but by different chairs, have no carrier"
 }
 
 test "each band is unbroken, wide enough to hold, and clear of both ends of the range" {
-  for (chair, stop) in light_timetable.calls {
+  for (chair, stop) in timetable.light {
     for tide in -ordinary_high_tide..=ordinary_high_tide by 20 {
       Band { slowest, fastest } = band(chair, :light, stop, tide) else panic("out of reach")
       expect fastest - slowest >= 60 and 100 < slowest and fastest < top_speed

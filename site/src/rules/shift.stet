@@ -7,7 +7,7 @@ import ./ledger { fee_due, is_fair, pays_each_end_once, streak_after }
 import ./motor { Motor, degree, turn_between }
 import ./passes { are_served, serve_next }
 import ./post { Parcel, Pass, Place, Post, carries_on }
-import ./reach { calls_at, can_carry, is_close }
+import ./reach { calls_at, can_carry, comes_close }
 import ./ride { Chair, Speed }
 import ./till { Till, delivery_fee, express_ms, pickup_fee }
 
@@ -228,14 +228,14 @@ fn Shift.call_at(edit self, chair: Chair, stop: Stop) -> List<Handover> {
 
 // Moves a parcel and pays for it, if there's one to move. Its claims keep `call_at`'s proof quick.
 fn Shift.exchange(edit self, chair: Chair, stop: Stop, is_delivery: Bool) -> Handover? {
-  spec is_near = is_close(chair, :light, stop, old @tide(), old @motor.speed())
+  spec is_near = comes_close(chair, :light, stop, old @tide(), old @motor.speed())
   spec is_empty = every parcel in old @post.parcels { parcel.place != :aboard(chair) }
   claim @post.parcels.size == old @post.parcels.size
   claim if is_delivery {
     every id, was in old @post.parcels {
       is_due = was.place == :aboard(chair)
         and was.to == stop
-        and is_close(chair, was.kind.load, stop, old @tide(), old @motor.speed())
+        and comes_close(chair, was.kind.load, stop, old @tide(), old @motor.speed())
       @post.parcels[id].place == if is_due { Place.delivered(stop) } else { was.place }
     }
   }
