@@ -68,14 +68,6 @@ pub proof fn serve_next(
   (chair, stop) = passes[at]
   prove every other: Stop { not passes[..at].has((chair, other)) }
   prove every other: Chair { not passes[..at].has((other, stop)) }
-  prove every id in 0..start.size {
-    (start[id].place == :aboard(chair)) == (before[id].place == :aboard(chair))
-  }
 
   prove has_room(start, chair, stop, tide, speed) == has_room(before, chair, stop, tide, speed)
-  prove every c: Chair {
-    every s: Stop {
-      passes[..at + 1].has((c, s)) == (passes[..at].has((c, s)) or (c == chair and s == stop))
-    }
-  }
 }

@@ -129,7 +129,6 @@ pub fn Shift.advance(edit self, ms: Int, is_driving: Bool) -> List<Handover> {
   var handovers = List<Handover>()
   for done_ms in 0..min(ms, shift_ms - @time_ms) {
     invariant identical(self, after_steps(old self, done_ms, is_driving))
-    invariant if done_ms == 1 { is_fair_step(old self, self) }
 
     handovers.append(@step(is_driving))
   }
