@@ -81,16 +81,21 @@ test "a day of sweeping slowly up and down earns one star, which opens the next 
     == ["Monday No best", "Tuesday {coins}", "Wednesday No best", "Thursday Earn 400 on Wed"]
 }
 
-test "a poor Friday leaves its best alone, and its results lead to no later day" {
+test "a poor Friday changes no best, even one that another tab saves meanwhile, and leads no further" {
   set_time_limit(10m)
   tab = helpers.open_with_bests([400, 400, 400, 400, 400])
   tab.set_frame_rate(10)
   tab.click("Start the shift")
   make_first_pickup(tab)
+
+  // One tab finishes a better Monday, and another, which still has the one-day game, a better day.
+  bests = `[["monday",900],["tuesday",400],["wednesday",400],["thursday",400],["friday",400]]`
+  tab.store(:local, "swing-chair-delivery-week", `{"bests":` + bests + "}")
+  tab.store(:local, "swing-chair-delivery", `{"best_coins":700,"is_muted":false}`)
   wait_for_nightfall(tab)
   expect tab.texts(css(".best")) == ["Your best Friday: 400 coins"]
   expect tab.texts(css(".results button")) == ["Work Friday again", "Back to the title"]
   tab.click("Back to the title")
   tab.reload()
-  expect tab.texts(helpers.tile(:friday)) == ["Friday 400"]
+  expect tab.texts(css("[role=tab] small")) == ["900", "700", "400", "400", "400"]
 }
