@@ -34,20 +34,21 @@ Monday and Tuesday are always open. Each later day opens once the day before has
 
 ### Proved
 
-The brief's rules, in [post.stet](site/src/rules/post.stet), [reach.stet](site/src/rules/reach.stet) and [harbor.stet](site/src/rules/harbor.stet):
+The brief's rules, on every day and for every kind of parcel, in [post.stet](site/src/rules/post.stet), [reach.stet](site/src/rules/reach.stet) and [harbor.stet](site/src/rules/harbor.stet):
 
 - **A chair carries at most one parcel, and gives it only to its addressee.**
 - **Every parcel is in exactly one place:** with its sender, on a chair or with its addressee.
-- **A job is offered only if a single chair can reach both ends** within the ride's speed range, at every height of the tide. No such job between two stops is refused, unless its sender already has a parcel waiting.
-- No parcel is ever on a chair that can't reach its addressee.
-- Every mast rises and falls by just as much as the tide does, and no roof moves.
+- **A job is offered only if a single chair can reach both ends** within the ride's speed range: the sender empty and the addressee loaded, at all ordinary tides and at the tide of that moment. No such job between two stops is refused, unless its sender already has a parcel waiting.
+- No parcel is ever on a chair that couldn't deliver it at all ordinary tides.
+- A crate lowers its chair by just 1.2 m, and no other parcel does. Every pickup is judged by where the empty chair flies.
+- Every mast rises and falls by just as much as the tide does, and no roof moves. Monday has no tide, Friday's stays within 2 m, and the others' within 1 m.
 
 The day, in [shift.stet](site/src/rules/shift.stet), [passes.stet](site/src/rules/passes.stet) and [motor.stet](site/src/rules/motor.stet):
 
-- No parcel is lost or readdressed, goes back a stage, or moves from one chair to another.
+- No parcel is lost or readdressed, changes its kind, goes back a stage, or moves from one chair to another.
 - The day goes by in steps of a millisecond, and the ride turns in each. A frame of any length is just that many steps. Every chair that goes by a stop in a step is noticed, and is judged by that step's tide and speed.
-- A chair that passes its parcel's addressee hands it over if, and only if, it's close enough. One that passes a waiting parcel grabs it if, and only if, it's close enough, has room and can reach the addressee at every tide. Nothing else moves a parcel in a step.
-- At most two jobs are open at dawn, one more for every 15 seconds, and never more than seven. Each is posted before the day ends.
+- A chair that passes its parcel's addressee hands it over if, and only if, it's close enough. One that passes a waiting parcel grabs it if, and only if, it's close enough, has room and could deliver it at all ordinary tides. Nothing else moves a parcel in a step.
+- At most two jobs are open at dawn, one more for every 15 seconds, and never more than seven, or five on Monday. Each is posted before the day ends, and is of the kind that the table above gives.
 - The day's clock goes on by just the time that it's given, and stops at three minutes. After that, nothing is offered, changes hands or is paid for.
 
 The pay, in [shift.stet](site/src/rules/shift.stet), [ledger.stet](site/src/rules/ledger.stet) and [till.stet](site/src/rules/till.stet):
@@ -56,36 +57,48 @@ The pay, in [shift.stet](site/src/rules/shift.stet), [ledger.stet](site/src/rule
 - A handover pays its fee, as given above, times its streak.
 - The streak is from 1 to 5. It grows by one with a handover within two seconds of the last, and otherwise starts again at 1.
 
+The week, in [week.stet](site/src/rules/week.stet) and [game.stet](site/src/game.stet):
+
+- A day is open just when the rule above says so. Finishing a day raises its best to its coins, if that's more, and changes no other best. So a best never falls, and an open day never shuts. Saving the bests and reading them back are only tested.
+- The choice starts on the first open day with a best under 400, or else Friday.
+- `start`, which every button that begins a day calls, begins one only after finding it open.
+
 ### Where the proofs stop
 
-- "Reach" and "close enough" mean within 1.6 m as the chair goes by. The proofs take as given where a chair flies at each speed, where the stops are, what the tide is at each moment, and how the motor's speed follows the button.
+- "Reach" and "close enough" mean within 1.6 m as the chair goes by. The proofs take as given where an empty chair flies at each speed, where the stops are, what the tide is at each moment, and how the motor's speed follows the button.
 - The limit on jobs is only proved as a limit. That jobs do come, when they come, and that any fair one may be offered are tested.
-- The proofs are about calls that return, so they don't rule out a panic. They end at the rules, and say nothing of what the page passes in or draws.
+- The proofs are about calls that return, so they don't rule out a panic. Apart from the claim on `start`, they end at the rules, and say nothing of what the page passes in or draws.
 
 ### Only tested
 
-All that the proofs take as given is tested, and so are the chart's forecast, the ranks, the saved best, the controls and the figures on the page. So are these:
+All that the proofs take as given is tested, and so are the chart's forecast, the board's advice, the ranks, the saved bests, the controls and the figures on the page. So are these:
 
 - Given the same presses at the same moments, the rules play exactly the same game, however the day is cut into frames. The page rounds each press to whole frames, so two screens can still differ a little.
-- No gate covers another, and a mast's hoop allows for the tide as the board does.
+- Tuesday offers and pays just what the one-day game did, on three whole days that were recorded from it.
+- No gate covers another or is cut off. A mast's hoop allows for the tide as the board does, and gates and hoops allow for a crate.
+- At 1280×800, 390×800, 360×640 and 740×360, the days and the Start button show without scrolling, and no button or gauge covers another, the chart or a stop's name. No hoop covers the Clock Tower's name.
 - Space presses no button if it's still held when play stops, or is tapped just after dark.
 - The page's clock keeps time at 60 and 144 frames a second, and a stall costs at most a quarter of a second.
 - The game pauses, and lets go of the motor, when you leave its tab or its window.
 - The motor is held only during play, and the results come only after dark. These two are checked after every event of every page test.
 
-Tests read back a few pixels of the parcels, hoops, masts, both kinds of gate and the streak zone, and read the pay that's written at a handover. The rest of the picture was checked by eye, and nothing checks how the music sounds.
+Tests read back a few pixels of the parcels, hoops, masts, a flooded quay, both kinds of gate, the marks for express and crates, and the streak zone, and read the pay that's written at a handover. The rest of the picture was checked by eye, and nothing checks how the music sounds.
 
 ### Checked as it runs
 
-The forecast panics if a parcel's chair has no speed that reaches its addressee, which the rules above should make impossible. The ride panics if it's told to coast before dark.
+The ride panics if it's told to coast before dark.
 
-## Where the brief was silent
+## Where the brief and the ticket were silent
 
 - The chart only shows the chairs that will take a parcel.
 - A chair can hand over one parcel and grab another in the same pass.
 - Jobs never expire. Two are open at dawn, and there's room for one more every 15 seconds, up to the day's limit. If there's room, one comes every two seconds until dark, with at most one waiting at each stop.
 - Chairs don't collide with anything, and the ride never quite stops.
-- The game pauses when you leave its window. On a tall or a short screen, the board of jobs is left out to make room for the chart.
+- The game pauses when you leave its window. On a tall or a short screen, the board of jobs is left out to make room for the chart, and an express parcel's seconds show beside the day's name.
+- An express parcel is round with a bolt, and keeps that look once it's late. A crate is square with crossed planks.
+- A waiting parcel with no gate says "Wait for tide" if a chair that's free for it would reach it at some tide of that day, even if a full chair could reach it now. Otherwise it says "Chairs full".
+- The choice of a day starts afresh each time that the title is shown. A shut day can't be chosen, and a day that was finished with no coins has no best.
+- Friday's high water covers the quays, which changes nothing in play.
 
 ## The code
 
@@ -96,4 +109,4 @@ The forecast panics if a parcel's chair has no speed that reaches its addressee,
 | game.stet, saved.stet, sound.stet | The page's state, what it saves, and the organ. |
 | app.stet and the rest | The views and the controls. |
 
-It uses Stet's look, icons, dialogs, shortcuts and tooltips. The motor's keys are handled by hand, since widgets/shortcuts doesn't hear a key being let go. The jobs are a plain list and not an extra/data_table, since they're a few one-line tickets with nothing to sort, filter or select. Pay is drawn where it's earned and not in widgets/toasts, which would cover the controls.
+It uses Stet's look, icons, dialogs, tabs, shortcuts and tooltips. The motor's keys are handled by hand, since widgets/shortcuts doesn't hear a key being let go. The jobs are a plain list and not an extra/data_table, since they're a few one-line tickets with nothing to sort, filter or select. Pay is drawn where it's earned and not in widgets/toasts, which would cover the controls.
