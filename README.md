@@ -26,9 +26,17 @@ It's written in Stet, whose pages are experimental. It has only been tried in Ch
 | Thursday | ±1 m | 7 | crate |
 | Friday | ±2 m | 7 | express and crate in turn |
 
-Monday and Tuesday are always open. Each later day opens once the day before has been finished with 400 coins. The browser remembers each day's best, and whether the sound is off. A best from before there was a week is Tuesday's. A reload or "Start over" drops an unfinished day.
+Monday and Tuesday are always open. Each later day opens once the day before has been finished with 400 coins. The browser remembers each day's best, whether the sound is off, and the "Gentle ride" switch. A best from before there was a week is Tuesday's. A reload drops an unfinished day, and so do "Start over" and "Back to the title" in the tea break.
 
 "Ordinary tides" are all those from −1 m to +1 m, whatever the day. A job is posted only if one chair reaches the sender empty and the addressee loaded, both at all ordinary tides and at that moment's tide. If no job of the kind that's due qualifies, none comes then. An empty chair grabs a close parcel just when, loaded with it, it reaches the addressee at all ordinary tides.
+
+### A gentle ride
+
+The title has a "Gentle ride" switch, which starts off. A day is gentle if the switch is on when that day starts, by whichever button, and it stays that way to its end. The demonstration follows the switch, and starts afresh when it's flipped.
+
+On a gentle day the ride's top speed is 75% of the full range. Below that, the motor and the chairs behave just as on any other day, and at 75% letting go answers at once. The chart keeps its scale and greys out the speeds above 75%, and play and the results say "Gentle" beside the day's name. The tide, fees, streaks and ranks are the same, and the coins count toward the day's one best.
+
+The brief offers a job only within the ride's speed range, so **on a gentle day a chair "reaches" a stop only if it does so at 75% or less.** That goes for jobs, grabs, gates and the board's advice. So a gentle day has no crates for the Lighthouse or Kittiwake, and no job between the Lighthouse and the Inn or Marigold. Chair 3 leaves a parcel for the Lighthouse alone, since it would need 77%.
 
 ## The rules that it keeps
 
