@@ -128,3 +128,26 @@ test "a parcel with no gate waits for the tide if any tide of the day would do, 
   if shift.day == :monday { expect not seen.has(:tide) }
   if shift.day == :friday { expect seen.has(:tide) }
 }
+
+// The pilot's coins and jobs in a whole day, and the sum of each payment times its moment.
+fn piloted(take shift: Shift) -> (Int, Int, Int) {
+  var fingerprint = 0
+  while not shift.is_over() {
+    is_driving = pilot.should_drive(chances(shift), shift.motor.speed())
+    fingerprint += shift.advance(100, is_driving).sum(it => it.time_ms * it.pay)
+  }
+
+  (shift.till.coins, shift.post.parcels.size, fingerprint)
+}
+
+// These figures are from the game as it was before it had a gentle ride.
+test "with the switch off, each day offers and pays the pilot just what it did before" {
+  (day, recorded) = each(
+    (Day.monday, (2497, 56, 256_949_465)),
+    (Day.tuesday, (3303, 67, 307_270_158)),
+    (Day.wednesday, (4549, 67, 404_146_672)),
+    (Day.thursday, (3347, 61, 332_867_686)),
+    (Day.friday, (2383, 54, 271_550_731)),
+  )
+  expect piloted(Shift(day, 4)) == recorded
+}
