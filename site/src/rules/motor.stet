@@ -1,6 +1,6 @@
 // The motor, which the player drives, and how far it has turned the ride.
 import ./harbor { Stop }
-import ./ride { Chair, Speed, spin, top_speed }
+import ./ride { Chair, Pace, Speed, spin, top_speed }
 
 // Angles here are in millionths of a degree, so that even a millisecond's turn is measured finely.
 pub const degree = 1_000_000
@@ -19,10 +19,17 @@ const hurry = 1.3
 
 type Revs = Int where 0 <= it <= top_speed * fine
 
-pub type Motor { revs: Revs = 0, drive: Int = 0, pub readonly turned: Int = 0 }
+pub type Motor {
+  pub readonly pace: Pace = :full,
+  revs: Revs = 0,
+  drive: Int = 0,
+  pub readonly turned: Int = 0,
+}
   claim 0 <= @turned < full_turn
+  claim @revs <= @pace.top_speed * fine
+  claim every method { @pace == old @pace }
 
-pub fn Motor.new() -> Motor { Motor {} }
+pub fn Motor.new(pace: Pace = :full) -> Motor { Motor { pace } }
 
 pub fn Motor.speed(self) -> Speed { @revs / fine }
 
@@ -46,7 +53,7 @@ pub fn Motor.run(edit self, is_driving: Bool) {
 
   @drive = (@drive + if is_driving { take_up } else { -take_up }).clamp(full_drag, full_drive)
   wanted = @revs + @drive
-  @revs = wanted.clamp(0, top_speed * fine)
+  @revs = wanted.clamp(0, @pace.top_speed * fine)
 
   // At either end of the range nothing builds up, so the next press or release answers at once.
   if @revs != wanted { @drive = 0 }

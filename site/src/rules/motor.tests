@@ -44,3 +44,30 @@ test "a chair passes a stop once a turn, just where it was due to" (
 
 expect Motor().angle_until(:four, :bakery) == 55_000_000
 expect Motor().angle_until(:four, :dolly) == 360_000_000
+
+test "a gentle ride climbs as any other does, stops at 75%, and sinks at once when it's let go" {
+  (pace, from_the_top) = each((Pace.gentle, [750, 736, 556]), (Pace.full, [1000, 986, 806]))
+  var motor = Motor(pace: pace), speeds = List<Int>()
+  for (ms, is_driving) in [
+    (2000, true), (1164, true), (1, true), (6835, true), (100, false), (900, false),
+  ] {
+    motor.run_for(ms, is_driving)
+    speeds.push(motor.speed())
+  }
+
+  expect speeds[..3] == [470, 749, 750] and speeds[3..] == from_the_top
+}
+
+type Presses = List<(u8, Bool)> where it.size <= 30
+
+test "until it meets its top, a gentle ride turns just as any other does" (presses: Presses) {
+  var gentle = Motor(pace: :gentle), full = Motor()
+  for (hundredths, is_driving) in presses {
+    for _ in 0..Int(hundredths) * 10 {
+      gentle.run(is_driving)
+      full.run(is_driving)
+      if full.revs > 750_000 { return }
+      expect gentle == Motor { ..full, pace: :gentle }
+    }
+  }
+}

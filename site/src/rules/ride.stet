@@ -15,6 +15,14 @@ const top_spin = 1.3
 // At 0 the ride idles. It never stops turning.
 pub type Speed = Int where 0 <= it <= top_speed
 
+// A gentle ride has only the lower three quarters of the range. A speed means the same on both.
+pub table Pace | top_speed: Speed {
+  full         | top_speed
+  gentle       | 750
+}
+
+claim Pace.full.top_speed == 1000 and Pace.gentle.top_speed == 750
+
 // Chairs are numbered by their chains. A bearing, in degrees, is where one hangs from the crown.
 pub table Chair | number: Int | chain: Int | bearing: Int {
   one           | 1           | 1100       | 0

@@ -8,7 +8,7 @@ import ./motor { Motor, degree, turn_between }
 import ./passes { are_served, serve_next }
 import ./post { Parcel, Pass, Place, Post, carries_on }
 import ./reach { calls_at, can_carry, comes_close }
-import ./ride { Chair, Speed }
+import ./ride { Chair, Pace, Speed }
 import ./till { Till, delivery_fee, express_ms, pickup_fee }
 
 pub const shift_ms = 180_000
@@ -72,6 +72,9 @@ pub type Shift {
     carries_on(old @post.parcels, @post.parcels) and @time_ms >= old @time_ms
   }
   claim every method { @day == old @day }
+  // A day stays gentle, or not, from its start to its end, and a gentle one never goes above 75%.
+  claim every method { @pace() == old @pace() }
+  claim if @motor.pace == :gentle { @motor.speed() <= 750 }
   // After hours, nothing is offered, changes hands or is paid for.
   claim every pub method {
     if old @time_ms == 180_000 { identical(@post, old @post) and identical(@till, old @till) }
@@ -84,15 +87,16 @@ spec fn is_kind_due(day: Day, number: Int, kind: Kind) -> Bool {
   (kind == :express) == is_express and (kind == :crate) == is_crate
 }
 
-pub fn Shift.new(day: Day, seed: Int) -> Shift {
-  claim result.day == day
+pub fn Shift.new(day: Day, seed: Int, pace: Pace = :full) -> Shift {
+  claim result.day == day and result.pace() == pace
 
   var post = Post()
   for (from, to) in opening_jobs { _ = post.offer(:plain, from, to, tide_at(day, 0), 0) }
 
-  Shift { day, post, rng: random.new(seed) }
+  Shift { day, motor: Motor(pace: pace), post, rng: random.new(seed) }
 }
 
+pub fn Shift.pace(self) -> Pace { @motor.pace }
 pub fn Shift.tide(self) -> Tide { tide_at(@day, @time_ms) }
 pub fn Shift.is_over(self) -> Bool { @time_ms >= shift_ms }
 pub fn Shift.delivered_count(self) -> Int { @post.parcels.count(parcel => not parcel.is_open()) }

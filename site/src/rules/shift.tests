@@ -281,3 +281,26 @@ test "a crate is only offered on a route that suits a crate" {
 
   expect offered.has((:inn, :bakery)) and not offered.has((:bakery, :clock_tower))
 }
+
+test "a Tuesday that stays under 75% opens the same way, gentle or not" {
+  var shift = Shift(:tuesday, 1, pace: each(Pace.all))
+  var handovers = shift.advance(1100, true) + shift.advance(400, false)
+  while shift.time_ms < 7000 {
+    handovers.append(shift.advance(1, shift.motor.speed() < 470))
+  }
+
+  expect handovers[..3].map(it => (it.chair.number, it.stop, it.time_ms, it.pay))
+    == [(4, :bakery, 1247, 2), (3, :inn, 2265, 4), (4, :dolly, 6569, 18)]
+}
+
+test "a gentle ride that's held all day stays at 75%, and winds down from there" {
+  var shift = Shift(each(Day.all), 1, pace: :gentle)
+  _ = shift.advance(3165, true)
+  while not shift.is_over() {
+    expect shift.motor.speed() == 750
+    _ = shift.advance(50, true)
+  }
+
+  shift.coast(1000)
+  expect shift.motor.speed() == 556
+}
