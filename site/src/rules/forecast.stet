@@ -43,7 +43,8 @@ fn chairs_for(post: Post, parcel: Parcel) -> List<Chair> {
 // A full chair counts too, if it will be emptied at the very stop where the parcel is waiting.
 fn could_collect(post: Post, chair: Chair, parcel: Parcel) -> Bool {
   load = post.id_at(:aboard(chair)) else return post.would_grab(chair, parcel)
-  post.parcels[load].to == parcel.from and reach.calls_at(chair, parcel.kind.load, parcel.to)
+  post.parcels[load].to == parcel.from
+    and reach.calls_at(chair, parcel.kind.load, parcel.to, post.pace)
 }
 
 // The band allows for how far the tide will have moved by the time that the chair gets there.
@@ -61,10 +62,10 @@ fn next_chance(shift: Shift, id: Int, chair: Chair) -> Chance? {
 // enough, empty, to grab the next parcel.
 fn band_for(post: Post, chair: Chair, parcel: Parcel, tide: Tide) -> Band? {
   (stop, load) = (parcel.next_stop(), post.load_on(chair))
-  arriving = try reach.band(chair, load, stop, tide)
+  arriving = try reach.band(chair, load, stop, tide, post.pace)
   if parcel.place is :aboard(_) or load == :light { return arriving }
 
-  emptied = try reach.band(chair, :light, stop, tide)
+  emptied = try reach.band(chair, :light, stop, tide, post.pace)
   slowest = max(arriving.slowest, emptied.slowest)
   fastest = min(arriving.fastest, emptied.fastest)
   if slowest > fastest { return none }

@@ -1,5 +1,6 @@
 import ./day { Day }
 import ./pilot
+import ./ride { Pace }
 
 test "at dawn, each chair that could carry an opening job has a chance at it" {
   shift = Shift(:tuesday, 1)
@@ -11,7 +12,7 @@ test "at dawn, each chair that could carry an opening job has a chance at it" {
 
 test "all day, parcels change hands when the forecast said that they would, and only then" {
   set_time_limit(120s)
-  var shift = Shift(each(Day.all), each(1, 2)), pay = 0
+  var shift = Shift(each(Day.all), each(1, 2), pace: each(Pace.all)), pay = 0
   while not shift.is_over() {
     (coming, before) = (chances(shift), shift.motor)
     handovers = shift.advance(100, pilot.should_drive(coming, before.speed()))
@@ -29,6 +30,7 @@ test "all day, parcels change hands when the forecast said that they would, and 
     for chance in passed {
       was_made = handovers.any(it => it.id == chance.id)
       margin = min(before.speed() - chance.band.slowest, chance.band.fastest - before.speed())
+      expect chance.band.fastest <= shift.pace().top_speed
       if margin.abs() > 30 { expect was_made == (margin > 0) }
     }
   }
@@ -44,8 +46,8 @@ test "a mast's gate is set for the tide that the chair will find there" {
   _ = shift.advance(400, false)
   delivery = chances(shift).first_where(it => it.is_delivery()) else panic("nothing is aboard")
   expect delivery.wait_ms / 100 == 62 and shift.tide() == 10
-  expect delivery.band == reach.band(:four, :light, :dolly, 52)
-  expect delivery.band != reach.band(:four, :light, :dolly, 10)
+  expect delivery.band == reach.band(:four, :light, :dolly, 52, shift.pace())
+  expect delivery.band != reach.band(:four, :light, :dolly, 10, shift.pace())
 }
 
 // Chair 4 reaches Albatross's mast only when the tide is over a third of the way up.
@@ -86,7 +88,7 @@ test "on Friday a chair waits for the water, with no gate, and delivers once it 
 fn slow_reason(shift: Shift, parcel: Parcel) -> Advice {
   for chair in Chair.all {
     load = shift.post.parcels.first_where(it => it.place == :aboard(chair))
-    is_free = reach.calls_at(chair, parcel.kind.load, parcel.to)
+    is_free = reach.calls_at(chair, parcel.kind.load, parcel.to, shift.pace())
       and (load is none or load?.to == parcel.from)
     is_its_chair = if parcel.place is :waiting(_) {
       is_free
@@ -96,7 +98,7 @@ fn slow_reason(shift: Shift, parcel: Parcel) -> Advice {
 
     if not is_its_chair { continue }
     for tide in -shift.day.high_tide..=shift.day.high_tide {
-      for speed in 0..=1000 {
+      for speed in 0..=(if shift.pace() == :gentle { 750 } else { 1000 }) {
         (stop, weight) = (parcel.next_stop(), load?.kind.load else :light)
         if reach.is_close(chair, weight, stop, tide, speed)
             and (parcel.place is :aboard(_) or reach.is_close(chair, :light, stop, tide, speed)) {
@@ -111,7 +113,7 @@ fn slow_reason(shift: Shift, parcel: Parcel) -> Advice {
 
 test "a parcel with no gate waits for the tide if any tide of the day would do, or else a chair" {
   set_time_limit(2m)
-  var shift = Shift(each(Day.all), 3), seen = Set<Advice>()
+  var shift = Shift(each(Day.all), 3, pace: each(Pace.all)), seen = Set<Advice>()
   while not shift.is_over() {
     coming = chances(shift)
     for id, parcel in shift.post.parcels {

@@ -3,7 +3,7 @@ import ./harbor { Stop, Tide }
 import ./motor { are_apart }
 import ./post { Parcel, Place, carries_on }
 import ./reach { calls_at, comes_close }
-import ./ride { Chair, Speed }
+import ./ride { Chair, Pace, Speed }
 
 // Each parcel has changed hands if, and only if, one of the passes called for it.
 pub spec fn are_served(
@@ -12,6 +12,7 @@ pub spec fn are_served(
   passes: [(Chair, Stop)],
   tide: Tide,
   speed: Speed,
+  pace: Pace,
 ) -> Bool {
   before.size <= after.size and every id, was in before {
     match was.place {
@@ -19,7 +20,7 @@ pub spec fn are_served(
         (after[id].place == :aboard(chair))
           == (passes.has((chair, stop))
             and comes_close(chair, :light, stop, tide, speed)
-            and calls_at(chair, was.kind.load, was.to)
+            and calls_at(chair, was.kind.load, was.to, pace)
             and has_room(before, chair, stop, tide, speed))
       }
       :aboard(chair) => after[id].place
@@ -58,12 +59,13 @@ pub proof fn serve_next(
   at: Int,
   tide: Tide,
   speed: Speed,
+  pace: Pace,
 ) {
   require 0 <= at < passes.size and are_apart(passes)
   require before.size == start.size and carries_on(start, before)
-  require are_served(start, before, passes[..at], tide, speed)
-  require are_served(before, after, [passes[at]], tide, speed)
-  claim are_served(start, after, passes[..at + 1], tide, speed)
+  require are_served(start, before, passes[..at], tide, speed, pace)
+  require are_served(before, after, [passes[at]], tide, speed, pace)
+  claim are_served(start, after, passes[..at + 1], tide, speed, pace)
 
   (chair, stop) = passes[at]
   prove every other: Stop { not passes[..at].has((chair, other)) }

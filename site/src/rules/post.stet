@@ -3,7 +3,7 @@
 import ./harbor { Stop, Tide }
 import ./kind { Kind }
 import ./reach { always_reaches, calls_at, can_carry, comes_close, is_close }
-import ./ride { Chair, Load, Speed }
+import ./ride { Chair, Load, Pace, Speed }
 
 pub type Place = waiting(Stop) | aboard(Chair) | delivered(Stop)
 
@@ -17,13 +17,7 @@ pub type Parcel {
   pub readonly place: Place,
 }
   claim @from != @to
-  // A single chair can reach both ends of the job: the sender empty, and the addressee loaded.
-  claim any chair: Chair {
-    always_reaches(chair, :light, @from) and always_reaches(chair, @kind.load, @to)
-  }
   claim if @place is :waiting(stop) { stop == @from }
-  // No parcel is ever stranded on a chair that can't take it home.
-  claim if @place is :aboard(chair) { always_reaches(chair, @kind.load, @to) }
   // Nobody but the addressee ever gets it.
   claim if @place is :delivered(stop) { stop == @to }
 
@@ -53,8 +47,19 @@ spec fn leads_to(was: Parcel, now: Parcel) -> Bool {
     and (now.place == was.place or was.place is :waiting(_) or now.place is :delivered(_))
 }
 
-// A parcel's id is its position in the list.
-pub type Post { pub readonly parcels: List<Parcel> }
+// A parcel's id is its position in the list. The pace is that of the ride which has to carry them.
+pub type Post { pub readonly pace: Pace, pub readonly parcels: List<Parcel> }
+  // A single chair can reach both ends of each job: the sender empty, and the addressee loaded.
+  claim every parcel in @parcels {
+    any chair: Chair {
+      always_reaches(chair, :light, parcel.from, @pace)
+        and always_reaches(chair, parcel.kind.load, parcel.to, @pace)
+    }
+  }
+  // No parcel is ever stranded on a chair that can't take it home.
+  claim every parcel in @parcels {
+    if parcel.place is :aboard(chair) { always_reaches(chair, parcel.kind.load, parcel.to, @pace) }
+  }
   // A chair carries at most one parcel, and a stop has at most one waiting.
   claim every i, one in @parcels {
     every j, other in @parcels {
@@ -62,8 +67,9 @@ pub type Post { pub readonly parcels: List<Parcel> }
     }
   }
   claim every method { carries_on(old @parcels, @parcels) }
+  claim every method { @pace == old @pace }
 
-pub fn Post.new() -> Post { Post { parcels: [] } }
+pub fn Post.new(pace: Pace = :full) -> Post { Post { pace, parcels: [] } }
 
 pub fn Post.open_count(self) -> Int { @parcels.count(parcel => parcel.is_open()) }
 
@@ -78,13 +84,13 @@ pub fn Post.load_on(self, chair: Chair) -> Load {
 pub fn Post.can_offer(self, kind: Kind, from: Stop, to: Stop, tide: Tide) -> Bool {
   from != to
     and @id_at(:waiting(from)) is none
-    and Chair.all.any(chair => can_carry(chair, kind.load, from, to, tide))
+    and Chair.all.any(chair => can_carry(chair, kind.load, from, to, tide, @pace))
 }
 
 // Returns false if the job is refused.
 pub fn Post.offer(edit self, kind: Kind, from: Stop, to: Stop, tide: Tide, posted_ms: Int) -> Bool {
   spec is_free = every parcel in old @parcels { parcel.place != :waiting(from) }
-  spec has_carrier = any chair: Chair { can_carry(chair, kind.load, from, to, tide) }
+  spec has_carrier = any chair: Chair { can_carry(chair, kind.load, from, to, tide, old @pace) }
   claim result == (from != to and is_free and has_carrier)
   claim result == old @can_offer(kind, from, to, tide)
   claim if result {
@@ -143,14 +149,15 @@ pub fn Post.hand_over(edit self, pass: Pass) -> Int? {
 
 // A chair leaves alone a parcel that it might be stuck with.
 pub fn Post.would_grab(self, chair: Chair, parcel: Parcel) -> Bool {
-  @id_at(:aboard(chair)) is none and calls_at(chair, parcel.kind.load, parcel.to)
+  @id_at(:aboard(chair)) is none and calls_at(chair, parcel.kind.load, parcel.to, @pace)
 }
 
 // Returns the id of the parcel that the chair grabs, if any.
 pub fn Post.grab(edit self, pass: Pass) -> Int? {
   spec is_empty = every parcel in old @parcels { parcel.place != :aboard(pass.chair) }
   spec is_wanted = any parcel in old @parcels {
-    parcel.place == :waiting(pass.stop) and always_reaches(pass.chair, parcel.kind.load, parcel.to)
+    parcel.place == :waiting(pass.stop)
+      and always_reaches(pass.chair, parcel.kind.load, parcel.to, old @pace)
   }
 
   claim (result is not none) == (is_empty and is_wanted and pass.comes_near(:light))

@@ -6,7 +6,7 @@ fn close_pass(chair: Chair, stop: Stop) -> Pass {
     chair,
     stop,
     tide: 0,
-    speed: band(chair, :light, stop, 0)?.slowest else panic("out of reach"),
+    speed: band(chair, :light, stop, 0, :full)?.slowest else panic("out of reach"),
   }
 }
 
@@ -53,7 +53,7 @@ test "a chair leaves a parcel that it couldn't deliver" {
 test "a chair grabs a parcel that the tide has lifted within its reach" {
   var post = Post()
   expect post.offer(:plain, :albatross, :bakery, 0, 0)
-  speed = band(:four, :light, :albatross, 100)?.slowest else panic("out of reach")
+  speed = band(:four, :light, :albatross, 100, :full)?.slowest else panic("out of reach")
   expect post.grab(Pass { chair: :four, stop: :albatross, tide: 0, speed }) is none
   expect post.grab(Pass { chair: :four, stop: :albatross, tide: 100, speed }) == 0
   expect post.hand_over(close_pass(:four, :bakery)) == 0
@@ -82,4 +82,26 @@ test "some routes suit only a crate, and some only a light parcel" {
   })
 
   expect fits == [(true, false), (true, false), (false, true)]
+}
+
+test "a gentle ride is offered no job that would take over 75%" {
+  (kind, from, to, tide) = each(
+    (Kind.plain, Stop.inn, Stop.lighthouse, 0),
+    (Kind.express, Stop.lighthouse, Stop.marigold, 0),
+    (Kind.crate, Stop.bakery, Stop.lighthouse, 0),
+    (Kind.crate, Stop.inn, Stop.kittiwake, 0),
+    (Kind.plain, Stop.inn, Stop.kittiwake, 200),
+  )
+  expect Post().can_offer(kind, from, to, tide)
+  expect not Post(pace: :gentle).can_offer(kind, from, to, tide)
+}
+
+test "on a gentle ride, chair 3 leaves a parcel for the Lighthouse to chair 4" {
+  var full = Post(), gentle = Post(pace: :gentle)
+  expect full.offer(:plain, :clock_tower, :lighthouse, 0, 0)
+  expect gentle.offer(:plain, :clock_tower, :lighthouse, 0, 0)
+  expect full.grab(close_pass(:three, :clock_tower)) == 0
+  expect gentle.grab(close_pass(:three, :clock_tower)) is none
+  expect gentle.grab(close_pass(:four, :clock_tower)) == 0
+  expect gentle.hand_over(Pass { chair: :four, stop: :lighthouse, tide: 0, speed: 750 }) == 0
 }

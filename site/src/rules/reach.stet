@@ -1,6 +1,6 @@
 // Which chairs can reach which stops, and at what speeds.
 import ./harbor { Stop, Tide, ordinary_high_tide, perch }
-import ./ride { Chair, Load, Speed, flight, seat, top_speed }
+import ./ride { Chair, Load, Pace, Speed, flight, seat }
 
 pub const arms_length = 160
 
@@ -22,122 +22,143 @@ pub spec fn comes_close(chair: Chair, load: Load, stop: Stop, tide: Tide, speed:
   across * across + up * up <= 160 * 160
 }
 
-// Some speed in the ride's range brings the chair close enough.
-pub fn reaches(chair: Chair, load: Load, stop: Stop, tide: Tide) -> Bool {
-  claim result == any speed: Speed { comes_close(chair, load, stop, tide, speed) }
+// Some speed in the ride's range brings the chair close enough. A gentle ride's range is shorter,
+// so it reaches less.
+pub fn reaches(chair: Chair, load: Load, stop: Stop, tide: Tide, pace: Pace) -> Bool {
+  claim result == any speed: Speed {
+    speed <= pace.top_speed and comes_close(chair, load, stop, tide, speed)
+  }
 
-  band(chair, load, stop, tide) is not none
+  band(chair, load, stop, tide, pace) is not none
 }
 
 // A chair has to reach a stop at all ordinary tides to count, whatever the day, or a job could be
 // left high and dry.
-pub spec fn always_reaches(chair: Chair, load: Load, stop: Stop) -> Bool {
+pub spec fn always_reaches(chair: Chair, load: Load, stop: Stop, pace: Pace) -> Bool {
   opaque
 
   every tide: Tide {
     if -100 <= tide <= 100 {
-      any speed: Speed { comes_close(chair, load, stop, tide, speed) }
+      any speed: Speed {
+        speed <= pace.top_speed and comes_close(chair, load, stop, tide, speed)
+      }
     }
   }
 }
 
 pub data Band { slowest: Speed, fastest: Speed }
 
-// The speeds at which a chair comes close enough to a stop.
-pub fn band(chair: Chair, load: Load, stop: Stop, tide: Tide) -> Band? {
+// The speeds in the ride's range at which a chair comes close enough to a stop.
+pub fn band(chair: Chair, load: Load, stop: Stop, tide: Tide, pace: Pace) -> Band? {
   claim if result is some(found) {
     comes_close(chair, load, stop, tide, found.slowest)
       and comes_close(chair, load, stop, tide, found.fastest)
+      and found.fastest <= pace.top_speed
   }
 
   claim every speed: Speed {
-    if comes_close(chair, load, stop, tide, speed) {
+    if speed <= pace.top_speed and comes_close(chair, load, stop, tide, speed) {
       result is some(found) and found.slowest <= speed <= found.fastest
     }
   }
 
-  var slowest = 0, fastest = top_speed
+  top_speed = pace.top_speed
+  var slowest = 0, fastest: Int = top_speed
   while slowest <= top_speed and not is_close(chair, load, stop, tide, slowest) { slowest += 1 }
   if slowest > top_speed { return none }
   while fastest > slowest and not is_close(chair, load, stop, tide, fastest) { fastest -= 1 }
   Band { slowest, fastest }
 }
 
-fn survey(chair: Chair, load: Load, stop: Stop) -> Bool {
-  claim result == always_reaches(chair, load, stop)
+fn survey(chair: Chair, load: Load, stop: Stop, pace: Pace) -> Bool {
+  claim result == always_reaches(chair, load, stop, pace)
 
   // A speed that suits one tide mostly suits the next, which saves a search.
   var speed: Speed = 0
   for tide in -ordinary_high_tide..=ordinary_high_tide {
     if is_close(chair, load, stop, tide, speed) { continue }
-    speed = band(chair, load, stop, tide)?.fastest else return false
+    speed = band(chair, load, stop, tide, pace)?.fastest else return false
   }
 
   true
 }
 
-type Timetable { light: List<(Chair, Stop)>, heavy: List<(Chair, Stop)> }
-  claim lists_calls(@light, :light) and lists_calls(@heavy, :heavy)
+type Timetable { pace: Pace, light: List<(Chair, Stop)>, heavy: List<(Chair, Stop)> }
+  claim lists_calls(@light, :light, @pace) and lists_calls(@heavy, :heavy, @pace)
 
-spec fn lists_calls(calls: [(Chair, Stop)], load: Load) -> Bool {
+spec fn lists_calls(calls: [(Chair, Stop)], load: Load, pace: Pace) -> Bool {
   every chair: Chair {
     every stop: Stop {
-      calls.has((chair, stop)) == always_reaches(chair, load, stop)
+      calls.has((chair, stop)) == always_reaches(chair, load, stop, pace)
     }
   }
 }
 
-fn Timetable.new() -> Timetable {
-  Timetable { light: survey_all(:light), heavy: survey_all(:heavy) }
+fn Timetable.new(pace: Pace) -> Timetable {
+  claim result.pace == pace
+
+  Timetable { pace, light: survey_all(:light, pace), heavy: survey_all(:heavy, pace) }
 }
 
-fn survey_all(load: Load) -> List<(Chair, Stop)> {
-  claim lists_calls(result, load)
+fn survey_all(load: Load, pace: Pace) -> List<(Chair, Stop)> {
+  claim lists_calls(result, load, pace)
 
   var calls = List<(Chair, Stop)>()
   for row, chair in Chair.all {
-    invariant is_surveyed_up_to(calls, load, row, 0)
+    invariant is_surveyed_up_to(calls, load, pace, row, 0)
 
     for column, stop in Stop.all {
-      invariant is_surveyed_up_to(calls, load, row, column)
+      invariant is_surveyed_up_to(calls, load, pace, row, column)
 
-      if survey(chair, load, stop) { calls.push((chair, stop)) }
+      if survey(chair, load, stop, pace) { calls.push((chair, stop)) }
     }
   }
 
   calls
 }
 
-spec fn is_surveyed_up_to(calls: [(Chair, Stop)], load: Load, row: Int, column: Int) -> Bool {
+spec fn is_surveyed_up_to(
+  calls: [(Chair, Stop)],
+  load: Load,
+  pace: Pace,
+  row: Int,
+  column: Int,
+) -> Bool {
   every chair: Chair {
     every stop: Stop {
       is_done = Int(chair) < row or (Int(chair) == row and Int(stop) < column)
-      calls.has((chair, stop)) == (is_done and always_reaches(chair, load, stop))
+      calls.has((chair, stop)) == (is_done and always_reaches(chair, load, stop, pace))
     }
   }
 }
 
 // The survey is slow, so it's made when the page is built.
-const timetable = Timetable()
+const full_timetable = Timetable(:full)
+const gentle_timetable = Timetable(:gentle)
 
 // Claims about a whole step call this in place of `always_reaches`, which keeps their proofs quick.
-pub fn calls_at(chair: Chair, load: Load, stop: Stop) -> Bool {
-  claim result == always_reaches(chair, load, stop)
+pub fn calls_at(chair: Chair, load: Load, stop: Stop, pace: Pace) -> Bool {
+  claim result == always_reaches(chair, load, stop, pace)
 
-  match load {
-    :light => timetable.light.has((chair, stop))
-    :heavy => timetable.heavy.has((chair, stop))
+  match (pace, load) {
+    (:full, :light) => full_timetable.light.has((chair, stop))
+    (:full, :heavy) => full_timetable.heavy.has((chair, stop))
+    (:gentle, :light) => gentle_timetable.light.has((chair, stop))
+    (:gentle, :heavy) => gentle_timetable.heavy.has((chair, stop))
   }
 }
 
 // The chair reaches the sender empty and the addressee loaded, at all ordinary tides and this one.
-pub fn can_carry(chair: Chair, load: Load, from: Stop, to: Stop, tide: Tide) -> Bool {
-  spec is_usual = always_reaches(chair, :light, from) and always_reaches(chair, load, to)
+pub fn can_carry(chair: Chair, load: Load, from: Stop, to: Stop, tide: Tide, pace: Pace) -> Bool {
+  spec is_usual =
+    always_reaches(chair, :light, from, pace) and always_reaches(chair, load, to, pace)
   claim result
-    == (is_usual and reaches(chair, :light, from, tide) and reaches(chair, load, to, tide))
+    == (is_usual
+      and reaches(chair, :light, from, tide, pace)
+      and reaches(chair, load, to, tide, pace))
 
-  calls_at(chair, :light, from)
-    and calls_at(chair, load, to)
-    and reaches(chair, :light, from, tide)
-    and reaches(chair, load, to, tide)
+  calls_at(chair, :light, from, pace)
+    and calls_at(chair, load, to, pace)
+    and reaches(chair, :light, from, tide, pace)
+    and reaches(chair, load, to, tide, pace)
 }

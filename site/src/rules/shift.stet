@@ -48,10 +48,19 @@ pub type Shift {
   claim @post.open_count() <= 2 + @time_ms / 15_000 and @post.open_count() <= 7
   claim if @day == :monday { @post.open_count() <= 5 }
   claim every id, parcel in @post.parcels { is_kind_due(@day, id + 1, parcel.kind) }
+  // Jobs and grabs are judged by the speeds that this day's motor has.
+  claim @post.pace == @motor.pace
   // One chair could have carried each job at the very tide at which it was posted.
   claim every parcel in @post.parcels {
     any chair: Chair {
-      can_carry(chair, parcel.kind.load, parcel.from, parcel.to, tide_at(@day, parcel.posted_ms))
+      can_carry(
+        chair,
+        parcel.kind.load,
+        parcel.from,
+        parcel.to,
+        tide_at(@day, parcel.posted_ms),
+        @pace(),
+      )
     }
   }
   claim pays_each_end_once(@ledger, @post.parcels)
@@ -90,7 +99,7 @@ spec fn is_kind_due(day: Day, number: Int, kind: Kind) -> Bool {
 pub fn Shift.new(day: Day, seed: Int, pace: Pace = :full) -> Shift {
   claim result.day == day and result.pace() == pace
 
-  var post = Post()
+  var post = Post(pace: pace)
   for (from, to) in opening_jobs { _ = post.offer(:plain, from, to, tide_at(day, 0), 0) }
 
   Shift { day, motor: Motor(pace: pace), post, rng: random.new(seed) }
@@ -172,6 +181,7 @@ spec fn is_fair_step(was: Shift, now: Shift) -> Bool {
       now.motor.passes_since(was.motor),
       tide,
       speed,
+      now.pace(),
     )
 }
 
@@ -194,7 +204,14 @@ fn Shift.step(edit self, is_driving: Bool) -> List<Handover> {
   for at, (chair, stop) in passing {
     invariant @post.parcels.size == old @post.parcels.size
       and carries_on(old @post.parcels, @post.parcels)
-    invariant are_served(old @post.parcels, @post.parcels, passing[..at], @tide(), @motor.speed())
+    invariant are_served(
+      old @post.parcels,
+      @post.parcels,
+      passing[..at],
+      @tide(),
+      @motor.speed(),
+      @pace(),
+    )
 
     spec parcels = @post.parcels
     handovers.append(@call_at(chair, stop))
@@ -206,6 +223,7 @@ fn Shift.step(edit self, is_driving: Bool) -> List<Handover> {
       at,
       @tide(),
       @motor.speed(),
+      @pace(),
     )
   }
 
@@ -218,7 +236,14 @@ fn Shift.call_at(edit self, chair: Chair, stop: Stop) -> List<Handover> {
   claim @ledger == old @ledger + result
   claim @time_ms == old @time_ms and @motor == old @motor
   claim @post.parcels.size == old @post.parcels.size
-  claim are_served(old @post.parcels, @post.parcels, [(chair, stop)], @tide(), @motor.speed())
+  claim are_served(
+    old @post.parcels,
+    @post.parcels,
+    [(chair, stop)],
+    @tide(),
+    @motor.speed(),
+    @pace(),
+  )
   claim every handover in result {
     handover.time_ms == @time_ms and handover.speed == @motor.speed()
   }
@@ -248,7 +273,7 @@ fn Shift.exchange(edit self, chair: Chair, stop: Stop, is_delivery: Bool) -> Han
       is_due = is_near
         and is_empty
         and was.place == :waiting(stop)
-        and calls_at(chair, was.kind.load, was.to)
+        and calls_at(chair, was.kind.load, was.to, @pace())
       @post.parcels[id].place == if is_due { Place.aboard(chair) } else { was.place }
     }
   }

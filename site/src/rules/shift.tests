@@ -143,7 +143,7 @@ test "the third job may be any that one chair could carry" {
 
   for from in Stop.all {
     for to in Stop.all {
-      has_carrier = Chair.all.any(chair => reach.can_carry(chair, :light, from, to, 0))
+      has_carrier = Chair.all.any(chair => reach.can_carry(chair, :light, from, to, 0, :full))
       expect offered.has((from, to)) == (has_carrier and from != to and from is not :bakery | :inn)
     }
   }
@@ -205,8 +205,14 @@ test "every third job is of the day's own kind, counting the opening two" {
 }
 
 // A Monday with no jobs, on which the ride has just come up to this speed.
-fn shift_at(speed: Speed) -> Shift {
-  var shift = Shift { day: :monday, post: Post(), rng: random.new(1) }
+fn shift_at(speed: Speed, pace: Pace = :full) -> Shift {
+  var shift = Shift {
+    day: :monday,
+    motor: Motor(pace: pace),
+    post: Post(pace: pace),
+    rng: random.new(1),
+  }
+
   while shift.motor.speed() < speed { shift.motor.run(true) }
 
   shift
@@ -303,4 +309,24 @@ test "a gentle ride that's held all day stays at 75%, and winds down from there"
 
   shift.coast(1000)
   expect shift.motor.speed() == 556
+}
+
+test "at a gentle ride's top, chair 2 delivers to the Clock Tower, and chair 4 has to come down" {
+  (chair, speed, delivered) = each((Chair.two, 750, 1), (Chair.four, 750, 0), (Chair.four, 700, 1))
+  (from, grab_speed) = if chair == :two { (Stop.inn, 400) } else { (Stop.bakery, 220) }
+  var shift = shift_at(speed, pace: :gentle)
+  expect shift.post.offer(:plain, from, :clock_tower, 0, 0)
+  expect shift.post.grab(Pass { chair, stop: from, tide: 0, speed: grab_speed }) == 0
+
+  gates = forecast.chances(shift).count(it => it.suits(speed))
+  expect shift.call_at(chair, :clock_tower).size == delivered and gates == delivered
+}
+
+// At Friday's high water, chair 1 reaches Kittiwake only from 76.6% up.
+test "a gentle ride waits for the tide where a full one would go faster" {
+  (pace, advice) = each((Pace.full, "Faster"), (Pace.gentle, "Wait for tide"))
+  var shift = Shift { ..shift_at(600, pace: pace), day: :friday, time_ms: 20_000 }
+  expect shift.post.offer(:plain, :inn, :kittiwake, 0, 0)
+  expect shift.post.grab(Pass { chair: :one, stop: :inn, tide: 0, speed: 400 }) == 0
+  expect forecast.advise(shift, forecast.chances(shift), 0, 600).label == advice
 }
