@@ -112,6 +112,8 @@ h1 { margin: 0; color: var(--gold); font-size: 1.8rem; line-height: 1.05 }
 /* There's room for two lines, so that the Start button stays put. */
 .summary { flex: none; min-height: 2lh; margin: 0; padding: 0; font-size: 0.9rem; line-height: 1.3 }
 
+.gentle-switch { display: flex; flex: none; gap: 0.6rem; align-items: center; align-self: start; min-height: 2rem; margin: 0; font-weight: 700; cursor: pointer }
+
 /* Dialogs */
 
 dialog { width: 26rem; border: 2px solid #ffc94d66; background: var(--ink); color: var(--cream) }

@@ -40,7 +40,7 @@ pub live coming: List<forecast.Chance> = if @today.is_over() {
   forecast.chances(@today)
 }
 
-fn new_shift(day: Day) -> Shift { Shift(day, Random.below(1 << 30)) }
+fn new_shift(day: Day) -> Shift { Shift(day, Random.below(1 << 30), pace: saved.pace) }
 
 // A release may never be heard once the screen has changed, so each change lets go of the motor.
 fn enter(next: Phase) {
@@ -69,6 +69,13 @@ pub fn show_title() { begin_day(:title, saved.progress.first_choice()) }
 
 pub fn choose(day: Day) {
   if day != @today.day { begin_day(:title, day) }
+}
+
+// The switch may be flipped in another tab too, which mustn't disturb a day that's being played.
+task follow_switch {
+  restart on saved.pace
+
+  if @phase == :title and @today.pace() != saved.pace { begin_day(:title, @today.day) }
 }
 
 action close_day() {

@@ -13,10 +13,11 @@ pub fn open_with_bests(bests: [Int]) -> BrowserTab {
 }
 
 // Starts a shift at a low frame rate, which keeps long tests quick.
-pub fn start(frame_rate: Int = 10, day: Day = :tuesday) -> BrowserTab {
+pub fn start(frame_rate: Int = 10, day: Day = :tuesday, is_gentle: Bool = false) -> BrowserTab {
   tab = if day is :monday | :tuesday { open_tab("/") } else { open_with_bests([0, 400, 400, 400]) }
   tab.set_frame_rate(frame_rate)
   tab.click(tile(day))
+  if is_gentle { tab.click("Gentle ride") }
   tab.click("Start the shift")
   tab
 }

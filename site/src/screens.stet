@@ -13,11 +13,24 @@ pub view Welcome() {
   <h1>"Swing Chair Delivery"</h1>
   <p>"The harbor's mail goes by fairground ride, and today you're at the motor."</p>
   <days.Choice/>
+  <GentleSwitch/>
   <button class="primary start" autofocus on.click={game.start(game.today.day)}>
     "Start the shift"
   </button>
   <Lessons/>
   <booth.Chart/>
+}
+
+view GentleSwitch() {
+  <label class="gentle-switch">
+    <input
+      type="checkbox"
+      role="switch"
+      checked={saved.pace == :gentle}
+      on.change={saved.set_gentle(checked)}
+    />
+    "Gentle ride"
+  </label>
 }
 
 view Lessons() {

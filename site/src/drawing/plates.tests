@@ -48,8 +48,8 @@ test "no button or gauge covers another, the chart or a name, on the title or in
     wait(200ms)
     harbor = tab.bounding_box(css("#harbor"))
     frame = camera.frame_for(harbor.width, harbor.height)
-    controls = tab.bounding_boxes(css("button, [role=tab], .gauge"))
-    expect controls.size == if is_title { 8 } else { 7 }
+    controls = tab.bounding_boxes(css("button, [role=tab], .gentle-switch, .gauge"))
+    expect controls.size == if is_title { 9 } else { 7 }
     for at, box in controls {
       expect box.x + box.width <= F64(width) and box.y + box.height <= F64(height)
       expect not box.overlaps(tab.bounding_box(css("#chart")))

@@ -1,0 +1,100 @@
+import test_tabs { BrowserTab, css, open_blank_tab, open_tab, role, wait }
+import ./helpers { open_with_bests, start, tile }
+
+with test_tabs
+
+fn percent(tab: BrowserTab) -> Int {
+  label = tab.attribute(css("#chart"), "aria-label") else panic("the chart has no label")
+  label.words().list()[4].strip_suffix("%")?.to_int() else panic("that isn't a speed")
+}
+
+// Five seconds are enough to reach either top.
+fn top_percent(tab: BrowserTab) -> Int {
+  tab.key_down("up")
+  wait(5s)
+  top = percent(tab)
+  tab.key_up("up")
+  top
+}
+
+test "the switch starts off and is remembered, and the bests and the mute setting stay as they were" {
+  (tab, has_played) = (open_blank_tab(), each(false, true))
+  if has_played {
+    tab.store(:local, "swing-chair-delivery", `{"best_coins":1500,"is_muted":true}`)
+    tab.store(:local, "swing-chair-delivery-week", `{"bests":[["monday",700]]}`)
+  }
+
+  tab.visit("/")
+  expect not tab.is_checked("Gentle ride")
+  for is_on in [true, false] {
+    tab.click("Gentle ride")
+    tab.reload()
+    expect tab.is_checked("Gentle ride") == is_on and tab.is_visible("Unmute") == has_played
+    expect tab.texts(css("[role=tab] small"))[..2].join(" ")
+      == if has_played { "700 1,500" } else { "No best No best" }
+  }
+}
+
+test "a tab from before the gentle ride can't turn the switch off by saving" {
+  tab = open_tab("/")
+  tab.click("Gentle ride")
+  tab.store(:local, "swing-chair-delivery", `{"best_coins":0,"is_muted":true}`)
+  tab.store(:local, "swing-chair-delivery-week", `{"bests":[["monday",700]]}`)
+  tab.reload()
+  expect tab.is_checked("Gentle ride")
+}
+
+test "the keyboard and a finger work the switch, and neither starts the day" {
+  tab = open_tab("/")
+  tab.press("shift+tab")
+  tab.press("space")
+  expect tab.is_checked("Gentle ride") and tab.is_focused("Gentle ride")
+  tab.tap(css(".gentle-switch"))
+  expect not tab.is_checked("Gentle ride") and tab.is_visible("Start the shift")
+}
+
+test "holding the motor stops at 75% on a gentle day, and at 100% on any other" {
+  (is_gentle, top) = each((true, 75), (false, 100))
+  expect top_percent(start(frame_rate: 4, day: :monday, is_gentle: is_gentle)) == top
+}
+
+test "the demonstration starts its day afresh when the switch is flipped, here or in another tab" {
+  set_time_limit(2m)
+  tab = open_tab("/")
+  tab.set_frame_rate(5)
+  tab.click(tile(:tuesday))
+  for is_here in [true, false] {
+    wait(3s)
+    expect tab.texts(css(".tide")) == ["Tide +0.2 m, rising"]
+    if is_here {
+      tab.click("Gentle ride")
+    } else {
+      tab.store(:local, "swing-chair-delivery-gentle", "false")
+    }
+
+    expect tab.texts(css(".tide")) == ["Tide 0.0 m, rising"] and percent(tab) == 0
+    expect tab.is_checked("Gentle ride") == is_here
+  }
+}
+
+test "another tab's switch leaves a day as it began, and starting over follows it" {
+  set_time_limit(2m)
+  (is_gentle, top, next_top) = each((true, 75, 100), (false, 100, 75))
+  tab = start(frame_rate: 4, day: :wednesday, is_gentle: is_gentle)
+  wait(1500ms)
+  tab.store(:local, "swing-chair-delivery-gentle", "{not is_gentle}")
+  expect tab.texts(css(".clock")) == ["2:59"] and top_percent(tab) == top
+  tab.click("Pause")
+  tab.click("Start over")
+  expect tab.texts(css(".today h2")) == ["Wednesday"] and top_percent(tab) == next_top
+}
+
+test "the switch works even if the browser can't save it" {
+  tab = open_tab("/")
+  tab.set_frame_rate(4)
+  tab.set_storage_full(true)
+  tab.click("Gentle ride")
+  expect tab.is_checked("Gentle ride")
+  tab.click("Start the shift")
+  expect top_percent(tab) == 75
+}
