@@ -1,4 +1,4 @@
-import test_tabs { BrowserTab, css, wait }
+import test_tabs { BrowserTab, css, open_tab, wait }
 import ./helpers { follow_advice, harbor_color, make_first_pickup, pixel, start }
 import ./rules/day { Day }
 
@@ -47,6 +47,30 @@ test "the chart's marker rises with the speed" {
   tab.key_down("space")
   wait(5s)
   expect chart_color(tab, 0.0, 1.0) == "ffc94d" and chart_color(tab, 0.0, 0.0) != "ffc94d"
+}
+
+fn is_grey(hue: Str) -> Bool {
+  levels = [0, 2, 4].map(at => hue[at..at + 2].parse_digits(16) else panic("that isn't a color"))
+  (levels[2] - levels[0]).abs() < 25
+}
+
+test "a gentle day's chart keeps its scale, and is grey above 75%, where the marker stops" {
+  is_gentle = each(true, false)
+  tab = start(frame_rate: 4, is_gentle: is_gentle)
+  tab.key_down("space")
+  wait(5s)
+  expect (chart_color(tab, 0.0, 0.75) == "ffc94d") == is_gentle
+  expect [0.72, 0.78, 0.97].map(share => is_grey(chart_color(tab, 340.0, share)))
+    == [false, is_gentle, is_gentle]
+}
+
+test "the demonstration's chart is grey at the top just while the switch is on" {
+  tab = open_tab("/")
+  for is_on in [true, false] {
+    tab.click("Gentle ride")
+    wait(100ms)
+    expect is_grey(chart_color(tab, 340.0, 0.9)) == is_on
+  }
 }
 
 // Chair 5 starts 295 degrees from the bakery, and an idle ride turns by 38.7 degrees a second.

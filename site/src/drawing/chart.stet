@@ -14,6 +14,7 @@ import ./pen { Pen, for_canvas }
 
 const paper = 0x1d3350
 const mist = 0xa9bdd6
+const grey = 0x4c5057
 
 // These are in pixels.
 const now_x = 44.0
@@ -39,6 +40,7 @@ pub fn draw(
   plot = Plot { width: F64(canvas.client_width), height: F64(canvas.client_height) }
   grid(pen, plot, shift.motor.turned)
   streak_zone(pen, plot, shift)
+  out_of_range(pen, plot, shift.pace().top_speed)
   columns = plot.columns(coming)
   for at, chance in reverse coming { gate(pen, plot, chance, columns[at], shift.motor.speed()) }
   for at, chance in reverse coming { mark(pen, plot, chance, columns[at]) }
@@ -63,6 +65,11 @@ fn grid(pen: Pen, plot: Plot, turned: Int) {
 fn streak_zone(pen: Pen, plot: Plot, shift: Shift) {
   angle = F64(shift.till.streak_left_ms(shift.time_ms)) * shift.motor.turn_rate()
   pen.faded(0.16).box(gold, (now_x, 0.0), plot.x(angle) - now_x, plot.height)
+}
+
+// The scale is the same on every day, so a gentle one has speeds at the top that it can't use.
+fn out_of_range(pen: Pen, plot: Plot, top: Speed) {
+  if top < top_speed { pen.faded(0.8).box(grey, (0.0, 0.0), plot.width, plot.y(top)) }
 }
 
 // Where the middle of each gate is drawn. One that would lie behind a sooner gate waits beside it,
