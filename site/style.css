@@ -114,6 +114,11 @@ h1 { margin: 0; color: var(--gold); font-size: 1.8rem; line-height: 1.05 }
 
 .gentle-switch { display: flex; flex: none; gap: 0.6rem; align-items: center; align-self: start; min-height: 2rem; margin: 0; font-weight: 700; cursor: pointer }
 
+/* A day's name, in play and in the results */
+
+.day-name { display: flex; gap: 0.5rem; align-items: center; justify-content: center }
+.gentle { padding: 0 0.5rem; border-radius: 1rem; background: #9ccfff; color: var(--ink); font-size: 0.8rem; font-weight: 700 }
+
 /* Dialogs */
 
 dialog { width: 26rem; border: 2px solid #ffc94d66; background: var(--ink); color: var(--cream) }

@@ -6,7 +6,8 @@ h2 {
 }
 
 .today { display: flex; flex: none; gap: 0.6rem; align-items: center; height: 1.4rem }
-.today h2 { margin: 0 auto 0 0; color: var(--gold); font: 700 1.15rem var(--font-heading); letter-spacing: 0; text-transform: none }
+.today .day-name { margin-right: auto }
+.today h2 { margin: 0; color: var(--gold); font: 700 1.15rem var(--font-heading); letter-spacing: 0; text-transform: none }
 
 .countdown { position: relative; display: none; gap: 0.4rem; align-items: center; font-size: 0.8rem; font-variant-numeric: tabular-nums; white-space: nowrap }
 
@@ -71,4 +72,9 @@ li {
 @media (max-aspect-ratio: 1), (max-height: 600px) {
   .jobs { display: none }
   .countdown { display: flex }
+
+  /* Three express parcels can be counting down at once, so the line closes up to fit "Gentle" too. */
+  .today:has(.gentle), .today:has(.gentle) :is(.day-name, .countdown) { gap: 0.3rem }
+  .today:has(.gentle) h2 { font-size: 0.9rem }
+  .today .gentle { padding: 0 0.25rem; font-size: 0.7rem }
 }

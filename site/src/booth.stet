@@ -12,7 +12,7 @@ import ./rules/post { Parcel }
 // The countdowns here stand in for the board's, on a screen that has no room for it.
 pub view Today() {
   <header class="today">
-    <h2>{game.today.day.title}</h2>
+    <div class="day-name"><h2>{game.today.day.title}</h2><GentleBadge/></div>
     for id, parcel in game.today.post.parcels key id {
       seconds = game.today.express_seconds_left(parcel) else continue
       <span class="countdown" class.aboard={parcel.place is :aboard(_)}>
@@ -22,6 +22,10 @@ pub view Today() {
       </span>
     }
   </header>
+}
+
+pub view GentleBadge() {
+  if game.today.pace() == :gentle { <span class="gentle">"Gentle"</span> }
 }
 
 pub view Chart() {

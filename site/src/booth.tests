@@ -126,8 +126,8 @@ test "there's no streak zone until a parcel has changed hands" {
 }
 
 // With no deliveries, the third job comes at 16 seconds.
-fn wait_for_third_job(day: Day, width: Int, height: Int) -> BrowserTab {
-  tab = start(frame_rate: 4, day: day)
+fn wait_for_third_job(day: Day, width: Int, height: Int, is_gentle: Bool = false) -> BrowserTab {
+  tab = start(frame_rate: 4, day: day, is_gentle: is_gentle)
   tab.resize(360, 480)
   wait(16_600ms)
   tab.resize(width, height)
@@ -159,6 +159,24 @@ test "a phone, which has no board, shows an express parcel's seconds over the ch
   expect not tab.is_visible(css(".jobs")) and tab.texts(css(".countdown b")) == ["15 s"]
   wait(2s)
   expect tab.texts(css(".countdown b")) == ["13 s"]
+}
+
+// Express parcels come at least six seconds apart, so at most three count down at once, and only
+// one of those has two digits.
+test "on a gentle Wednesday, the word Gentle leaves room for every express parcel's seconds" {
+  set_time_limit(5m)
+  tab = wait_for_third_job(:wednesday, 1280, 800, is_gentle: true)
+  expect not tab.bounding_box(css(".gentle")).overlaps(tab.bounding_box(css(".kind")))
+  tab.resize(360, 640)
+  wide = tab.bounding_box(css(".countdown")).width
+  wait(6s)
+  for (width, height) in [(390, 800), (360, 640), (740, 360)] {
+    tab.resize(width, height)
+    expect tab.texts(css(".countdown b")) == ["9 s"]
+    (word, seconds) = (tab.bounding_box(css(".gentle")), tab.bounding_box(css(".countdown")))
+    gap = 4.8
+    expect word.x + word.width + wide + seconds.width + 3.0 * gap <= seconds.x
+  }
 }
 
 // A late press leaves the parcel for chair 5, which can't reach Dolly near Friday's high water.

@@ -1,4 +1,4 @@
-import test_tabs { BrowserTab, css, open_blank_tab, open_tab, role, wait }
+import test_tabs { BrowserTab, becomes_true, css, open_blank_tab, open_tab, wait }
 import ./helpers { open_with_bests, start, tile }
 
 with test_tabs
@@ -84,9 +84,11 @@ test "another tab's switch leaves a day as it began, and starting over follows i
   wait(1500ms)
   tab.store(:local, "swing-chair-delivery-gentle", "{not is_gentle}")
   expect tab.texts(css(".clock")) == ["2:59"] and top_percent(tab) == top
+  expect tab.is_visible("Gentle") == is_gentle
   tab.click("Pause")
   tab.click("Start over")
   expect tab.texts(css(".today h2")) == ["Wednesday"] and top_percent(tab) == next_top
+  expect tab.is_visible("Gentle") != is_gentle
 }
 
 test "the switch works even if the browser can't save it" {
@@ -97,4 +99,42 @@ test "the switch works even if the browser can't save it" {
   expect tab.is_checked("Gentle ride")
   tab.click("Start the shift")
   expect top_percent(tab) == 75
+}
+
+// Follows the board, in the smallest window that has one. That earns 400 coins with time to spare.
+fn earn_400_and_finish(tab: BrowserTab) {
+  tab.resize(620, 610)
+  for quarter in 0..720 {
+    if (tab.texts(css(".coins b"))[0].replace(",", "").to_int() else panic("no coins")) >= 400 {
+      break
+    }
+
+    advice = tab.texts(css(".advice")).first_where(it => it is "Faster" | "Slower" | "Steady")
+    is_driving = advice == "Faster" or (advice == "Steady" and quarter % 2 == 0)
+    if is_driving { tab.key_down("up") }
+    wait(250ms)
+    if is_driving { tab.key_up("up") }
+  }
+
+  tab.resize(360, 480)
+  expect becomes_true(184s, () => tab.is_visible(css(".results")))
+}
+
+test "a gentle day's coins count toward its one best, and open the next day, which is gentle too" {
+  set_time_limit(10m)
+  tab = open_with_bests([400, 400, 300])
+  tab.set_frame_rate(4)
+  tab.click("Gentle ride")
+  tab.click("Start the shift")
+  earn_400_and_finish(tab)
+  expect tab.texts(css(".results .day-name > *")) == ["Gentle", "Wednesday is over"]
+  expect tab.is_visible("That's your best Wednesday yet!")
+
+  coins = tab.texts(css(".results dd"))[0]
+  tab.click("On to Thursday")
+  expect tab.texts(css(".today .day-name > *")) == ["Thursday", "Gentle"] and top_percent(tab) == 75
+  tab.reload()
+  tab.click("Gentle ride")
+  expect not tab.is_checked("Gentle ride")
+  expect tab.texts(css("[role=tab]"))[2..4] == ["Wednesday {coins}", "Thursday No best"]
 }

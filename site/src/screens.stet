@@ -74,7 +74,7 @@ pub view Results() {
   following = saved.progress.open_day_after(day)
 
   <dialog.AlertDialog class="results" aria-label="{day.title} is over" on.close={game.show_title()}>
-    <p class="day">"{day.title} is over"</p>
+    <div class="day-name"><booth.GentleBadge/><p class="day">"{day.title} is over"</p></div>
     <days.Stars coins={coins}/>
     <h2 tabindex="-1" autofocus>{earned.title}</h2>
     <dl>

@@ -71,7 +71,7 @@ test "a day of sweeping slowly up and down earns one star, which opens the next 
 
   expect tab.is_visible("Courier") and tab.count(css(".is-earned")) == 1
   expect tab.is_visible("Earn 1,200 coins in a day to make Postmaster.")
-  expect tab.is_visible("Tuesday is over")
+  expect tab.is_visible("Tuesday is over") and not tab.is_visible("Gentle")
 
   coins = tab.texts(css(".results dd"))[0]
   tab.click("On to Wednesday")
