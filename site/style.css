@@ -124,6 +124,7 @@ h1 { margin: 0; color: var(--gold); font-size: 1.8rem; line-height: 1.05 }
 dialog { width: 26rem; border: 2px solid #ffc94d66; background: var(--ink); color: var(--cream) }
 dialog::backdrop { background: #0b123355; backdrop-filter: none }
 dialog h2 { color: var(--gold); font-size: 1.8rem }
+.tea-break footer button { flex: auto }
 
 .best { color: var(--gold); font-weight: 700; text-align: center }
 
@@ -155,9 +156,9 @@ dialog h2 { color: var(--gold); font-size: 1.8rem }
   h1 { font-size: 1.5rem }
 }
 
-/* On a short screen the results close up, so that their buttons show. */
+/* On a short screen the dialogs close up, so that their buttons show. */
 @media (max-height: 560px) {
-  .results { width: 34rem; padding: 0.6rem 1rem }
+  .results, .tea-break { width: 34rem; padding: 0.6rem 1rem }
   .results :is(p, h2) { margin: 0.1rem 0 }
   .results h2, .results dd, .results .stars { font-size: 1.3rem }
   .results dl, .onward { margin: 0.4rem 0 0.2rem }

@@ -92,3 +92,18 @@ test "starting over keeps the day, and neither that nor a reload saves an unfini
   tab.reload()
   expect tiles(tab)[4] == "Friday No best"
 }
+
+test "going back to the title from the tea break drops a day that would have been a best" {
+  set_time_limit(10m)
+  tab = open_with_bests([0, 100])
+  tab.set_frame_rate(4)
+  tab.click(tile(:tuesday))
+  tab.click("Start the shift")
+  helpers.earn(tab, 900)
+  tab.click("Pause")
+  tab.click("Back to the title")
+  wait(3s)
+  expect tab.is_focused("Start the shift") and tab.count(css("dialog")) == 0
+  expect tiles(tab)[1..3] == ["Tuesday 100", "Wednesday Earn 400 on Tue"]
+  expect tab.is_disabled(tile(:wednesday))
+}

@@ -101,32 +101,15 @@ test "the switch works even if the browser can't save it" {
   expect top_percent(tab) == 75
 }
 
-// Follows the board, in the smallest window that has one. That earns 400 coins with time to spare.
-fn earn_400_and_finish(tab: BrowserTab) {
-  tab.resize(620, 610)
-  for quarter in 0..720 {
-    if (tab.texts(css(".coins b"))[0].replace(",", "").to_int() else panic("no coins")) >= 400 {
-      break
-    }
-
-    advice = tab.texts(css(".advice")).first_where(it => it is "Faster" | "Slower" | "Steady")
-    is_driving = advice == "Faster" or (advice == "Steady" and quarter % 2 == 0)
-    if is_driving { tab.key_down("up") }
-    wait(250ms)
-    if is_driving { tab.key_up("up") }
-  }
-
-  tab.resize(360, 480)
-  expect becomes_true(184s, () => tab.is_visible(css(".results")))
-}
-
 test "a gentle day's coins count toward its one best, and open the next day, which is gentle too" {
   set_time_limit(10m)
   tab = open_with_bests([400, 400, 300])
   tab.set_frame_rate(4)
   tab.click("Gentle ride")
   tab.click("Start the shift")
-  earn_400_and_finish(tab)
+  helpers.earn(tab, 400)
+  tab.resize(360, 480)
+  expect becomes_true(184s, () => tab.is_visible(css(".results")))
   expect tab.texts(css(".results .day-name > *")) == ["Gentle", "Wednesday is over"]
   expect tab.is_visible("That's your best Wednesday yet!")
 

@@ -62,3 +62,19 @@ pub fn make_two_pickups(tab: BrowserTab) {
   wait(1s)
   tab.key_up("space")
 }
+
+// Follows the board until the day has earned so much, in about the smallest window that has one.
+pub fn earn(tab: BrowserTab, goal: Int) {
+  tab.resize(620, 610)
+  for quarter in 0..720 {
+    coins = tab.texts(css(".coins b"))[0].replace(",", "").to_int() else panic("that isn't a number")
+    if coins >= goal { return }
+    advice = tab.texts(css(".advice")).first_where(it => it is "Faster" | "Slower" | "Steady")
+    is_driving = advice == "Faster" or (advice == "Steady" and quarter % 2 == 0)
+    if is_driving { tab.key_down("up") }
+    wait(250ms)
+    if is_driving { tab.key_up("up") }
+  }
+
+  panic("following the board didn't earn that much")
+}
