@@ -67,7 +67,8 @@ pub fn make_two_pickups(tab: BrowserTab) {
 pub fn earn(tab: BrowserTab, goal: Int) {
   tab.resize(620, 610)
   for quarter in 0..720 {
-    coins = tab.texts(css(".coins b"))[0].replace(",", "").to_int() else panic("that isn't a number")
+    coins =
+      tab.texts(css(".coins b"))[0].replace(",", "").to_int() else panic("that isn't a number")
     if coins >= goal { return }
     advice = tab.texts(css(".advice")).first_where(it => it is "Faster" | "Slower" | "Steady")
     is_driving = advice == "Faster" or (advice == "Steady" and quarter % 2 == 0)

@@ -69,7 +69,9 @@ fn streak_zone(pen: Pen, plot: Plot, shift: Shift) {
 
 // The scale is the same on every day, so a gentle one has speeds at the top that it can't use.
 fn out_of_range(pen: Pen, plot: Plot, top: Speed) {
-  if top < top_speed { pen.faded(0.8).box(grey, (0.0, 0.0), plot.width, plot.y(top)) }
+  if top < top_speed {
+    pen.faded(0.8).box(grey, (0.0, 0.0), plot.width, plot.y(top))
+  }
 }
 
 // Where the middle of each gate is drawn. One that would lie behind a sooner gate waits beside it,

@@ -26,7 +26,8 @@ pub type Motor {
   pub readonly turned: Int = 0,
 }
   claim 0 <= @turned < full_turn
-  claim @revs <= @pace.top_speed * fine
+  // A gentle ride never goes above 75%.
+  claim if @pace == :gentle { @revs <= 750_000 and @speed() <= 750 }
   claim every method { @pace == old @pace }
 
 pub fn Motor.new(pace: Pace = :full) -> Motor { Motor { pace } }

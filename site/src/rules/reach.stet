@@ -76,6 +76,11 @@ fn survey(chair: Chair, load: Load, stop: Stop, pace: Pace) -> Bool {
   // A speed that suits one tide mostly suits the next, which saves a search.
   var speed: Speed = 0
   for tide in -ordinary_high_tide..=ordinary_high_tide {
+    invariant speed <= pace.top_speed
+    invariant every done: Tide {
+      if -100 <= done < tide { reaches(chair, load, stop, done, pace) }
+    }
+
     if is_close(chair, load, stop, tide, speed) { continue }
     speed = band(chair, load, stop, tide, pace)?.fastest else return false
   }

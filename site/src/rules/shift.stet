@@ -81,9 +81,8 @@ pub type Shift {
     carries_on(old @post.parcels, @post.parcels) and @time_ms >= old @time_ms
   }
   claim every method { @day == old @day }
-  // A day stays gentle, or not, from its start to its end, and a gentle one never goes above 75%.
+  // A day stays gentle, or not, from its start to its end.
   claim every method { @pace() == old @pace() }
-  claim if @motor.pace == :gentle { @motor.speed() <= 750 }
   // After hours, nothing is offered, changes hands or is paid for.
   claim every pub method {
     if old @time_ms == 180_000 { identical(@post, old @post) and identical(@till, old @till) }
