@@ -42,17 +42,19 @@ The brief offers a job only within the ride's speed range, so **on a gentle day 
 
 ### Proved
 
-The brief's rules, on every day and for every kind of parcel, in [post.stet](site/src/rules/post.stet), [reach.stet](site/src/rules/reach.stet) and [harbor.stet](site/src/rules/harbor.stet):
+The brief's rules, on every day, gentle or not, and for every kind of parcel, in [post.stet](site/src/rules/post.stet), [reach.stet](site/src/rules/reach.stet) and [harbor.stet](site/src/rules/harbor.stet):
 
 - **A chair carries at most one parcel, and gives it only to its addressee.**
 - **Every parcel is in exactly one place:** with its sender, on a chair or with its addressee.
-- **A job is offered only if a single chair can reach both ends** within the ride's speed range: the sender empty and the addressee loaded, at all ordinary tides and at the tide of that moment. No such job between two stops is refused, unless its sender already has a parcel waiting.
-- No parcel is ever on a chair that couldn't deliver it at all ordinary tides.
+- **A job is offered only if a single chair can reach both ends** within the ride's speed range, which ends at 75% on a gentle day: the sender empty and the addressee loaded, at all ordinary tides and at the tide of that moment. No such job between two stops is refused, unless its sender already has a parcel waiting.
+- No parcel is ever on a chair that couldn't deliver it, within that range, at all ordinary tides.
 - A crate lowers its chair by just 1.2 m, and no other parcel does. Every pickup is judged by where the empty chair flies.
 - Every mast rises and falls by just as much as the tide does, and no roof moves. Monday has no tide, Friday's stays within 2 m, and the others' within 1 m.
 
 The day, in [shift.stet](site/src/rules/shift.stet), [passes.stet](site/src/rules/passes.stet) and [motor.stet](site/src/rules/motor.stet):
 
+- **On a gentle day the ride never goes above 75%.**
+- **A day stays gentle, or not, from its start to its end.** That the page starts each day as the switch says, and leaves it alone if the switch is flipped elsewhere, is only tested.
 - No parcel is lost or readdressed, changes its kind, goes back a stage, or moves from one chair to another.
 - The day goes by in steps of a millisecond, and the ride turns in each. A frame of any length is just that many steps. Every chair that goes by a stop in a step is noticed, and is judged by that step's tide and speed.
 - A chair that passes its parcel's addressee hands it over if, and only if, it's close enough. One that passes a waiting parcel grabs it if, and only if, it's close enough, has room and could deliver it at all ordinary tides. Nothing else moves a parcel in a step.
@@ -73,24 +75,26 @@ The week, in [week.stet](site/src/rules/week.stet) and [game.stet](site/src/game
 
 ### Where the proofs stop
 
-- "Reach" and "close enough" mean within 1.6 m as the chair goes by. The proofs take as given where an empty chair flies at each speed, where the stops are, what the tide is at each moment, and how the motor's speed follows the button.
+- "Reach" and "close enough" mean within 1.6 m as the chair goes by. The proofs take as given where an empty chair flies at each speed, where the stops are, what the tide is at each moment, and how the motor's speed follows the button below its top.
 - The limit on jobs is only proved as a limit. That jobs do come, when they come, and that any fair one may be offered are tested.
 - The proofs are about calls that return, so they don't rule out a panic. Apart from the claim on `start`, they end at the rules, and say nothing of what the page passes in or draws.
 
 ### Only tested
 
-All that the proofs take as given is tested, and so are the chart's forecast, the board's advice, the ranks, the saved bests, the controls and the figures on the page. So are these:
+All that the proofs take as given is tested, and so are the chart's forecast, the board's advice, the ranks, the saved bests and switch, the controls and the figures on the page. So are these:
 
 - Given the same presses at the same moments, the rules play exactly the same game, however the day is cut into frames. The page rounds each press to whole frames, so two screens can still differ a little.
 - Tuesday offers and pays just what the one-day game did, on three whole days that were recorded from it.
+- With the switch off, each of the five days offers and pays just what it did before there was a switch, on one whole day each that was recorded then.
+- Until it meets its top, a gentle ride turns just as any other does.
 - No gate covers another or is cut off. A mast's hoop allows for the tide as the board does, and gates and hoops allow for a crate.
-- At 1280×800, 390×800, 360×640 and 740×360, the days and the Start button show without scrolling, and no button or gauge covers another, the chart or a stop's name. No hoop covers the Clock Tower's name.
+- At 1280×800, 390×800, 360×640 and 740×360, the days, the switch and the Start button show without scrolling, and no button or gauge covers another, the chart or a stop's name. The tea break's three buttons show whole, and "Gentle" leaves room for three express parcels' seconds. No hoop covers the Clock Tower's name.
 - Space presses no button if it's still held when play stops, or is tapped just after dark.
 - The page's clock keeps time at 60 and 144 frames a second, and a stall costs at most a quarter of a second.
 - The game pauses, and lets go of the motor, when you leave its tab or its window.
 - The motor is held only during play, and the results come only after dark. These two are checked after every event of every page test.
 
-Tests read back a few pixels of the parcels, hoops, masts, a flooded quay, both kinds of gate, the marks for express and crates, and the streak zone, and read the pay that's written at a handover. The rest of the picture was checked by eye, and nothing checks how the music sounds.
+Tests read back a few pixels of the parcels, hoops, masts, a flooded quay, both kinds of gate, the marks for express and crates, the streak zone and the chart's grey, and read the pay that's written at a handover. The rest of the picture was checked by eye, and nothing checks how the music sounds.
 
 ### Checked as it runs
 
@@ -105,7 +109,9 @@ The ride panics if it's told to coast before dark.
 - The game pauses when you leave its window. On a tall or a short screen, the board of jobs is left out to make room for the chart, and an express parcel's seconds show beside the day's name.
 - An express parcel is round with a bolt, and keeps that look once it's late. A crate is square with crossed planks.
 - A waiting parcel with no gate says "Wait for tide" if a chair that's free for it would reach it at some tide of that day, even if a full chair could reach it now. Otherwise it says "Chairs full".
-- The choice of a day starts afresh each time that the title is shown. A shut day can't be chosen, and a day that was finished with no coins has no best.
+- The choice of a day starts afresh each time that the title is shown, even from the tea break. A shut day can't be chosen, and a day that was finished with no coins has no best.
+- On a gentle day a gate ends at 75%, and one that lies wholly above isn't shown. Near Friday's high water, chair 1 would need more than that for Kittiwake, so the board says "Wait for tide".
+- The switch is the same in every tab. A demonstration follows a flip in another tab too.
 - Friday's high water covers the quays, which changes nothing in play.
 
 ## The code
@@ -117,4 +123,4 @@ The ride panics if it's told to coast before dark.
 | game.stet, saved.stet, sound.stet | The page's state, what it saves, and the organ. |
 | app.stet and the rest | The views and the controls. |
 
-It uses Stet's look, icons, dialogs, tabs, shortcuts and tooltips. The motor's keys are handled by hand, since widgets/shortcuts doesn't hear a key being let go. The jobs are a plain list and not an extra/data_table, since they're a few one-line tickets with nothing to sort, filter or select. Pay is drawn where it's earned and not in widgets/toasts, which would cover the controls.
+It uses Stet's look with its switch, icons, dialogs, tabs, shortcuts and tooltips. The motor's keys are handled by hand, since widgets/shortcuts doesn't hear a key being let go. The jobs are a plain list and not an extra/data_table, since they're a few one-line tickets with nothing to sort, filter or select. Pay is drawn where it's earned and not in widgets/toasts, which would cover the controls.
