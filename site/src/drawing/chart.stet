@@ -7,14 +7,14 @@ import /site/src/rules/reach
 import /site/src/rules/ride { Speed, top_speed }
 import /site/src/rules/shift { Shift }
 import ./cheers { Cheer }
-import ./color { cream, gold, ink, white }
+import ./color { Color, cream, gold, ink, white }
 import ./livery
 import ./marks
 import ./pen { Pen, for_canvas }
 
 const paper = 0x1d3350
 const mist = 0xa9bdd6
-const grey = 0x4c5057
+const grey = 0x74767a
 
 // These are in pixels.
 const now_x = 44.0
@@ -68,9 +68,13 @@ fn streak_zone(pen: Pen, plot: Plot, shift: Shift) {
 }
 
 // The scale is the same on every day, so a gentle one has speeds at the top that it can't use.
+// They're hatched, since a plain grey looks too like the streak zone.
 fn out_of_range(pen: Pen, plot: Plot, top: Speed) {
-  if top < top_speed {
-    pen.faded(0.8).box(grey, (0.0, 0.0), plot.width, plot.y(top))
+  if top == top_speed { return }
+  depth = plot.y(top)
+  pen.faded(0.8).box(grey, (0.0, 0.0), plot.width, depth)
+  for x in 0..(plot.width + depth).to_int_clamped() by 12 {
+    pen.faded(0.2).line(ink, 1.0, [(F64(x), 0.0), (F64(x) - depth, depth)])
   }
 }
 
@@ -135,7 +139,16 @@ fn gate(pen: Pen, plot: Plot, chance: Chance, x: F64, speed: Speed) {
   }
 
   lettering = if chance.is_delivery() { ink } else { hue }
-  pen.write(lettering, livery.letter(chance.addressee), (x, top + height / 2.0), 12.0)
+
+  // A gate that's cut short by a gentle ride's top can be thinner than its dark letter.
+  outline: Color? = if chance.is_delivery() and height < 12.0 { hue } else { none }
+  pen.write(
+    lettering,
+    livery.letter(chance.addressee),
+    (x, top + height / 2.0),
+    12.0,
+    outline: outline,
+  )
 }
 
 // A kind's mark stands on top of its gate, since a gate can be too thin to hold it.

@@ -1,6 +1,7 @@
 import /site/src/rules/day { Day }
 import /site/src/rules/motor { degree }
 import /site/src/rules/pilot
+import /site/src/rules/ride { Pace }
 
 const phone = Plot { width: 336.0, height: 200.0 }
 
@@ -32,7 +33,7 @@ test "a crowd of gates at the right edge backs up, and none is cut off" {
 test "all day, no gate is covered or cut off, and one that has room stands just where it's due" {
   set_time_limit(2m)
   plot = Plot { ..phone, width: each(280.0, 440.0) }
-  var shift = Shift(each(Day.tuesday, Day.friday), each(1, 2, 3))
+  var shift = Shift(each(Day.tuesday, Day.friday), each(1, 2, 3), pace: each(Pace.all))
   while not shift.is_over() {
     coming = forecast.chances(shift)
     columns = plot.columns(coming)
