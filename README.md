@@ -46,7 +46,8 @@ The brief's rules, on every day, gentle or not, and for every kind of parcel, in
 
 - **A chair carries at most one parcel, and gives it only to its addressee.**
 - **Every parcel is in exactly one place:** with its sender, on a chair or with its addressee.
-- **A job is offered only if a single chair can reach both ends** within the ride's speed range, which ends at 75% on a gentle day: the sender empty and the addressee loaded, at all ordinary tides and at the tide of that moment. No such job between two stops is refused, unless its sender already has a parcel waiting.
+- **A job is offered only if a single chair can reach both ends** within the ride's speed range, which ends at 75% on a gentle day: the sender empty and the addressee loaded, at all ordinary tides and at the tide of that moment.
+- Any such job between two stops counts as fair to offer, unless its sender already has a parcel waiting.
 - No parcel is ever on a chair that couldn't deliver it, within that range, at all ordinary tides.
 - A crate lowers its chair by just 1.2 m, and no other parcel does. Every pickup is judged by where the empty chair flies.
 - Every mast rises and falls by just as much as the tide does, and no roof moves. Monday has no tide, Friday's stays within 2 m, and the others' within 1 m.
@@ -54,12 +55,12 @@ The brief's rules, on every day, gentle or not, and for every kind of parcel, in
 The day, in [shift.stet](site/src/rules/shift.stet), [passes.stet](site/src/rules/passes.stet) and [motor.stet](site/src/rules/motor.stet):
 
 - **On a gentle day the ride never goes above 75%.**
-- **A day stays gentle, or not, from its start to its end.** That the page starts each day as the switch says, and leaves it alone if the switch is flipped elsewhere, is only tested.
+- **A day stays gentle, or not, from its start to its end.**
 - No parcel is lost or readdressed, changes its kind, goes back a stage, or moves from one chair to another.
-- The day goes by in steps of a millisecond, and the ride turns in each. A frame of any length is just that many steps. Every chair that goes by a stop in a step is noticed, and is judged by that step's tide and speed.
-- A chair that passes its parcel's addressee hands it over if, and only if, it's close enough. One that passes a waiting parcel grabs it if, and only if, it's close enough, has room and could deliver it at all ordinary tides. Nothing else moves a parcel in a step.
+- No chair goes by a stop unnoticed, however slow the screen. The day is played a millisecond at a time, the ride never stands still, and each pass is judged by the tide and the speed of that millisecond.
+- A chair that passes its parcel's addressee hands it over if, and only if, it's close enough. One that passes a waiting parcel grabs it if, and only if, it's close enough, has room and could deliver it at all ordinary tides. Nothing else moves a parcel.
 - At most two jobs are open at dawn, one more for every 15 seconds, and never more than seven, or five on Monday. Each is posted before the day ends, and is of the kind that the table above gives.
-- The day's clock goes on by just the time that it's given, and stops at three minutes. After that, nothing is offered, changes hands or is paid for.
+- The day's clock counts each millisecond that's played, and stops at three minutes. After that, nothing is offered, changes hands or is paid for.
 
 The pay, in [shift.stet](site/src/rules/shift.stet), [ledger.stet](site/src/rules/ledger.stet) and [till.stet](site/src/rules/till.stet):
 
@@ -67,17 +68,19 @@ The pay, in [shift.stet](site/src/rules/shift.stet), [ledger.stet](site/src/rule
 - A handover pays its fee, as given above, times its streak.
 - The streak is from 1 to 5. It grows by one with a handover within two seconds of the last, and otherwise starts again at 1.
 
-The week, in [week.stet](site/src/rules/week.stet) and [game.stet](site/src/game.stet):
+The week, in [week.stet](site/src/rules/week.stet):
 
-- A day is open just when the rule above says so. Finishing a day raises its best to its coins, if that's more, and changes no other best. So a best never falls, and an open day never shuts. Saving the bests and reading them back are only tested.
-- The choice starts on the first open day with a best under 400, or else Friday.
-- `start`, which every button that begins a day calls, begins one only after finding it open.
+- Monday and Tuesday are always open, and a later day is open just when the day before has a best of 400 or more.
+- Finishing a day raises its best to its coins, if that's more, and changes no other best. So a best never falls, and an open day never shuts.
+- The title's choice starts on the first open day with a best under 400, or else Friday.
 
 ### Where the proofs stop
 
-- "Reach" and "close enough" mean within 1.6 m as the chair goes by. The proofs take as given where an empty chair flies at each speed, where the stops are, what the tide is at each moment, and how the motor's speed follows the button below its top.
-- The limit on jobs is only proved as a limit. That jobs do come, when they come, and that any fair one may be offered are tested.
-- The proofs are about calls that return, so they don't rule out a panic. Apart from the claim on `start`, they end at the rules, and say nothing of what the page passes in or draws.
+- "Reach" and "close enough" mean within 1.6 m as the chair goes by. The proofs take as given where an empty chair flies at each speed, how fast the ride turns at that speed, where the stops are, what the tide is at each moment, and how the motor's speed follows the button below its top.
+- Nothing proves that jobs come at all. When they come, and that any fair one may be picked, are only tested.
+- The proofs cover the rules, and not how the page uses or draws them. So it's only tested that the page starts each day as the switch says, leaves that day alone if another tab flips the switch, counts only a finished day toward a best, and saves the bests and reads them back.
+- A shut day can't be started, but only part of that is proved: starting a day waits for a check to pass, in [game.stet](site/src/game.stet). That this check goes by the saved bests, and that every button uses it, are only tested.
+- The proofs don't rule out a crash or a hang.
 
 ### Only tested
 
