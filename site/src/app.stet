@@ -7,6 +7,9 @@ import ./drawing/scene
 import ./game
 import ./gauges
 import ./screens
+import ./seeds { RandomSeeds, Seeds }
+
+with Seeds = RandomSeeds {}
 
 view Page() {
   <main

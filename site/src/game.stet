@@ -5,6 +5,7 @@ import ./rules/forecast
 import ./rules/pilot
 import ./rules/shift { Shift }
 import ./saved
+import ./seeds { Seeds }
 import ./sound
 
 // After a longer stall than this, the game goes on from where it was.
@@ -40,7 +41,7 @@ pub live coming: List<forecast.Chance> = if @today.is_over() {
   forecast.chances(@today)
 }
 
-fn new_shift(day: Day) -> Shift { Shift(day, Random.below(1 << 30), pace: saved.pace) }
+fn new_shift(day: Day) -> Shift { Shift(day, Seeds.next(), pace: saved.pace) }
 
 // A release may never be heard once the screen has changed, so each change lets go of the motor.
 fn enter(next: Phase) {

@@ -1,5 +1,15 @@
 import test_tabs { BrowserTab, css, open_blank_tab, open_tab, wait }
 import ./rules/day { Day }
+import ./rules/forecast
+import ./rules/pilot
+import ./rules/shift { Shift }
+import ./seeds { Seeds }
+
+pub data FixedSeed { seed: Int }
+
+pub FixedSeed is Seeds {
+  fn next(self) -> Int { @seed }
+}
 
 pub fn tile(day: Day) -> Text { css("[role=tab]", showing: day.title) }
 
@@ -20,6 +30,28 @@ pub fn start(frame_rate: Int = 10, day: Day = :tuesday, is_gentle: Bool = false)
   if is_gentle { tab.click("Gentle ride") }
   tab.click("Start the shift")
   tab
+}
+
+// Gives the page the presses that the pilot makes on its own copy of the day. Each step of a tab is
+// slow, so a run of frames with the same press is one wait, in a window that's quick to draw.
+pub fn pilot_page(tab: BrowserTab, edit shift: Shift, until_ms: Int, frame_ms: Int) {
+  tab.resize(360, 480)
+  while shift.time_ms < until_ms {
+    (is_driving, from_ms) = (is_pilot_driving(shift), shift.time_ms)
+    while shift.time_ms < until_ms and is_pilot_driving(shift) == is_driving {
+      _ = shift.advance(frame_ms, is_driving)
+    }
+
+    if is_driving { tab.key_down("up") }
+    wait(Duration.from_ms(shift.time_ms - from_ms))
+    if is_driving { tab.key_up("up") }
+  }
+
+  tab.resize(1280, 800)
+}
+
+fn is_pilot_driving(shift: Shift) -> Bool {
+  pilot.should_drive(forecast.chances(shift), shift.motor.speed())
 }
 
 pub fn pixel(tab: BrowserTab, selector: Str, x: F64, y: F64) -> Text {
