@@ -187,8 +187,11 @@ test "the board says when a chair has to wait for the tide" {
   tab.key_down("space")
   wait(1s)
   tab.key_up("space")
-  wait(500ms)
-  expect tab.texts(css(".route"))[0] == "Chair 5 → Dolly"
-  expect tab.texts(css(".advice"))[0] == "Wait for tide"
+  for pause in [500ms, 12s] {
+    wait(pause)
+    expect tab.texts(css(".route"))[0] == "Chair 5 → Dolly"
+    expect tab.texts(css(".advice"))[0] == "Wait for tide"
+  }
+
   expect not tab.overflows_horizontally(css(".advice"))
 }

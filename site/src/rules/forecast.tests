@@ -84,6 +84,32 @@ test "on Friday a chair waits for the water, with no gate, and delivers once it 
   expect waits > 1000 and 34_400 < shift.time_ms < 45_000
 }
 
+fn advice_on_route(shift: Shift, from: Stop, to: Stop) -> Advice {
+  id = shift.post.id_at(:waiting(from)) else panic("nothing is waiting there")
+  expect shift.post.parcels[id].to == to
+  advice_for(shift, id)
+}
+
+// At 105 seconds chairs 4 and 5 could both fetch Dolly's parcel, if they weren't full.
+test "the pilot's Tuesday says that the chairs are full, and never to wait for the tide" {
+  var shift = Shift(:tuesday, 7)
+  while not shift.is_over() {
+    coming = chances(shift)
+    if shift.time_ms == 105_000 {
+      expect advice_on_route(shift, :dolly, :bakery).label == "Chairs full"
+      expect advice_on_route(shift, :albatross, :lighthouse).label == "Chairs full"
+    }
+
+    for id, parcel in shift.post.parcels {
+      if parcel.is_open() {
+        expect advise(shift, coming, id, shift.motor.speed()) != :tide
+      }
+    }
+
+    _ = shift.advance(100, pilot.should_drive(coming, shift.motor.speed()))
+  }
+}
+
 // The board's advice, worked out by trying every speed at every tide of the day.
 fn slow_reason(shift: Shift, parcel: Parcel) -> Advice {
   for chair in Chair.all {

@@ -330,3 +330,33 @@ test "a gentle ride waits for the tide where a full one would go faster" {
   expect shift.post.grab(Pass { chair: :one, stop: :inn, tide: 0, speed: 400 }) == 0
   expect forecast.advise(shift, forecast.chances(shift), 0, 600).label == advice
 }
+
+// The advice for a parcel that waits at Dolly for Albatross, 18 seconds into an idle day, while
+// these chairs have parcels for the bakery. It's none if the parcel has a gate.
+fn advice_at_dolly(day: Day, pace: Pace, full_chairs: [Chair]) -> forecast.Advice? {
+  var shift = Shift { ..shift_at(0, pace: pace), day, time_ms: 18_000 }
+  for _ in 0..18_000 { shift.motor.run(false) }
+
+  expect shift.post.offer(:plain, :dolly, :albatross, 0, 0)
+  for chair in full_chairs {
+    speed = reach.band(chair, :light, :albatross, 0, pace)?.slowest else panic("it's out of reach")
+    expect shift.post.offer(:plain, :albatross, :bakery, 0, 0)
+    expect shift.post.grab(Pass { chair, stop: :albatross, tide: 0, speed }) is not none
+  }
+
+  coming = forecast.chances(shift)
+  if coming.any(chance => chance.id == 0) { none } else { forecast.advise(shift, coming, 0, 0) }
+}
+
+test "a parcel that a full chair could fetch says so, though a free one could at another tide" {
+  pace = each(Pace.all)
+  expect advice_at_dolly(:tuesday, pace, [:five])?.label == "Chairs full"
+  expect advice_at_dolly(:tuesday, pace, []) is none
+}
+
+test "a parcel that no chair reaches at Friday's high water waits for it, if a chair is free" {
+  pace = each(Pace.all)
+  expect advice_at_dolly(:friday, pace, [])?.label == "Wait for tide"
+  expect advice_at_dolly(:friday, pace, [:five])?.label == "Wait for tide"
+  expect advice_at_dolly(:friday, pace, [:five, :six])?.label == "Chairs full"
+}
