@@ -53,9 +53,18 @@ fn next_chance(shift: Shift, id: Int, chair: Chair) -> Chance? {
   parcel = shift.post.parcels[id]
   stop = parcel.next_stop()
   angle = shift.motor.angle_until(chair, stop)
-  wait_ms = (F64(angle) / shift.motor.turn_rate()).to_int_clamped()
-  band = try band_for(shift.post, chair, parcel, tide_at(shift.day, shift.time_ms + wait_ms))
+  wait_ms = ms_until(shift, chair, stop)
+  band = try band_for(shift.post, chair, parcel, tide_on_arrival(shift, chair, stop))
   Chance { id, kind: parcel.kind, addressee: parcel.to, chair, stop, angle, wait_ms, band }
+}
+
+// How soon the chair next passes the stop, at the present speed.
+fn ms_until(shift: Shift, chair: Chair, stop: Stop) -> Int {
+  (F64(shift.motor.angle_until(chair, stop)) / shift.motor.turn_rate()).to_int_clamped()
+}
+
+fn tide_on_arrival(shift: Shift, chair: Chair, stop: Stop) -> Tide {
+  tide_at(shift.day, shift.time_ms + ms_until(shift, chair, stop))
 }
 
 // A chair that arrives with a crate has to come close enough to hand that over, and then close
@@ -82,6 +91,22 @@ pub table Advice | label: Str {
 
 // What the player should do for one parcel.
 pub fn advise(shift: Shift, coming: [Chance], id: Int, speed: Speed) -> Advice {
+  require 0 <= id < shift.post.parcels.size
+  spec parcel = shift.post.parcels[id]
+  spec is_held_for_tide = parcel.place is :waiting(_) and result == :tide
+
+  // Nobody is told to wait for the water where an empty chair would fetch the parcel.
+  claim if is_held_for_tide {
+    every chair: Chair {
+      tide = tide_on_arrival(shift, chair, parcel.from)
+      not reach.always_reaches(chair, parcel.kind.load, parcel.to, shift.pace())
+        or not reach.reaches(chair, :light, parcel.from, tide, shift.pace())
+    }
+  }
+
+  // Every job suits some chair at all ordinary tides, and only Friday has any others.
+  claim if is_held_for_tide { shift.day == :friday }
+
   next = coming.first_where(chance => chance.id == id) else {
     return if would_tide_help(shift, shift.post.parcels[id]) { :tide } else { :wait }
   }

@@ -1,4 +1,5 @@
 import ./forecast
+import ./pilot
 
 // Feathers the motor to stay near one speed, as a player would.
 fn Shift.hover(edit self, speed: Int, ms: Int) -> List<Handover> {
@@ -359,4 +360,32 @@ test "a parcel that no chair reaches at Friday's high water waits for it, if a c
   expect advice_at_dolly(:friday, pace, [])?.label == "Wait for tide"
   expect advice_at_dolly(:friday, pace, [:five])?.label == "Wait for tide"
   expect advice_at_dolly(:friday, pace, [:five, :six])?.label == "Chairs full"
+}
+
+// The same moment of the day, with no parcel but this one, and so with every chair empty.
+fn Shift.with_only(self, parcel: Parcel) -> Shift {
+  var post = Post(pace: @pace())
+  expect post.offer(parcel.kind, parcel.from, parcel.to, 0, parcel.posted_ms)
+  Shift { ..self, post }
+}
+
+test "a parcel that emptying the chairs would give a gate says so, and only Friday says to wait" {
+  set_time_limit(2m)
+  var shift = Shift(each(Day.all), each(1, 2, 7), pace: each(Pace.all)), blocked = 0
+  while not shift.is_over() {
+    coming = forecast.chances(shift)
+    for id, parcel in shift.post.parcels {
+      if not parcel.is_open() or coming.any(chance => chance.id == id) { continue }
+      advice = forecast.advise(shift, coming, id, shift.motor.speed()).label
+      if advice == "Wait for tide" { expect shift.day == :friday }
+      if parcel.place is :waiting(_) and not forecast.chances(shift.with_only(parcel)).is_empty() {
+        expect advice == "Chairs full"
+        blocked += 1
+      }
+    }
+
+    _ = shift.advance(200, pilot.should_drive(coming, shift.motor.speed()))
+  }
+
+  expect blocked > 0
 }
