@@ -16,7 +16,7 @@ It's written in Stet, whose pages are experimental. It has only been tried in Ch
 - A handover within two seconds of the last adds to a **streak**, which multiplies the pay by up to five.
 - An **express** parcel's fee is 50 if it's delivered within 15 seconds of posting, and a plain parcel's after that.
 - A **crate**'s fee is twice a plain parcel's. Its chair flies 1.2 m lower until it hands it over. A pickup is always judged by where the empty chair flies.
-- The tide moves the four masts up and down, twice a day. The four roofs stay put. While only the tide keeps a parcel from its next handover, the board says "Wait for tide".
+- The tide moves the four masts up and down, twice a day. The four roofs stay put. While only the tide keeps a parcel from its next handover, the board says "Wait for tide". That only happens on Friday.
 
 | Day | Tide | Most open jobs | Every third job |
 |-|-|-|-|
@@ -111,7 +111,7 @@ The ride panics if it's told to coast before dark.
 - Chairs don't collide with anything, and the ride never quite stops.
 - The game pauses when you leave its window. On a tall or a short screen, the board of jobs is left out to make room for the chart, and an express parcel's seconds show beside the day's name.
 - An express parcel is round with a bolt, and keeps that look once it's late. A crate is square with crossed planks.
-- A waiting parcel with no gate says "Wait for tide" if a chair that's free for it would reach it at some tide of that day, even if a full chair could reach it now. Otherwise it says "Chairs full".
+- A waiting parcel with no gate says "Chairs full" if emptying the chairs would give it one. Otherwise it says "Wait for tide" if a chair that's free for it would reach it at some tide of that day, and "Chairs full" if none would.
 - The choice of a day starts afresh each time that the title is shown, even from the tea break. A shut day can't be chosen, and a day that was finished with no coins has no best.
 - On a gentle day a gate ends at 75%, and one that lies wholly above isn't shown. Near Friday's high water, chair 1 would need more than that for Kittiwake, so the board says "Wait for tide".
 - The switch is the same in every tab. A demonstration follows a flip in another tab too.

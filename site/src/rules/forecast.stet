@@ -92,27 +92,37 @@ pub table Advice | label: Str {
 // What the player should do for one parcel.
 pub fn advise(shift: Shift, coming: [Chance], id: Int, speed: Speed) -> Advice {
   require 0 <= id < shift.post.parcels.size
-  spec parcel = shift.post.parcels[id]
-  spec is_held_for_tide = parcel.place is :waiting(_) and result == :tide
-
-  // Nobody is told to wait for the water where an empty chair would fetch the parcel.
-  claim if is_held_for_tide {
-    every chair: Chair {
-      tide = tide_on_arrival(shift, chair, parcel.from)
-      not reach.always_reaches(chair, parcel.kind.load, parcel.to, shift.pace())
-        or not reach.reaches(chair, :light, parcel.from, tide, shift.pace())
-    }
+  spec job = shift.post.parcels[id]
+  spec suits_empty_chair = job.place is :waiting(_) and any chair: Chair {
+    tide = tide_on_arrival(shift, chair, job.from)
+    reach.always_reaches(chair, job.kind.load, job.to, shift.pace())
+      and reach.reaches(chair, :light, job.from, tide, shift.pace())
   }
 
-  // Every job suits some chair at all ordinary tides, and only Friday has any others.
-  claim if is_held_for_tide { shift.day == :friday }
+  // Nobody is told to wait for the water where an empty chair would fetch the parcel.
+  claim if suits_empty_chair { result != :tide }
+  claim if suits_empty_chair and coming.all(chance => chance.id != id) { result == :wait }
 
+  // Every job suits some chair at all ordinary tides, and only Friday has any others.
+  claim if job.place is :waiting(_) and result == :tide { shift.day == :friday }
+
+  parcel = shift.post.parcels[id]
   next = coming.first_where(chance => chance.id == id) else {
-    return if would_tide_help(shift, shift.post.parcels[id]) { :tide } else { :wait }
+    if would_emptying_help(shift, parcel) { return :wait }
+    return if would_tide_help(shift, parcel) { :tide } else { :wait }
   }
 
   if coming.any(chance => chance.id == id and chance.suits(speed)) { return :steady }
   if speed < next.band.slowest { :faster } else { :slower }
+}
+
+// Whether a waiting parcel would have a chance if every chair were empty.
+fn would_emptying_help(shift: Shift, parcel: Parcel) -> Bool {
+  :waiting(stop) = parcel.place else return false
+  Chair.all.any(chair => {
+    reach.calls_at(chair, parcel.kind.load, parcel.to, shift.pace())
+      and reach.reaches(chair, :light, stop, tide_on_arrival(shift, chair, stop), shift.pace())
+  })
 }
 
 // Whether a chair that's free for the parcel would reach it at some tide of this day. One that ever

@@ -110,8 +110,23 @@ test "the pilot's Tuesday says that the chairs are full, and never to wait for t
   }
 }
 
+// Whether some chair, if it were empty, would grab the parcel as it next went by, at some speed.
+fn slow_has_gate_if_emptied(shift: Shift, parcel: Parcel) -> Bool {
+  for chair in Chair.all {
+    if not reach.calls_at(chair, parcel.kind.load, parcel.to, shift.pace()) { continue }
+    wait_ms = F64(shift.motor.angle_until(chair, parcel.from)) / shift.motor.turn_rate()
+    tide = tide_at(shift.day, shift.time_ms + wait_ms.to_int_clamped())
+    for speed in 0..=(if shift.pace() == :gentle { 750 } else { 1000 }) {
+      if reach.is_close(chair, :light, parcel.from, tide, speed) { return true }
+    }
+  }
+
+  false
+}
+
 // The board's advice, worked out by trying every speed at every tide of the day.
 fn slow_reason(shift: Shift, parcel: Parcel) -> Advice {
+  if parcel.place is :waiting(_) and slow_has_gate_if_emptied(shift, parcel) { return :wait }
   for chair in Chair.all {
     load = shift.post.parcels.first_where(it => it.place == :aboard(chair))
     is_free = reach.calls_at(chair, parcel.kind.load, parcel.to, shift.pace())
@@ -137,7 +152,7 @@ fn slow_reason(shift: Shift, parcel: Parcel) -> Advice {
   :wait
 }
 
-test "a parcel with no gate waits for the tide if any tide of the day would do, or else a chair" {
+test "a parcel with no gate waits for the tide if no emptied chair would do, and some tide would" {
   set_time_limit(2m)
   var shift = Shift(each(Day.all), 3, pace: each(Pace.all)), seen = Set<Advice>()
   while not shift.is_over() {
@@ -153,8 +168,7 @@ test "a parcel with no gate waits for the tide if any tide of the day would do, 
   }
 
   expect seen.has(:wait)
-  if shift.day == :monday { expect not seen.has(:tide) }
-  if shift.day == :friday { expect seen.has(:tide) }
+  expect seen.has(:tide) == (shift.day == :friday)
 }
 
 // The pilot's coins and jobs in a whole day, and the sum of each payment times its moment.

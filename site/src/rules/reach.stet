@@ -29,6 +29,8 @@ pub fn reaches(chair: Chair, load: Load, stop: Stop, tide: Tide, pace: Pace) -> 
     speed <= pace.top_speed and comes_close(chair, load, stop, tide, speed)
   }
 
+  claim if always_reaches(chair, load, stop, pace) and -100 <= tide <= 100 { result }
+
   band(chair, load, stop, tide, pace) is not none
 }
 
