@@ -5,6 +5,11 @@ import ./rules/pilot
 import ./rules/shift { Shift }
 import ./seeds { Seeds }
 
+// The sizes of window in which nothing that the player steers by may be covered or cut off.
+pub const windows: List<(Int, Int)> = [
+  (1280, 800), (1366, 650), (390, 800), (360, 640), (360, 560), (375, 553), (320, 568), (740, 360),
+]
+
 pub data FixedSeed { seed: Int }
 
 pub FixedSeed is Seeds {
