@@ -152,9 +152,13 @@ fn gate(pen: Pen, plot: Plot, chance: Chance, x: F64, speed: Speed) {
 }
 
 // A kind's mark stands on top of its gate, since a gate can be too thin to hold it.
+fn Plot.mark_y(self, chance: Chance) -> F64 {
+  middle = (@y(chance.band.fastest) + @y(chance.band.slowest)) / 2.0
+  min(@y(chance.band.fastest), middle - 6.0) - 7.0
+}
+
 fn mark(pen: Pen, plot: Plot, chance: Chance, x: F64) {
-  middle = (plot.y(chance.band.fastest) + plot.y(chance.band.slowest)) / 2.0
-  above = (x, min(plot.y(chance.band.fastest), middle - 6.0) - 7.0)
+  above = (x, plot.mark_y(chance))
   match chance.kind {
     :plain => {}
     :express => marks.bolt(pen, above, 16.0)

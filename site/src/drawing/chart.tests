@@ -1,8 +1,12 @@
+import random
 import test_tabs { BoundingBox, BrowserTab, css, wait }
 import /site/src/rules/day { Day }
+import /site/src/rules/harbor { Stop }
+import /site/src/rules/kind { Kind }
 import /site/src/rules/motor { degree }
 import /site/src/rules/pilot
-import /site/src/rules/ride { Pace }
+import /site/src/rules/post { Post }
+import /site/src/rules/ride { Chair, Pace }
 import ../helpers { FixedSeed, pilot_page, pixel, start, windows }
 import ../seeds { Seeds }
 
@@ -63,20 +67,121 @@ test "all day, no gate is covered or cut off, and one that has room stands just 
   }
 }
 
-// Gives a paused page another window, with two dots to a pixel as on a phone.
-fn chart_in(tab: BrowserTab, window_size: (Int, Int)) -> Plot {
-  tab.resize(window_size.0, window_size.1, pixel_ratio: 2.0)
-  wait(250ms)
-  box = tab.bounding_box(css("#chart"))
-  Plot { width: box.width.round(), height: box.height.round() }
-}
-
 fn box_around(x: F64, y: F64, width: F64, height: F64) -> BoundingBox {
   BoundingBox { x: x - width / 2.0, y: y - height / 2.0, width, height }
 }
 
 fn middle_of(plot: Plot, chance: Chance) -> F64 {
   (plot.y(chance.band.slowest) + plot.y(chance.band.fastest)) / 2.0
+}
+
+// The clear space between two boxes, which is negative if they overlap.
+fn gap_between(one: BoundingBox, other: BoundingBox) -> F64 {
+  across = max(one.x - other.x - other.width, other.x - one.x - one.width)
+  down = max(one.y - other.y - other.height, other.y - one.y - one.height)
+  max(across, down)
+}
+
+// All that's drawn for one chance. `gate` takes in the letter, which a thin gate is too low for.
+data Drawn { gate: BoundingBox, mark: BoundingBox? }
+
+fn drawn(plot: Plot, chance: Chance, x: F64) -> Drawn {
+  height = plot.y(chance.band.slowest) - plot.y(chance.band.fastest)
+  Drawn {
+    gate: box_around(x, middle_of(plot, chance), 18.0, max(height, 12.0)),
+    mark: match chance.kind {
+      :plain => none
+      :express => box_around(x, plot.mark_y(chance), 14.0, 18.6)
+      :crate => box_around(x, plot.mark_y(chance), 13.0, 13.0)
+    },
+  }
+}
+
+fn Drawn.boxes(self) -> List<BoundingBox> {
+  if @mark is some(box) { [@gate, box] } else { [@gate] }
+}
+
+// Nothing is cut off or covered, and a mark is next to its own gate and well clear of any other.
+fn expect_all_clear(plot: Plot, coming: [Chance]) {
+  columns = plot.columns(coming)
+  all = List.filled_by(coming.size, at => drawn(plot, coming[at], columns[at]))
+  for at, one in all {
+    for box in one.boxes() {
+      expect 0.0 <= box.x and box.x + box.width <= plot.width - 4.0
+      expect 1.0 <= box.y and box.y + box.height <= plot.height - 1.0
+    }
+
+    if one.mark is some(box) { expect gap_between(box, one.gate) <= 1.01 }
+    for other_at, other in all {
+      if other_at == at { continue }
+      expect gap_between(one.gate, other.gate) > -0.01
+      if one.mark is some(box) { expect other.boxes().all(it => gap_between(box, it) > 2.99) }
+    }
+  }
+}
+
+// The chart in each of the windows, in play, and then the smallest that the title has.
+const charts: List<Plot> = [
+  Plot { width: 357.0, height: 341.0 },
+  Plot { width: 383.0, height: 191.0 },
+  Plot { width: 366.0, height: 263.0 },
+  Plot { width: 336.0, height: 173.0 },
+  Plot { width: 336.0, height: 133.0 },
+  Plot { width: 351.0, height: 130.0 },
+  Plot { width: 296.0, height: 137.0 },
+  Plot { width: 296.0, height: 213.0 },
+  Plot { width: 296.0, height: 120.0 },
+]
+
+test "all day, at any size, no gate, letter or mark covers another gate's, or is cut off" {
+  set_time_limit(5m)
+  day = each(Day.wednesday, Day.thursday, Day.friday)
+  var shift = Shift(day, each(1, 2), pace: each(Pace.all))
+  is_piloted = each(true, false)
+  while not shift.is_over() {
+    coming = forecast.chances(shift)
+    if shift.time_ms % 500 == 0 {
+      for plot in charts { expect_all_clear(plot, coming) }
+    }
+
+    _ = shift.advance(100, is_piloted and pilot.should_drive(coming, shift.motor.speed()))
+  }
+}
+
+// The most that a player could leave waiting, by delivering only the plain parcels: a marked one at
+// seven stops, with every chair empty.
+fn crowd_of_marks(seed: Int) -> List<Chance> {
+  var rng = random.new(seed), stops = Stop.all.list(), crowd = List<Chance>()
+  rng.shuffle(edit stops)
+  (tide, turned, pace) = (rng.below(401) - 200, rng.below(full_turn), Pace.all[rng.below(2)])
+  for id, stop in stops[..7] {
+    kind = if rng.below(3) == 0 { Kind.crate } else { Kind.express }
+    routes = Stop.all.filter(to => Post(pace: pace).can_offer(kind, stop, to, 0))
+    addressee = rng.choice(routes) else continue
+    for chair in Chair.all.filter(it => reach.calls_at(it, kind.load, addressee, pace)) {
+      band = reach.band(chair, :light, stop, tide, pace) else continue
+      angle = ((stop.bearing - chair.bearing) * degree - turned).floor_mod(full_turn)
+      crowd.push(Chance { id, kind, addressee, chair, stop, angle, wait_ms: 0, band })
+    }
+  }
+
+  crowd.sorted_by(chance => chance.angle)
+}
+
+test "even when every waiting parcel has a mark, nothing is covered or cut off" {
+  set_time_limit(5m)
+  for seed in 0..500 {
+    crowd = crowd_of_marks(seed)
+    for plot in charts { expect_all_clear(plot, crowd) }
+  }
+}
+
+// Gives a paused page another window, with two dots to a pixel as on a phone.
+fn chart_in(tab: BrowserTab, window_size: (Int, Int)) -> Plot {
+  tab.resize(window_size.0, window_size.1, pixel_ratio: 2.0)
+  wait(250ms)
+  box = tab.bounding_box(css("#chart"))
+  Plot { width: box.width.round(), height: box.height.round() }
 }
 
 // How many of a box's pixels have just this color on the page's chart.
