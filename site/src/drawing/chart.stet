@@ -20,13 +20,24 @@ const grey = 0x74767a
 const now_x = 44.0
 const margin = 14.0
 const gate_width = 18.0
+const letter_size = 12.0
+const mark_width = 14.0
+const mark_height = 18.6
 
-type Plot { width: F64, height: F64 }
+// Other gates keep this far from a mark, so that it's plain whose it is.
+const mark_clearance = 4.0
+
+// `zoom` scales each gate's width, letter and mark, and never the speeds that it spans.
+type Plot { width: F64, height: F64, zoom: F64 = 1.0 }
 
 fn Plot.x(self, angle: F64) -> F64 { now_x + (@width - now_x - margin) * angle / F64(full_turn) }
 
 fn Plot.y(self, speed: Int) -> F64 {
   @height - margin - (@height - margin * 2.0) * F64(speed) / F64(top_speed)
+}
+
+fn Plot.middle(self, chance: Chance) -> F64 {
+  (@y(chance.band.fastest) + @y(chance.band.slowest)) / 2.0
 }
 
 pub fn draw(
@@ -37,13 +48,17 @@ pub fn draw(
   seconds: F64,
 ) {
   pen = for_canvas(canvas) else return
-  plot = Plot { width: F64(canvas.client_width), height: F64(canvas.client_height) }
+  plot = plot_for(F64(canvas.client_width), F64(canvas.client_height), coming)
   grid(pen, plot, shift.motor.turned)
   streak_zone(pen, plot, shift)
   out_of_range(pen, plot, shift.pace().top_speed)
   columns = plot.columns(coming)
-  for at, chance in reverse coming { gate(pen, plot, chance, columns[at], shift.motor.speed()) }
-  for at, chance in reverse coming { mark(pen, plot, chance, columns[at]) }
+  for at, chance in coming {
+    if chance.suits(shift.motor.speed()) { halo(pen, plot, chance, columns[at]) }
+  }
+
+  for at, chance in coming { gate(pen, plot, chance, columns[at]) }
+  for at, chance in coming { mark(pen, plot, chance, columns[at]) }
 
   marker(pen, plot, shift.motor.speed())
   if recent.last() is some(cheer) { flash(pen, plot.y(shift.motor.speed()), cheer, seconds) }
@@ -78,43 +93,106 @@ fn out_of_range(pen: Pen, plot: Plot, top: Speed) {
   }
 }
 
+// On a small chart, a great crowd of marks could back gates up past the marker, or off the edge.
+// They're then all drawn a little smaller.
+fn plot_for(width: F64, height: F64, coming: [Chance]) -> Plot {
+  var plot = Plot { width, height }
+  for smaller in [0.9, 0.8, 0.7, 0.6] {
+    if plot.has_room_for(coming) { break }
+    plot.zoom = smaller
+  }
+
+  plot
+}
+
+fn Plot.has_room_for(self, coming: [Chance]) -> Bool {
+  for at, x in @columns(coming) {
+    if min(now_x, @due_x(coming[at], coming)) - x > 0.5 { return false }
+  }
+
+  true
+}
+
+// The room that something takes in its gate's column.
+data Part { top: F64, bottom: F64, width: F64 }
+
+// A gate can be thinner than its letter, which then stands out above and below.
+fn Plot.lettered_part(self, chance: Chance) -> Part {
+  half = max(@middle(chance) - @y(chance.band.fastest), letter_size * @zoom / 2.0)
+  Part { top: @middle(chance) - half, bottom: @middle(chance) + half, width: gate_width * @zoom }
+}
+
+// A kind's mark stands on top of its gate, since a gate can be too thin to hold it. Where the
+// chart's edge would cut it off, it hangs underneath.
+fn Plot.mark_y(self, chance: Chance) -> F64 {
+  (part, step) = (@lettered_part(chance), 7.5 * @zoom)
+  if part.top - step > mark_height * @zoom / 2.0 + 1.0 {
+    part.top - step
+  } else {
+    part.bottom + step
+  }
+}
+
+fn Plot.parts(self, chance: Chance) -> List<Part> {
+  if chance.kind == :plain { return [@lettered_part(chance)] }
+  (y, half) = (@mark_y(chance), (mark_height / 2.0 + mark_clearance) * @zoom)
+  width = (mark_width + mark_clearance * 2.0) * @zoom
+  [@lettered_part(chance), Part { top: y - half, bottom: y + half, width }]
+}
+
+// How far apart two gates' columns have to be, or none if one passes clear above the other.
+fn spacing(one: [Part], other: [Part]) -> F64? {
+  one
+    .flat_map(mine => {
+      level = other.filter(theirs => mine.top <= theirs.bottom and theirs.top <= mine.bottom)
+      level.map(theirs => (mine.width + theirs.width) / 2.0)
+    })
+    .max()
+}
+
 // Where the middle of each gate is drawn. One that would lie behind a sooner gate waits beside it,
 // and a crowd that would run over the right edge backs up from there.
 fn Plot.columns(self, coming: [Chance]) -> List<F64> {
-  var columns = coming.map(chance => @x(F64(chance.angle)) + sidestep(chance, coming))
-  for at, chance in coming {
-    for sooner_at, sooner in coming[..at] {
-      if share_a_speed(sooner, chance) {
-        columns[at] = max(columns[at], columns[sooner_at] + gate_width)
-      }
+  parts = coming.map(chance => @parts(chance))
+  var columns = coming.map(chance => @due_x(chance, coming))
+  for at in 0..coming.size {
+    for sooner in 0..at {
+      gap = spacing(parts[sooner], parts[at]) else continue
+      columns[at] = max(columns[at], columns[sooner] + gap)
     }
   }
 
-  for at, chance in reverse coming {
+  for at in reverse 0..coming.size {
     columns[at] = min(columns[at], @x(F64(full_turn)))
     for later in at + 1..coming.size {
-      if share_a_speed(chance, coming[later]) {
-        columns[at] = min(columns[at], columns[later] - gate_width)
-      }
+      gap = spacing(parts[at], parts[later]) else continue
+      columns[at] = min(columns[at], columns[later] - gap)
     }
   }
 
   columns
 }
 
-fn share_a_speed(one: Chance, other: Chance) -> Bool {
-  one.band.slowest <= other.band.fastest and other.band.slowest <= one.band.fastest
-}
-
 // Gates that come at the same moment, and would hide each other, stand on either side of it.
-fn sidestep(chance: Chance, coming: [Chance]) -> F64 {
-  crowd = coming.filter(other => other.angle == chance.angle and share_a_speed(other, chance))
+fn Plot.due_x(self, chance: Chance, coming: [Chance]) -> F64 {
+  crowd = coming.filter(other => {
+    other.angle == chance.angle and spacing(@parts(other), @parts(chance)) is not none
+  })
+
   place = crowd.find(chance) else 0
-  (F64(place) - F64(crowd.size - 1) / 2.0) * gate_width
+  @x(F64(chance.angle)) + (F64(place) - F64(crowd.size - 1) / 2.0) * gate_width * @zoom
 }
 
-fn gate(pen: Pen, plot: Plot, chance: Chance, x: F64, speed: Speed) {
-  top = plot.y(chance.band.fastest)
+// A gate that the ride is on course for glows. That's drawn first, so that it tints no other gate.
+fn halo(pen: Pen, plot: Plot, chance: Chance, x: F64) {
+  (top, width) = (plot.y(chance.band.fastest) - 4.0, gate_width * plot.zoom + 8.0)
+  height = plot.y(chance.band.slowest) + 4.0 - top
+  pen.faded(0.4)
+    .box(livery.hue(chance.addressee), (x - width / 2.0, top), width, height, rounding: 10.0)
+}
+
+fn gate(pen: Pen, plot: Plot, chance: Chance, x: F64) {
+  (top, width) = (plot.y(chance.band.fastest), gate_width * plot.zoom)
   height = plot.y(chance.band.slowest) - top
   hue = livery.hue(chance.addressee)
   rounding = match chance.kind {
@@ -123,16 +201,12 @@ fn gate(pen: Pen, plot: Plot, chance: Chance, x: F64, speed: Speed) {
     :crate => 0.0
   }
 
-  if chance.suits(speed) {
-    pen.faded(0.4).box(hue, (x - 13.0, top - 4.0), 26.0, height + 8.0, rounding: 10.0)
-  }
-
-  pen.box(hue, (x - gate_width / 2.0, top), gate_width, height, rounding: rounding)
+  pen.box(hue, (x - width / 2.0, top), width, height, rounding: rounding)
   if not chance.is_delivery() {
     pen.box(
       paper,
-      (x - 7.0, top + 2.0),
-      14.0,
+      (x - width / 2.0 + 2.0, top + 2.0),
+      width - 4.0,
       max(height - 4.0, 0.0),
       rounding: max(rounding - 2.0, 0.0),
     )
@@ -141,28 +215,22 @@ fn gate(pen: Pen, plot: Plot, chance: Chance, x: F64, speed: Speed) {
   lettering = if chance.is_delivery() { ink } else { hue }
 
   // A gate that's cut short by a gentle ride's top can be thinner than its dark letter.
-  outline: Color? = if chance.is_delivery() and height < 12.0 { hue } else { none }
+  outline: Color? = if chance.is_delivery() and height < letter_size { hue } else { none }
   pen.write(
     lettering,
     livery.letter(chance.addressee),
-    (x, top + height / 2.0),
-    12.0,
+    (x, plot.middle(chance)),
+    letter_size * plot.zoom,
     outline: outline,
   )
 }
 
-// A kind's mark stands on top of its gate, since a gate can be too thin to hold it.
-fn Plot.mark_y(self, chance: Chance) -> F64 {
-  middle = (@y(chance.band.fastest) + @y(chance.band.slowest)) / 2.0
-  min(@y(chance.band.fastest), middle - 6.0) - 7.0
-}
-
 fn mark(pen: Pen, plot: Plot, chance: Chance, x: F64) {
-  above = (x, plot.mark_y(chance))
+  center = (x, plot.mark_y(chance))
   match chance.kind {
     :plain => {}
-    :express => marks.bolt(pen, above, 16.0)
-    :crate => marks.crate(pen, above, 13.0)
+    :express => marks.bolt(pen, center, 16.0 * plot.zoom)
+    :crate => marks.crate(pen, center, 13.0 * plot.zoom)
   }
 }
 
@@ -203,5 +271,7 @@ test "a delivery and a pickup in the same pass both show" {
     Chance { ..drop, id: 1, addressee: :dolly },
     Chance { ..drop, id: 2, angle: 60_000 },
   ]
-  expect coming.map(chance => sidestep(chance, coming)) == [-9.0, 9.0, 0.0]
+  plot = Plot { width: 336.0, height: 200.0 }
+  expect coming.map(it => (plot.due_x(it, coming) - plot.x(F64(it.angle))).round())
+    == [-9.0, 9.0, 0.0]
 }

@@ -44,6 +44,7 @@ test "all day, no gate is covered or cut off, and one that has room stands just 
   while not shift.is_over() {
     coming = forecast.chances(shift)
     columns = plot.columns(coming)
+    boxes = List.filled_by(coming.size, at => drawn(plot, coming[at], columns[at]).boxes())
     for at, chance in coming {
       (due, slowest, fastest) =
         (plot.x(F64(chance.angle)), chance.band.slowest, chance.band.fastest)
@@ -51,13 +52,16 @@ test "all day, no gate is covered or cut off, and one that has room stands just 
 
       var has_room = true
       for other_at, other in coming {
-        if other_at == at or other.band.fastest < slowest or fastest < other.band.slowest {
-          continue
+        if other_at == at { continue }
+        if slowest <= other.band.fastest and other.band.slowest <= fastest {
+          expect (columns[at] - columns[other_at]).abs() > 17.99
         }
 
-        gap = (columns[at] - columns[other_at]).abs()
-        expect gap > 17.99
-        if gap < 18.01 { has_room = false }
+        // Each of two marks keeps four pixels clear, and a crate has the room that a bolt needs.
+        room = [chance, other].sum(it => if it.kind == :plain { 0.0 } else { 6.8 }) + 0.01
+        if boxes[at].any(mine => boxes[other_at].any(it => gap_between(mine, it) < room)) {
+          has_room = false
+        }
       }
 
       if has_room { expect columns[at] == due }
@@ -88,11 +92,11 @@ data Drawn { gate: BoundingBox, mark: BoundingBox? }
 fn drawn(plot: Plot, chance: Chance, x: F64) -> Drawn {
   height = plot.y(chance.band.slowest) - plot.y(chance.band.fastest)
   Drawn {
-    gate: box_around(x, middle_of(plot, chance), 18.0, max(height, 12.0)),
+    gate: box_around(x, middle_of(plot, chance), 18.0 * plot.zoom, max(height, 12.0 * plot.zoom)),
     mark: match chance.kind {
       :plain => none
-      :express => box_around(x, plot.mark_y(chance), 14.0, 18.6)
-      :crate => box_around(x, plot.mark_y(chance), 13.0, 13.0)
+      :express => box_around(x, plot.mark_y(chance), 14.0 * plot.zoom, 18.6 * plot.zoom)
+      :crate => box_around(x, plot.mark_y(chance), 13.0 * plot.zoom, 13.0 * plot.zoom)
     },
   }
 }
@@ -115,7 +119,8 @@ fn expect_all_clear(plot: Plot, coming: [Chance]) {
     for other_at, other in all {
       if other_at == at { continue }
       expect gap_between(one.gate, other.gate) > -0.01
-      if one.mark is some(box) { expect other.boxes().all(it => gap_between(box, it) > 2.99) }
+      mark = one.mark else continue
+      expect other.boxes().all(it => gap_between(mark, it) > 3.99 * plot.zoom)
     }
   }
 }
@@ -141,7 +146,11 @@ test "all day, at any size, no gate, letter or mark covers another gate's, or is
   while not shift.is_over() {
     coming = forecast.chances(shift)
     if shift.time_ms % 500 == 0 {
-      for plot in charts { expect_all_clear(plot, coming) }
+      for chart in charts {
+        plot = plot_for(chart.width, chart.height, coming)
+        expect_all_clear(plot, coming)
+        expect plot.zoom == 1.0
+      }
     }
 
     _ = shift.advance(100, is_piloted and pilot.should_drive(coming, shift.motor.speed()))
@@ -170,10 +179,17 @@ fn crowd_of_marks(seed: Int) -> List<Chance> {
 
 test "even when every waiting parcel has a mark, nothing is covered or cut off" {
   set_time_limit(5m)
+  var zooms = List<F64>()
   for seed in 0..500 {
     crowd = crowd_of_marks(seed)
-    for plot in charts { expect_all_clear(plot, crowd) }
+    for chart in charts {
+      plot = plot_for(chart.width, chart.height, crowd)
+      expect_all_clear(plot, crowd)
+      zooms.push(plot.zoom)
+    }
   }
+
+  expect zooms.min() == 0.8
 }
 
 // Gives a paused page another window, with two dots to a pixel as on a phone.
