@@ -1,5 +1,7 @@
 import test_tabs { BrowserTab, css, open_blank_tab, open_tab, wait }
-import ./helpers { open_with_bests, start, tile }
+import ./helpers { FixedSeed, open_with_bests, start, tile }
+import ./rules/shift { Shift }
+import ./seeds { Seeds }
 
 with test_tabs
 
@@ -106,4 +108,57 @@ test "going back to the title from the tea break drops a day that would have bee
   expect tab.is_focused("Start the shift") and tab.count(css("dialog")) == 0
   expect tiles(tab)[1..3] == ["Tuesday 100", "Wednesday Earn 400 on Tue"]
   expect tab.is_disabled(tile(:wednesday))
+}
+
+fn go_back_from_tea_break(tab: BrowserTab) {
+  tab.click("Pause")
+  tab.click("Back to the title")
+}
+
+test "going back for the switch keeps the day, until a reload" {
+  set_time_limit(2m)
+  tab = open_with_bests([0, 900])
+  tab.set_frame_rate(10)
+  tab.click(tile(:wednesday))
+  tab.click("Start the shift")
+  helpers.make_first_pickup(tab)
+  go_back_from_tea_break(tab)
+  expect chosen(tab) == "Wednesday"
+  wait(3s)
+  expect tab.has_text(css(".summary"), "express")
+  expect tab.texts(css(".tide")) == ["Tide +0.2 m, rising"]
+
+  tab.click("Gentle ride")
+  tab.click("Start the shift")
+  expect tab.texts(css(".today .day-name > *")) == ["Wednesday", "Gentle"]
+  expect tab.texts(css(".clock")) == ["3:00"] and tab.texts(css(".coins b")) == ["0"]
+  go_back_from_tea_break(tab)
+  tab.reload()
+  expect chosen(tab) == "Monday"
+}
+
+// On this day the pilot has earned just 100 coins after 22 seconds.
+test "from the results, the choice starts afresh" with Seeds = FixedSeed { seed: 22 } {
+  set_time_limit(5m)
+  tab = open_with_bests([0, 900])
+  tab.set_frame_rate(4)
+  tab.click(tile(:wednesday))
+  tab.click("Start the shift")
+  var shift = Shift(:wednesday, 22)
+  helpers.pilot_page(tab, edit shift, 22_000, 250)
+  tab.resize(360, 480)
+  wait(162s)
+  tab.click("Back to the title")
+  expect chosen(tab) == "Monday" and tab.is_disabled(tile(:thursday))
+  expect tiles(tab)[2] == "Wednesday 100"
+}
+
+test "a day that's been shut during the tea break isn't kept" {
+  tab = open_with_bests([0, 900])
+  tab.click(tile(:wednesday))
+  tab.click("Start the shift")
+  tab.click("Pause")
+  tab.store(:local, "swing-chair-delivery-week", none)
+  tab.click("Back to the title")
+  expect chosen(tab) == "Monday" and tab.is_disabled(tile(:wednesday))
 }
