@@ -162,3 +162,18 @@ test "a day that's been shut during the tea break isn't kept" {
   tab.click("Back to the title")
   expect chosen(tab) == "Monday" and tab.is_disabled(tile(:wednesday))
 }
+
+test "whichever day is left in its tea break, Start then starts that day" {
+  set_time_limit(2m)
+  tab = open_with_bests(each([], [400, 400], [0, 400, 400, 400], [400, 400, 400, 400, 400]))
+  tab.resize(360, 640)
+  for day in Day.all.filter(day => not tab.is_disabled(tile(day))) {
+    tab.click(tile(day))
+    tab.click("Start the shift")
+    go_back_from_tea_break(tab)
+    expect chosen(tab) == day.title
+    tab.click("Start the shift")
+    expect tab.texts(css(".today h2")) == [day.title]
+    go_back_from_tea_break(tab)
+  }
+}
