@@ -113,7 +113,7 @@ The ride panics if it's told to coast before dark.
 - The game pauses when you leave its window. On a tall or a short screen, the board of jobs is left out to make room for the chart, and an express parcel's seconds show beside the day's name.
 - An express parcel is round with a bolt, and keeps that look once it's late. A crate is square with crossed planks.
 - A waiting parcel with no gate says "Chairs full" if emptying the chairs would give it one. Otherwise it says "Wait for tide" if a chair that's free for it would reach it at some tide of that day, and "Chairs full" if none would.
-- The choice of a day starts afresh each time that the title is shown, even from the tea break. A shut day can't be chosen, and a day that was finished with no coins has no best.
+- From the tea break, the title keeps the day that was left as its choice, if that's still open. After a reload, or from the results, the choice starts afresh. A shut day can't be chosen, and a day that was finished with no coins has no best.
 - On a gentle day a gate ends at 75%, and one that lies wholly above isn't shown. Near Friday's high water, chair 1 would need more than that for Kittiwake, so the board says "Wait for tide".
 - The switch is the same in every tab. A demonstration follows a flip in another tab too.
 - Friday's high water covers the quays, which changes nothing in play.

@@ -68,6 +68,11 @@ pub fn start(day: Day) {
 
 pub fn show_title() { begin_day(:title, saved.progress.first_choice()) }
 
+// The player may only be going back for the switch, so the title keeps the day if it's still open.
+pub fn leave_day() {
+  if is_open(@today.day) { begin_day(:title, @today.day) } else { show_title() }
+}
+
 pub fn choose(day: Day) {
   if day != @today.day { begin_day(:title, day) }
 }

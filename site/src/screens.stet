@@ -61,7 +61,7 @@ pub view Paused() {
     <Lessons/>
     <shortcuts.Sheet commands={controls.commands}/>
     <footer>
-      <button on.click={game.show_title()}>"Back to the title"</button>
+      <button on.click={game.leave_day()}>"Back to the title"</button>
       <button on.click={game.start(game.today.day)}>"Start over"</button>
       <button class="primary" autofocus on.click={game.resume()}>"Back to work"</button>
     </footer>
