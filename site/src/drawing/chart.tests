@@ -238,3 +238,40 @@ test "the bolt of Dolly's express gate stands on it, and not on Marigold's thin 
     }
   }
 }
+
+// A pickup's letter is in its addressee's color on the chart's own, and a delivery's is dark on
+// that color. No edge or line comes in from any side of it.
+fn expect_readable(tab: BrowserTab, plot: Plot, chance: Chance, x: F64) {
+  (hue, y) = (livery.hue(chance.addressee), middle_of(plot, chance))
+  (lettering, ground) = if chance.is_delivery() { (ink, hue) } else { (hue, paper) }
+  for side in [-5.2, 5.2] {
+    expect count_in(tab, box_around(x + side, y, 1.0, 7.0), ground) == 7
+    expect count_in(tab, box_around(x, y + side, 7.0, 1.0), ground) == 7
+  }
+
+  expect count_in(tab, box_around(x, y, 8.0, 8.0), lettering) >= 7
+}
+
+test "a thin pickup gate under the grey ends at 75%, and no edge runs through its letter"
+    with test_tabs, Seeds = FixedSeed { seed: 1 } {
+  set_time_limit(5m)
+  tab = start(frame_rate: 4, day: :monday, is_gentle: true)
+  var shift = Shift(:monday, 1, pace: :gentle)
+  _ = shift.advance(47_000, false)
+  wait(47s)
+  tab.press("p")
+  coming = forecast.chances(shift)
+  at = coming.find_where(it => (it.stop, it.addressee) == (:lighthouse, :albatross))
+    else panic("no gate")
+  expect coming[at].band.fastest == 750
+
+  for window_size in windows {
+    plot = chart_in(tab, window_size)
+    (x, hue) = (plot.columns(coming)[at], livery.hue(:albatross))
+    expect_readable(tab, plot, coming[at], x)
+    for side in [-7.6, 7.6] {
+      expect count_in(tab, box_around(x + side, middle_of(plot, coming[at]), 1.0, 1.0), hue) == 1
+      expect count_in(tab, box_around(x + side, plot.y(750) - 3.5, 1.0, 6.0), hue) == 0
+    }
+  }
+}
