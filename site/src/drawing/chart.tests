@@ -275,3 +275,30 @@ test "a thin pickup gate under the grey ends at 75%, and no edge runs through it
     }
   }
 }
+
+// The marker and its flash pass over the gates that have come to it, so those are left out.
+test "every gate's letter can be read, and says if it's a pickup, however thin the gate is"
+    with test_tabs, Seeds = FixedSeed { seed: 1 } {
+  set_time_limit(10m)
+  pace = each(Pace.all)
+  tab = start(frame_rate: 4, day: :friday, is_gentle: pace == :gentle)
+  var shift = Shift(:friday, 1, pace: pace), thin = Set<Bool>(), crossed = 0
+  for moment in 1..=12 {
+    pilot_page(tab, edit shift, moment * 5000, 250)
+    tab.press("p")
+    coming = forecast.chances(shift)
+    plot = chart_in(tab, windows[moment % windows.size])
+    for at, x in plot.columns(coming) {
+      if x < 90.0 { continue }
+      (chance, middle) = (coming[at], middle_of(plot, coming[at]))
+      expect_readable(tab, plot, chance, x)
+      if middle - plot.y(chance.band.fastest) < 5.0 { thin.add(chance.is_delivery()) }
+      if (middle - plot.y(shift.motor.speed())).abs() < 3.0 { crossed += 1 }
+    }
+
+    tab.press("p")
+  }
+
+  // There were thin gates of both sorts, and letters that the speed's line came to.
+  expect thin.size == 2 and crossed > 0
+}
