@@ -107,6 +107,7 @@ The ride panics if it's told to coast before dark.
 
 - The chart only shows the chairs that will take a parcel.
 - Gates that would cover each other, with their letters and marks, stand in a row. A mark stands on its gate, or hangs under it at the top of the chart. If a row would back up past the dot, as it can on a small chart when nearly every parcel has a mark, the gates are drawn narrower, with smaller letters and marks.
+- A gate that's thinner than its letter shows its speeds on either side of it. A pickup's letter is colored on a dark patch, and a delivery's is dark on a colored one.
 - A chair can hand over one parcel and grab another in the same pass.
 - Jobs never expire. Two are open at dawn, and there's room for one more every 15 seconds, up to the day's limit. If there's room, one comes every two seconds until dark, with at most one waiting at each stop.
 - Chairs don't collide with anything, and the ride never quite stops.

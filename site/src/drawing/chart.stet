@@ -58,7 +58,12 @@ pub fn draw(
   }
 
   for at, chance in coming { gate(pen, plot, chance, columns[at]) }
-  for at, chance in coming { mark(pen, plot, chance, columns[at]) }
+
+  speed_line(pen, plot, shift.motor.speed())
+  for at, chance in coming {
+    mark(pen, plot, chance, columns[at])
+    letter(pen, plot, chance, columns[at])
+  }
 
   marker(pen, plot, shift.motor.speed())
   if recent.last() is some(cheer) { flash(pen, plot.y(shift.motor.speed()), cheer, seconds) }
@@ -211,18 +216,15 @@ fn gate(pen: Pen, plot: Plot, chance: Chance, x: F64) {
       rounding: max(rounding - 2.0, 0.0),
     )
   }
+}
 
-  lettering = if chance.is_delivery() { ink } else { hue }
-
-  // A gate that's cut short by a gentle ride's top can be thinner than its dark letter.
-  outline: Color? = if chance.is_delivery() and height < letter_size { hue } else { none }
-  pen.write(
-    lettering,
-    livery.letter(chance.addressee),
-    (x, plot.middle(chance)),
-    letter_size * plot.zoom,
-    outline: outline,
-  )
+// A letter has a patch of its own, so that no edge, line or mark runs into it. A thin gate shows
+// its speeds on either side of that, and the patch is hollow or solid as the gate is.
+fn letter(pen: Pen, plot: Plot, chance: Chance, x: F64) {
+  (hue, y, size) = (livery.hue(chance.addressee), plot.middle(chance), letter_size * plot.zoom)
+  (ground, lettering) = if chance.is_delivery() { (hue, ink) } else { (paper, hue) }
+  pen.box(ground, (x - size / 2.0, y - size / 2.0), size, size, rounding: 2.0)
+  pen.write(lettering, livery.letter(chance.addressee), (x, y), size)
 }
 
 fn mark(pen: Pen, plot: Plot, chance: Chance, x: F64) {
@@ -234,9 +236,13 @@ fn mark(pen: Pen, plot: Plot, chance: Chance, x: F64) {
   }
 }
 
-fn marker(pen: Pen, plot: Plot, speed: Speed) {
+fn speed_line(pen: Pen, plot: Plot, speed: Speed) {
   y = plot.y(speed)
   pen.faded(0.75).line(cream, 1.5, [(now_x, y), (plot.width, y)])
+}
+
+fn marker(pen: Pen, plot: Plot, speed: Speed) {
+  y = plot.y(speed)
   pen.faded(0.5).glow(gold, (now_x, y), 20.0)
   pen.disc(ink, (now_x, y), 9.0)
   pen.disc(gold, (now_x, y), 7.0)
