@@ -1,5 +1,7 @@
-import test_tabs { BoundingBox, css, wait }
-import ../helpers { open_with_bests, pixel }
+import test_tabs { BoundingBox, BrowserTab, css, wait }
+import /site/src/rules/shift { Shift }
+import ../helpers { FixedSeed, open_with_bests, pilot_page, pixel, start, windows }
+import ../seeds { Seeds }
 import ./camera { Frame }
 
 // Where a plate lies in the harbor, in pixels. No test's font has letters that are this wide.
@@ -63,5 +65,74 @@ test "no button or gauge covers another, the chart or a name, on the title or in
     plate = box_of(:clock_tower, 0, frame)
     expect pixel(tab, "#harbor", plate.x + plate.height / 2.0, plate.y + 1.5) < "50"
     expect not tab.overflows_horizontally(css(".booth"))
+  }
+}
+
+// Where a stop's waiting parcel and its hoop are drawn, with room for an express parcel's bolt.
+fn hoop_box(stop: Stop, tide: Tide, frame: Frame) -> BoundingBox {
+  (x, y) = camera.above(stop, harbor.perch(stop, tide).up)
+  in_pixels(frame, (x - 1.8, y - 2.3), (x + 1.8, y + 2.0))
+}
+
+// All that a stop's pay passes over as it rises, even if it's "+250" in the largest figures.
+fn pay_box(stop: Stop, tide: Tide, frame: Frame) -> BoundingBox {
+  (x, y) = camera.above(stop, harbor.perch(stop, tide).up)
+  in_pixels(frame, (x - 3.3, y - 5.0), (x + 3.3, y - 0.3))
+}
+
+fn frame_in(tab: BrowserTab, window_size: (Int, Int)) -> Frame {
+  tab.resize(window_size.0, window_size.1, pixel_ratio: 2.0)
+  wait(250ms)
+  harbor = tab.bounding_box(css("#harbor"))
+  camera.frame_for(harbor.width, harbor.height)
+}
+
+// The gauges and buttons, once it's checked that none covers another, the chart or a stop's name.
+fn tidy_controls(tab: BrowserTab, frame: Frame, tide: Tide) -> List<BoundingBox> {
+  controls = tab.bounding_boxes(css(".gauge, .top-bar button, .motor button"))
+  for at, box in controls {
+    expect not box.overlaps(tab.bounding_box(css("#chart")))
+    expect not controls[..at].any(other => other.overlaps(box))
+    expect Stop.all.filter(stop => box_of(stop, tide, frame).overlaps(box)) == []
+  }
+
+  controls
+}
+
+fn has_color(tab: BrowserTab, box: BoundingBox, hue: Str) -> Bool {
+  for across in 0..30 {
+    for down in 0..30 {
+      (x, y) = (box.x + box.width * F64(across) / 30.0, box.y + box.height * F64(down) / 30.0)
+      if pixel(tab, "#harbor", x, y) == hue { return true }
+    }
+  }
+
+  false
+}
+
+test "during a streak, the Lighthouse's pay shows whole, and so does a parcel that waits there"
+    with test_tabs, Seeds = FixedSeed { seed: 19 } {
+  set_time_limit(10m)
+  tab = start(frame_rate: 4)
+  var shift = Shift(:tuesday, 19)
+  pilot_page(tab, edit shift, 47_000, 250)
+  coins = shift.till.coins
+  for (time_ms, is_pay) in [(47_500, true), (149_250, false)] {
+    pilot_page(tab, edit shift, time_ms, 250)
+    if is_pay { expect shift.till.coins == coins + 57 }
+    tab.press("p")
+    for window_size in windows {
+      frame = frame_in(tab, window_size)
+      (box, hue) = if is_pay {
+        (pay_box(:lighthouse, 0, frame), "ffc94d")
+      } else {
+        (hoop_box(:lighthouse, 0, frame), livery.hue(:albatross).hex(6))
+      }
+
+      expect has_color(tab, box, hue) and tab.texts(css(".streak")) == ["×3 streak"]
+      expect not tidy_controls(tab, frame, shift.tide()).any(it => it.overlaps(box))
+    }
+
+    tab.press("p")
   }
 }
