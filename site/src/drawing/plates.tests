@@ -136,3 +136,43 @@ test "during a streak, the Lighthouse's pay shows whole, and so does a parcel th
     tab.press("p")
   }
 }
+
+test "at any tide, no gauge or button covers a waiting parcel, a hoop, the pay or a name"
+    with test_tabs {
+  set_time_limit(5m)
+  is_title = each(false, true)
+  tab = if is_title { open_with_bests([]) } else { start() }
+  if not is_title {
+    helpers.make_two_pickups(tab)
+    tab.press("p")
+  }
+
+  for window_size in windows {
+    frame = frame_in(tab, window_size)
+    var controls = tidy_controls(tab, frame, 0)
+    expect controls.size == if is_title { 2 } else { 7 }
+
+    // The tide's words can be a little longer than these, and "12,345" coins push the streak along.
+    tide_gauge = tab.bounding_box(css(".tide"))
+    controls.push(BoundingBox { ..tide_gauge, width: tide_gauge.width + 8.0 })
+    if not is_title {
+      takings = tab.bounding_box(css(".takings"))
+      grown = BoundingBox { ..takings, width: takings.width + 50.0 }
+      expect not tab.bounding_boxes(css(".clock, .top-bar button")).any(it => it.overlaps(grown))
+      controls.push(grown)
+    }
+
+    for tide in -200..=200 by 20 {
+      for stop in Stop.all {
+        for box in [
+          hoop_box(stop, tide, frame),
+          pay_box(stop, tide, frame),
+          box_of(stop, tide, frame),
+        ] {
+          expect (window_size, stop, controls.filter(it => it.overlaps(box)))
+            == (window_size, stop, [])
+        }
+      }
+    }
+  }
+}
