@@ -21,11 +21,12 @@
 .tide { position: absolute; bottom: 0.6rem; left: 0.75rem; height: 1.8rem; font-size: 0.85rem }
 
 @media (max-width: 600px), (max-height: 560px) {
-  .takings { flex-direction: column; align-items: start }
+  /* The takings keep to one low row, since the pay of the Lighthouse and Marigold rises close under it. */
+  .takings { flex-wrap: nowrap; align-self: start }
+  .coins, .streak, .clock { height: 1.8rem; margin: 0; font-size: 0.95rem }
   .coins { font-size: 1.15rem }
-  .streak, .clock { height: 1.8rem; font-size: 0.95rem }
   .clock { position: absolute; top: 2.9rem; right: 0 }
-  .tide { bottom: 0.25rem; left: 0.4rem; height: 1.4rem; font-size: 0.72rem }
+  .tide { bottom: 0.15rem; left: 0.4rem; height: 1.25rem; font-size: 0.72rem }
 
   /* The title's harbor is so small that names reach its foot, but it has no takings in this corner. */
   .tide.on-title { top: 0.5rem; bottom: auto }

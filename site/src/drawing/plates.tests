@@ -121,6 +121,8 @@ test "during a streak, the Lighthouse's pay shows whole, and so does a parcel th
     pilot_page(tab, edit shift, time_ms, 250)
     if is_pay { expect shift.till.coins == coins + 57 }
     tab.press("p")
+    time_left = "{shift.till.streak_left_ms(time_ms) / 20}% 100%"
+    expect tab.attribute(css(".streak"), "style")?.contains(time_left) == true
     for window_size in windows {
       frame = frame_in(tab, window_size)
       (box, hue) = if is_pay {
