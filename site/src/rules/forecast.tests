@@ -193,3 +193,15 @@ test "with the switch off, each day offers and pays the pilot just what it did b
   )
   expect piloted(Shift(day, 4)) == recorded
 }
+
+// These are from the game as it was before the board's advice asked about emptying the chairs.
+test "each gentle day offers and pays the pilot just what it did before" {
+  (day, recorded) = each(
+    (Day.monday, (2529, 58, 245_509_943)),
+    (Day.tuesday, (4006, 71, 432_015_228)),
+    (Day.wednesday, (5618, 71, 601_162_973)),
+    (Day.thursday, (4059, 64, 379_853_112)),
+    (Day.friday, (3708, 58, 425_743_591)),
+  )
+  expect piloted(Shift(day, 4, pace: :gentle)) == recorded
+}
