@@ -68,40 +68,57 @@ The pay, in [shift.stet](site/src/rules/shift.stet), [ledger.stet](site/src/rule
 - A handover pays its fee, as given above, times its streak.
 - The streak is from 1 to 5. It grows by one with a handover within two seconds of the last, and otherwise starts again at 1.
 
+The board's advice, in [forecast.stet](site/src/rules/forecast.stet):
+
+- **A waiting parcel never says "Wait for tide" if a chair would fetch it, were it empty,** at the tide that the chair will find there. If that parcel has no gate, it says "Chairs full".
+- A waiting parcel says "Wait for tide" only on Friday.
+
 The week, in [week.stet](site/src/rules/week.stet):
 
 - Monday and Tuesday are always open, and a later day is open just when the day before has a best of 400 or more.
 - Finishing a day raises its best to its coins, if that's more, and changes no other best. So a best never falls, and an open day never shuts.
-- The title's choice starts on the first open day with a best under 400, or else Friday.
+- When the title's choice starts afresh, it's the first open day with a best under 400, or else Friday.
 
 ### Where the proofs stop
 
 - "Reach" and "close enough" mean within 1.6 m as the chair goes by. The proofs take as given where an empty chair flies at each speed, how fast the ride turns at that speed, where the stops are, what the tide is at each moment, and how the motor's speed follows the button below its top.
+- The advice's proof takes as given when each chair will next pass a stop. That the chart's gates agree with it, and that "Wait for tide" is said when it should be, are only tested.
 - Nothing proves that jobs come at all. When they come, and that any fair one may be picked, are only tested.
-- The proofs cover the rules, and not how the page uses or draws them. So it's only tested that the page starts each day as the switch says, leaves that day alone if another tab flips the switch, counts only a finished day toward a best, and saves the bests and reads them back.
+- The proofs cover the rules, and not how the page uses or draws them. So it's only tested that the page starts each day as the switch says, leaves that day alone if another tab flips the switch, keeps the day that was left in a tea break, counts only a finished day toward a best, and saves the bests and reads them back.
 - A shut day can't be started, but only part of that is proved: starting a day waits for a check to pass, in [game.stet](site/src/game.stet). That this check goes by the saved bests, and that every button uses it, are only tested.
 - The proofs don't rule out a crash or a hang.
 
 ### Only tested
 
-All that the proofs take as given is tested, and so are the chart's forecast, the board's advice, the ranks, the saved bests and switch, the controls and the figures on the page. So are these:
+All that the proofs take as given is tested, and so are the chart's forecast, the rest of the board's advice, the ranks, the saved bests and switch, the controls and the figures on the page. So are these:
 
 - Given the same presses at the same moments, the rules play exactly the same game, however the day is cut into frames. The page rounds each press to whole frames, so two screens can still differ a little.
 - Tuesday offers and pays just what the one-day game did, on three whole days that were recorded from it.
-- With the switch off, each of the five days offers and pays just what it did before there was a switch, on one whole day each that was recorded then.
+- With the switch off, each of the five days offers and pays just what it did before there was a switch, on one whole day each that was recorded then. Each gentle day has a recorded day too.
 - Until it meets its top, a gentle ride turns just as any other does.
-- No gate covers another or is cut off. A mast's hoop allows for the tide as the board does, and gates and hoops allow for a crate.
+- At 1280×800, 1366×650, 390×800, 360×640, 360×560, 375×553, 320×568 and 740×360:
+  - No gate, letter or mark covers another gate's or is cut off, and a mark is next to its own gate and clear of any other. That's tried on whole days, and on crowds in which every parcel has a mark.
+  - No edge or line runs through a gate's letter, however thin the gate, and a pickup's letter looks unlike a delivery's.
+  - No gauge or button covers a waiting parcel, a hoop, the pay or a stop's name, at any tide.
+- A mast's hoop allows for the tide as the board does, and gates and hoops allow for a crate.
 - At 1280×800, 390×800, 360×640 and 740×360, the days, the switch and the Start button show without scrolling, and no button or gauge covers another, the chart or a stop's name. The tea break's three buttons show whole, and "Gentle" leaves room for three express parcels' seconds. No hoop covers the Clock Tower's name.
 - Space presses no button if it's still held when play stops, or is tapped just after dark.
 - The page's clock keeps time at 60 and 144 frames a second, and a stall costs at most a quarter of a second.
 - The game pauses, and lets go of the motor, when you leave its tab or its window.
 - The motor is held only during play, and the results come only after dark. These two are checked after every event of every page test.
 
-Tests read back a few pixels of the parcels, hoops, masts, a flooded quay, both kinds of gate, the marks for express and crates, the streak zone and the chart's grey, and read the pay that's written at a handover. The rest of the picture was checked by eye, and nothing checks how the music sounds.
+Tests read back a few pixels of the parcels, hoops, masts, a flooded quay, both kinds of gate and their letters, the marks for express and crates, the streak zone and the chart's grey, and read the pay that's written at a handover. The rest of the picture was checked by eye, and nothing checks how the music sounds.
 
 ### Checked as it runs
 
 The ride panics if it's told to coast before dark.
+
+## Known limits
+
+- High contrast shows the wrong stars and legend: three stars whatever a day earned, and one sign for both pickups and deliveries.
+- A phone doesn't say why a parcel has no gate, since it has no board.
+- A late tap can skip the results, whose buttons open where a phone's player has been tapping. The best is saved by then.
+- A narrow board shortens names. The stamp still has the addressee's initial.
 
 ## Where the brief and the ticket were silent
 
@@ -126,6 +143,7 @@ The ride panics if it's told to coast before dark.
 | rules/ | The game as plain values and functions, with no vars or views. Start at shift.stet. ledger.stet and passes.stet are only for its claims. |
 | drawing/ | The two canvases. scene.stet draws the harbor, and chart.stet the gates. |
 | game.stet, saved.stet, sound.stet | The page's state, what it saves, and the organ. |
+| seeds.stet | Each day's seed, which a page test can choose. |
 | app.stet and the rest | The views and the controls. |
 
 It uses Stet's look with its switch, icons, dialogs, tabs, shortcuts and tooltips. The motor's keys are handled by hand, since widgets/shortcuts doesn't hear a key being let go. The jobs are a plain list and not an extra/data_table, since they're a few one-line tickets with nothing to sort, filter or select. Pay is drawn where it's earned and not in widgets/toasts, which would cover the controls.
