@@ -36,7 +36,7 @@ The title has a "Gentle ride" switch, which starts off. A day is gentle if the s
 
 On a gentle day the ride's top speed is 75% of the full range. Below that, the motor and the chairs behave just as on any other day, and at 75% letting go answers at once. The chart keeps its scale and greys out the speeds above 75%, and play and the results say "Gentle" beside the day's name. The tide, fees, streaks and ranks are the same, and the coins count toward the day's one best.
 
-The brief offers a job only within the ride's speed range, so **on a gentle day a chair "reaches" a stop only if it does so at 75% or less.** That goes for jobs, grabs, gates and the board's advice. So a gentle day has no crates for the Lighthouse or Kittiwake, and no job between the Lighthouse and the Inn or Marigold. Chair 3 leaves a parcel for the Lighthouse alone, since it would need 77%.
+The brief offers a job only within the ride's speed range, so **on a gentle day a chair "reaches" a stop only if it does so at 75% or less.** That goes for jobs, grabs, gates and the board's advice. So a gentle day has no crate for the Lighthouse or Kittiwake, no crate from the Lighthouse to the Clock Tower, and no job between the Lighthouse and the Inn or Marigold. Chair 3 leaves a parcel for the Lighthouse alone, since it would need 77%.
 
 ## The rules that it keeps
 
@@ -119,6 +119,8 @@ The ride panics if it's told to coast before dark.
 - A phone doesn't say why a parcel has no gate, since it has no board.
 - A late tap can skip the results, whose buttons open where a phone's player has been tapping. The best is saved by then.
 - A narrow board shortens names. The stamp still has the addressee's initial.
+- Gates that come together stand in a row, so one can be judged before it seems to reach the dot.
+- Space flips the "Gentle ride" switch while that has the focus, and doesn't start the day.
 
 ## Where the brief and the ticket were silent
 

@@ -96,6 +96,21 @@ test "a gentle ride is offered no job that would take over 75%" {
   expect not Post(pace: :gentle).can_offer(kind, from, to, tide)
 }
 
+fn routes(kind: Kind, pace: Pace) -> List<(Stop, Stop)> {
+  Stop.all.flat_map(from => {
+    Stop.all.filter(to => Post(pace: pace).can_offer(kind, from, to, 0)).map(to => (from, to))
+  })
+}
+
+test "a gentle day lacks just the routes that README.md lists" {
+  kind = each(Kind.all)
+  expect routes(kind, :gentle) == routes(kind, :full).filter(((from, to)) => {
+    is_lacking = (from, to) is (:lighthouse, :inn | :marigold) | (:inn | :marigold, :lighthouse)
+    lacks_crates = to is :lighthouse | :kittiwake or (from, to) == (:lighthouse, :clock_tower)
+    not (is_lacking or (kind == :crate and lacks_crates))
+  })
+}
+
 test "on a gentle ride, chair 3 leaves a parcel for the Lighthouse to chair 4" {
   var full = Post(), gentle = Post(pace: :gentle)
   expect full.offer(:plain, :clock_tower, :lighthouse, 0, 0)
