@@ -1,7 +1,6 @@
 import test_tabs { BrowserTab, css, open_blank_tab, open_tab, wait }
 import ./rules/day { Day }
-import ./rules/forecast
-import ./rules/pilot
+import ./rules/players { play }
 import ./rules/shift { Shift }
 import ./seeds { Seeds }
 
@@ -41,22 +40,16 @@ pub fn start(frame_rate: Int = 10, day: Day = :tuesday, is_gentle: Bool = false)
 // slow, so a run of frames with the same press is one wait, in a window that's quick to draw.
 pub fn pilot_page(tab: BrowserTab, edit shift: Shift, until_ms: Int, frame_ms: Int) {
   tab.resize(360, 480)
-  while shift.time_ms < until_ms {
-    (is_driving, from_ms) = (is_pilot_driving(shift), shift.time_ms)
-    while shift.time_ms < until_ms and is_pilot_driving(shift) == is_driving {
-      _ = shift.advance(frame_ms, is_driving)
-    }
-
-    if is_driving { tab.key_down("up") }
-    wait(Duration.from_ms(shift.time_ms - from_ms))
-    if is_driving { tab.key_up("up") }
+  frames = play(shift, :pilot, frame_ms, until_ms: until_ms)
+  for at, frame in frames {
+    if frames.get(at + 1)?.is_driving == frame.is_driving { continue }
+    if frame.is_driving { tab.key_down("up") }
+    wait(Duration.from_ms(frame.after.time_ms - shift.time_ms))
+    if frame.is_driving { tab.key_up("up") }
+    shift = frame.after
   }
 
   tab.resize(1280, 800)
-}
-
-fn is_pilot_driving(shift: Shift) -> Bool {
-  pilot.should_drive(forecast.chances(shift), shift.motor.speed())
 }
 
 pub fn pixel(tab: BrowserTab, selector: Str, x: F64, y: F64) -> Text {

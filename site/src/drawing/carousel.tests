@@ -1,11 +1,10 @@
-import /site/src/rules/forecast
-import /site/src/rules/pilot
+import /site/src/rules/players { play }
 
 test "all Thursday, a chair is drawn 1.2 m lower for just as long as it has a crate" {
   set_time_limit(2m)
-  var shift = Shift(:thursday, 1), sagging = 0
-  while not shift.is_over() {
-    _ = shift.advance(250, pilot.should_drive(forecast.chances(shift), shift.motor.speed()))
+  var sagging = 0
+  for frame in play(Shift(:thursday, 1), :pilot, 250) {
+    shift = frame.after
     for chair in Chair.all {
       has_crate = shift.post.parcels.any(it => it.place == :aboard(chair) and it.kind == :crate)
       (x, y) = project(ride.seat(chair, shift.motor.speed()), bearing_of(shift, chair))

@@ -4,7 +4,7 @@ import /site/src/rules/day { Day }
 import /site/src/rules/harbor { Stop }
 import /site/src/rules/kind { Kind }
 import /site/src/rules/motor { degree }
-import /site/src/rules/pilot
+import /site/src/rules/players { Player, play }
 import /site/src/rules/post { Post }
 import /site/src/rules/ride { Chair, Pace }
 import ../helpers { FixedSeed, pilot_page, pixel, start, windows }
@@ -40,9 +40,9 @@ test "a crowd of gates at the right edge backs up, and none is cut off" {
 test "all day, no gate is covered or cut off, and one that has room stands just where it's due" {
   set_time_limit(2m)
   plot = Plot { ..phone, width: each(280.0, 440.0) }
-  var shift = Shift(each(Day.tuesday, Day.friday), each(1, 2, 3), pace: each(Pace.all))
-  while not shift.is_over() {
-    coming = forecast.chances(shift)
+  shift = Shift(each(Day.tuesday, Day.friday), each(1, 2, 3), pace: each(Pace.all))
+  for frame in play(shift, :pilot, 200) {
+    coming = frame.coming
     columns = plot.columns(coming)
     boxes = List.filled_by(coming.size, at => drawn(plot, coming[at], columns[at]).boxes())
     for at, chance in coming {
@@ -66,8 +66,6 @@ test "all day, no gate is covered or cut off, and one that has room stands just 
 
       if has_room { expect columns[at] == due }
     }
-
-    _ = shift.advance(200, pilot.should_drive(coming, shift.motor.speed()))
   }
 }
 
@@ -141,19 +139,13 @@ const charts: List<Plot> = [
 test "all day, at any size, no gate, letter or mark covers another gate's, or is cut off" {
   set_time_limit(5m)
   day = each(Day.wednesday, Day.thursday, Day.friday)
-  var shift = Shift(day, each(1, 2), pace: each(Pace.all))
-  is_piloted = each(true, false)
-  while not shift.is_over() {
-    coming = forecast.chances(shift)
-    if shift.time_ms % 500 == 0 {
-      for chart in charts {
-        plot = plot_for(chart.width, chart.height, coming)
-        expect_all_clear(plot, coming)
-        expect plot.zoom == 1.0
-      }
+  for frame in play(Shift(day, each(1, 2), pace: each(Pace.all)), each(Player.all), 100) {
+    if frame.before.time_ms % 500 != 0 { continue }
+    for chart in charts {
+      plot = plot_for(chart.width, chart.height, frame.coming)
+      expect_all_clear(plot, frame.coming)
+      expect plot.zoom == 1.0
     }
-
-    _ = shift.advance(100, is_piloted and pilot.should_drive(coming, shift.motor.speed()))
   }
 }
 

@@ -1,20 +1,17 @@
-import /site/src/rules/forecast
-import /site/src/rules/pilot
+import /site/src/rules/players { play }
 
 // No tide moves a roof, so its hoop stands just where the chair will find it.
 test "all Thursday, a roof's hoop is lit just when it's round its dot, with a crate aboard or not" {
   set_time_limit(2m)
-  var shift = Shift(:thursday, each(1, 2)), lit_for_crates = 0
-  while not shift.is_over() {
-    coming = forecast.chances(shift)
+  var lit_for_crates = 0
+  for frame in play(Shift(:thursday, each(1, 2)), :pilot, 100) {
+    (shift, coming) = (frame.before, frame.coming)
     for chance in coming.filter(it => not it.stop.is_afloat) {
       (dot, is_lit) = aim(shift, chance, coming)
       roof = perch(chance.stop, 0)
       expect is_lit == ((dot.out - roof.out).pow(2) + (dot.up - roof.up).pow(2) <= 160 * 160)
       if is_lit and chance.kind == :crate and chance.is_delivery() { lit_for_crates += 1 }
     }
-
-    _ = shift.advance(100, pilot.should_drive(coming, shift.motor.speed()))
   }
 
   expect lit_for_crates > 0

@@ -1,5 +1,5 @@
 import ./day { Day }
-import ./pilot
+import ./players { end_of, hover, play }
 import ./ride { Pace }
 
 test "at dawn, each chair that could carry an opening job has a chance at it" {
@@ -12,12 +12,12 @@ test "at dawn, each chair that could carry an opening job has a chance at it" {
 
 test "all day, parcels change hands when the forecast said that they would, and only then" {
   set_time_limit(120s)
-  var shift = Shift(each(Day.all), each(1, 2), pace: each(Pace.all)), pay = 0
-  while not shift.is_over() {
-    (coming, before) = (chances(shift), shift.motor)
-    handovers = shift.advance(100, pilot.should_drive(coming, before.speed()))
-    angle = (shift.motor.turned - before.turned).floor_mod(360_000_000)
-    passed = coming.filter(chance => chance.angle <= angle)
+  frames = play(Shift(each(Day.all), each(1, 2), pace: each(Pace.all)), :pilot, 100)
+  var pay = 0
+  for frame in frames {
+    (before, handovers) = (frame.before.motor, frame.handovers)
+    angle = (frame.after.motor.turned - before.turned).floor_mod(360_000_000)
+    passed = frame.coming.filter(chance => chance.angle <= angle)
     for handover in handovers {
       expect passed.any(
         it => (it.id, it.chair, it.stop) == (handover.id, handover.chair, handover.stop)
@@ -30,13 +30,13 @@ test "all day, parcels change hands when the forecast said that they would, and 
     for chance in passed {
       was_made = handovers.any(it => it.id == chance.id)
       margin = min(before.speed() - chance.band.slowest, chance.band.fastest - before.speed())
-      expect chance.band.fastest <= shift.pace().top_speed
+      expect chance.band.fastest <= before.pace.top_speed
       if margin.abs() > 30 { expect was_made == (margin > 0) }
     }
   }
 
-  expect shift.till.coins == pay
-  expect shift.delivered_count() >= 30
+  expect end_of(frames).till.coins == pay
+  expect end_of(frames).delivered_count() >= 30
 }
 
 // Chair 4 has 293 degrees to go, which takes 6.26 seconds, and the tide rises from 10 cm to 52.
@@ -63,12 +63,10 @@ fn advice_for(shift: Shift, id: Int) -> Advice {
   advise(shift, chances(shift), id, shift.motor.speed())
 }
 
-fn hover(edit shift: Shift, speed: Int) { _ = shift.advance(20, shift.motor.speed() < speed) }
-
 // Only chair 5 reaches the bakery at 15% of the range, and it can't reach Dolly above +1.34 m.
 test "on Friday a chair waits for the water, with no gate, and delivers once it has fallen" {
   var shift = Shift(:friday, 1), waits = 0
-  while shift.post.parcels[0].place != :aboard(:five) { hover(edit shift, 150) }
+  while shift.post.parcels[0].place != :aboard(:five) { _ = hover(edit shift, 150, 20) }
 
   while shift.post.parcels[0].is_open() {
     due_ms = shift.time_ms
@@ -78,7 +76,7 @@ test "on Friday a chair waits for the water, with no gate, and delivers once it 
     if 10_600 <= due_ms <= 34_400 { expect is_waiting }
     if due_ms < 10_500 or 34_500 < due_ms { expect not is_waiting }
     if is_waiting { waits += 1 }
-    hover(edit shift, if shift.time_ms < 11_000 { 150 } else { 470 })
+    _ = hover(edit shift, if shift.time_ms < 11_000 { 150 } else { 470 }, 20)
   }
 
   expect waits > 1000 and 34_400 < shift.time_ms < 45_000
@@ -92,9 +90,8 @@ fn advice_on_route(shift: Shift, from: Stop, to: Stop) -> Advice {
 
 // At 105 seconds chairs 4 and 5 could both fetch Dolly's parcel, if they weren't full.
 test "the pilot's Tuesday says that the chairs are full, and never to wait for the tide" {
-  var shift = Shift(:tuesday, 7)
-  while not shift.is_over() {
-    coming = chances(shift)
+  for frame in play(Shift(:tuesday, 7), :pilot, 100) {
+    (shift, coming) = (frame.before, frame.coming)
     if shift.time_ms == 105_000 {
       expect advice_on_route(shift, :dolly, :bakery).label == "Chairs full"
       expect advice_on_route(shift, :albatross, :lighthouse).label == "Chairs full"
@@ -105,8 +102,6 @@ test "the pilot's Tuesday says that the chairs are full, and never to wait for t
         expect advise(shift, coming, id, shift.motor.speed()) != :tide
       }
     }
-
-    _ = shift.advance(100, pilot.should_drive(coming, shift.motor.speed()))
   }
 }
 
@@ -154,32 +149,27 @@ fn slow_reason(shift: Shift, parcel: Parcel) -> Advice {
 
 test "a parcel with no gate waits for the tide if no emptied chair would do, and some tide would" {
   set_time_limit(2m)
-  var shift = Shift(each(Day.all), 3, pace: each(Pace.all)), seen = Set<Advice>()
-  while not shift.is_over() {
-    coming = chances(shift)
+  day = each(Day.all)
+  var seen = Set<Advice>()
+  for frame in play(Shift(day, 3, pace: each(Pace.all)), :pilot, 100) {
+    (shift, coming) = (frame.before, frame.coming)
     for id, parcel in shift.post.parcels {
       if not parcel.is_open() or shift.time_ms % 1000 != 0 { continue }
       if coming.any(chance => chance.id == id) { continue }
       expect advice_for(shift, id) == slow_reason(shift, parcel)
       seen.add(advice_for(shift, id))
     }
-
-    _ = shift.advance(100, pilot.should_drive(coming, shift.motor.speed()))
   }
 
   expect seen.has(:wait)
-  expect seen.has(:tide) == (shift.day == :friday)
+  expect seen.has(:tide) == (day == :friday)
 }
 
 // The pilot's coins and jobs in a whole day, and the sum of each payment times its moment.
-fn piloted(take shift: Shift) -> (Int, Int, Int) {
-  var fingerprint = 0
-  while not shift.is_over() {
-    is_driving = pilot.should_drive(chances(shift), shift.motor.speed())
-    fingerprint += shift.advance(100, is_driving).sum(it => it.time_ms * it.pay)
-  }
-
-  (shift.till.coins, shift.post.parcels.size, fingerprint)
+fn piloted(shift: Shift) -> (Int, Int, Int) {
+  frames = play(shift, :pilot, 100)
+  fingerprint = frames.sum(frame => frame.handovers.sum(it => it.time_ms * it.pay))
+  (end_of(frames).till.coins, end_of(frames).post.parcels.size, fingerprint)
 }
 
 // These figures are from the game as it was before it had a gentle ride.

@@ -1,20 +1,12 @@
 import ./forecast
-import ./pilot
-
-// Feathers the motor to stay near one speed, as a player would.
-fn Shift.hover(edit self, speed: Int, ms: Int) -> List<Handover> {
-  var handovers = List<Handover>()
-  for _ in 0..ms / 20 { handovers.append(@advance(20, @motor.speed() < speed)) }
-
-  handovers
-}
+import ./players { hover, play, sweep }
 
 test "the first job is picked up low down, and delivered a little higher" {
   var shift = Shift(:tuesday, 1)
-  [pickup] = shift.hover(200, 9000) else panic("expected one pickup")
+  [pickup] = hover(edit shift, 200, 9000) else panic("expected one pickup")
   expect (pickup.id, pickup.stop, pickup.is_delivery, pickup.pay) == (0, :bakery, false, 2)
 
-  delivery = shift.hover(450, 8000).first_where(it => it.id == 0) else panic("not delivered")
+  delivery = hover(edit shift, 450, 8000).first_where(it => it.id == 0) else panic("not delivered")
   expect (delivery.chair, delivery.stop, delivery.is_delivery) == (pickup.chair, :dolly, true)
   expect shift.delivered_count() == 1
 }
@@ -47,7 +39,7 @@ type FrameMs = Int where 0 <= it <= 250
 type Frames = List<FrameMs> where it.any(ms => ms > 0)
 
 // Plays for `ms`, in frames of the given lengths, which repeat.
-fn Shift.play(edit self, ms: Int, is_driving: Bool, frames: [Int]) -> List<Handover> {
+fn Shift.advance_in(edit self, ms: Int, is_driving: Bool, frames: [Int]) -> List<Handover> {
   var handovers = List<Handover>(), left_ms = ms
   while left_ms > 0 {
     for frame_ms in frames {
@@ -65,7 +57,7 @@ fn expect_same_game(seed: Int, presses: Int, frames: [Int]) {
   for press in 0..presses {
     held_ms = if press % 24 < 10 { 500 } else { 250 }
     for (ms, is_driving) in [(held_ms, true), (770 - held_ms, false)] {
-      expect cut.play(ms, is_driving, frames) == whole.advance(ms, is_driving)
+      expect cut.advance_in(ms, is_driving, frames) == whole.advance(ms, is_driving)
       expect cut.time_ms == whole.time_ms and cut.motor == whole.motor
       expect cut.post == whole.post and cut.till == whole.till
     }
@@ -103,7 +95,7 @@ test "all day, a job comes every two seconds if there's room for it, and at no o
   var shift = Shift(each(Day.all), each(1, 2))
   for seconds in 1..=180 {
     count_before = shift.post.parcels.size
-    _ = shift.hover(150 + (seconds % 28 - 14).abs() * 55, 1000)
+    _ = sweep(edit shift, 1)
     open = shift.post.parcels[..count_before].count(parcel => parcel.place is not :delivered(_))
     has_room = open < allowed_jobs(seconds) and (open < 5 or shift.day != :monday)
     is_due = seconds % 2 == 0 and seconds < 180 and has_room
@@ -132,16 +124,22 @@ test "after hours the ride winds down past waiting parcels, and leaves them ther
   expect shift.post == closed.post and shift.till == closed.till and shift.time_ms == 180_000
 }
 
-// The opening jobs are left waiting at the bakery and the inn, so no other can start there.
-test "the third job may be any that one chair could carry" {
+// Every route that the next job takes, on one seed or another, if it comes at this moment.
+fn next_routes(day: Day, post: Post, time_ms: Int) -> Set<(Stop, Stop)> {
   var offered = Set<(Stop, Stop)>()
   for seed in 0..400 {
-    var shift = Shift(:tuesday, seed)
-    shift.time_ms = 15_999
+    var shift = Shift { day, time_ms: time_ms - 1, post, rng: random.new(seed) }
     _ = shift.advance(1, false)
-    offered.add((shift.post.parcels[2].from, shift.post.parcels[2].to))
+    job = shift.post.parcels[post.parcels.size]
+    offered.add((job.from, job.to))
   }
 
+  offered
+}
+
+// The opening jobs are left waiting at the bakery and the inn, so no other can start there.
+test "the third job may be any that one chair could carry" {
+  offered = next_routes(:tuesday, Shift(:tuesday, 1).post, 16_000)
   for from in Stop.all {
     for to in Stop.all {
       has_carrier = Chair.all.any(chair => reach.can_carry(chair, :light, from, to, 0, :full))
@@ -155,11 +153,8 @@ test "the third job may be any that one chair could carry" {
 test "Tuesday offers and pays just what the one-day game did" {
   (seed, coins, jobs, fingerprint) =
     each((1, 654, 29, 59_871_162), (2, 712, 34, 80_033_020), (3, 427, 26, 41_213_491))
-  var shift = Shift(:tuesday, seed), handovers = List<Handover>()
-  for seconds in 1..=180 {
-    handovers.append(shift.hover(150 + (seconds % 28 - 14).abs() * 55, 1000))
-  }
-
+  var shift = Shift(:tuesday, seed)
+  handovers = sweep(edit shift, 180)
   expect shift.till.coins == coins and shift.post.parcels.size == jobs
   expect handovers.sum(it => it.time_ms * it.pay) == fingerprint
 }
@@ -172,20 +167,8 @@ test "an idle Monday has five jobs from 46 seconds until dark, and any other day
   expect posted.size == if shift.day == :monday { 5 } else { 7 }
 }
 
-// Every route that the next job takes at this moment, on one seed or another, with no job open.
-fn routes_offered(day: Day, time_ms: Int) -> Set<(Stop, Stop)> {
-  var offered = Set<(Stop, Stop)>()
-  for seed in 0..400 {
-    var shift = Shift { day, time_ms: time_ms - 1, post: Post(), rng: random.new(seed) }
-    _ = shift.advance(1, false)
-    offered.add((shift.post.parcels[0].from, shift.post.parcels[0].to))
-  }
-
-  offered
-}
-
 test "Friday's high water holds back a job that no chair could carry just then" {
-  (at_high, at_mean) = (routes_offered(:friday, 22_000), routes_offered(:friday, 44_000))
+  (at_high, at_mean) = (next_routes(:friday, Post(), 22_000), next_routes(:friday, Post(), 44_000))
   expect at_high.has((:bakery, :dolly)) and not at_high.has((:albatross, :dolly))
   expect at_mean.has((:albatross, :dolly))
 }
@@ -199,8 +182,7 @@ table first_kinds(day: Day) -> Str {
 
 test "every third job is of the day's own kind, counting the opening two" {
   var shift = Shift(each(Day.all), 1)
-  for seconds in 1..=180 { _ = shift.hover(150 + (seconds % 28 - 14).abs() * 55, 1000) }
-
+  _ = sweep(edit shift, 180)
   kinds = shift.post.parcels[..17].map(parcel => parcel.kind.name.first_bytes(1))
   expect kinds.join("") == first_kinds(shift.day)
 }
@@ -277,15 +259,10 @@ test "a chair that couldn't deliver a crate has no gate for it" {
 }
 
 test "a crate is only offered on a route that suits a crate" {
-  var offered = Set<(Stop, Stop)>()
-  for seed in 0..400 {
-    var shift = Shift { day: :thursday, time_ms: 29_999, post: Post(), rng: random.new(seed) }
-    for from in [Stop.kittiwake, :marigold] { expect shift.post.offer(:plain, from, :inn, 0, 0) }
+  var post = Post()
+  for from in [Stop.kittiwake, :marigold] { expect post.offer(:plain, from, :inn, 0, 0) }
 
-    _ = shift.advance(1, false)
-    offered.add((shift.post.parcels[2].from, shift.post.parcels[2].to))
-  }
-
+  offered = next_routes(:thursday, post, 30_000)
   expect offered.has((:inn, :bakery)) and not offered.has((:bakery, :clock_tower))
 }
 
@@ -371,9 +348,9 @@ fn Shift.with_only(self, parcel: Parcel) -> Shift {
 
 test "a parcel that emptying the chairs would give a gate says so, and only Friday says to wait" {
   set_time_limit(2m)
-  var shift = Shift(each(Day.all), each(1, 2, 7), pace: each(Pace.all)), blocked = 0
-  while not shift.is_over() {
-    coming = forecast.chances(shift)
+  var blocked = 0
+  for frame in play(Shift(each(Day.all), each(1, 2, 7), pace: each(Pace.all)), :pilot, 200) {
+    (shift, coming) = (frame.before, frame.coming)
     for id, parcel in shift.post.parcels {
       if not parcel.is_open() or coming.any(chance => chance.id == id) { continue }
       advice = forecast.advise(shift, coming, id, shift.motor.speed()).label
@@ -383,8 +360,6 @@ test "a parcel that emptying the chairs would give a gate says so, and only Frid
         blocked += 1
       }
     }
-
-    _ = shift.advance(200, pilot.should_drive(coming, shift.motor.speed()))
   }
 
   expect blocked > 0
