@@ -1,10 +1,9 @@
 import test_tabs { BrowserTab, css, open_blank_tab, wait }
-import ./helpers { harbor_color, start }
+import ./helpers { FixedSeed, make_first_pickup, start }
+import ./pixels { bright_white, dolly_teal, harbor_color, marigold_orange }
+import ./seeds { Seeds }
 
-with test_tabs
-
-const dolly_teal = "5fe3cf"
-const marigold_orange = "ffa840"
+with test_tabs, Seeds = FixedSeed { seed: 1 }
 
 test "the opening parcels sit on their senders' roofs, in their addressees' colors" {
   tab = start()
@@ -39,19 +38,21 @@ test "a hoop shows an arm's length round a parcel, and a dot shows where its cha
   expect harbor_color(tab, 6.09, -7.58) == marigold_orange
   tab.key_down("space")
   wait(1600ms)
-  expect harbor_color(tab, 11.3, -10.88) == "ffffff"
+  expect harbor_color(tab, 11.3, -10.88) == bright_white
 }
 
 // This looks at three points of the rim, since a passing chair's chains can cover two.
 fn is_dollys_hoop_lit(tab: BrowserTab) -> Bool {
-  [(7.68, -2.2), (6.08, -3.5), (6.88, -4.44)].any(((x, y)) => harbor_color(tab, x, y) == "ffffff")
+  [(7.68, -2.2), (6.08, -3.5), (6.88, -4.44)].any(
+    ((x, y)) => harbor_color(tab, x, y) == bright_white
+  )
 }
 
 // At 39% of the speed range, chair 4 would just reach Dolly's mast where it is now. By the time
 // that it gets there, the tide has lifted the mast out of its reach.
 test "a hoop stays dark if the tide will have moved the mast out of reach" {
   tab = start()
-  helpers.make_first_pickup(tab)
+  make_first_pickup(tab)
   tab.key_down("space")
   wait(900ms)
   expect not is_dollys_hoop_lit(tab)
@@ -62,7 +63,7 @@ test "a hoop stays dark if the tide will have moved the mast out of reach" {
 test "through both edges of a gate, going up and coming down, the hoop agrees with the board" {
   set_time_limit(5m)
   tab = start()
-  helpers.make_first_pickup(tab)
+  make_first_pickup(tab)
   var seen = Set<Text>()
   for is_climbing in [true, false] {
     if is_climbing { tab.key_down("space") } else { tab.key_up("space") }
@@ -79,7 +80,7 @@ test "through both edges of a gate, going up and coming down, the hoop agrees wi
 
 test "a parcel that's been grabbed is drawn on its chair" {
   (tab, is_grabbed) = (start(), each(false, true))
-  if is_grabbed { helpers.make_first_pickup(tab) } else { wait(1500ms) }
+  if is_grabbed { make_first_pickup(tab) } else { wait(1500ms) }
   past_the_bakery = List.filled_by(12, step => harbor_color(tab, -4.0 - F64(step) * 0.25, -3.5))
   expect past_the_bakery.has(dolly_teal) == is_grabbed
 }

@@ -1,10 +1,10 @@
 import test_tabs { BrowserTab, css, open_tab, wait }
-import ./helpers { follow_advice, harbor_color, make_first_pickup, pixel, start }
+import ./helpers { FixedSeed, follow_advice, make_first_pickup, start }
+import ./pixels { bright_gold, chart_blue, chart_color, dolly_teal, harbor_color }
 import ./rules/day { Day }
+import ./seeds { Seeds }
 
-with test_tabs
-
-const dolly_teal = "5fe3cf"
+with test_tabs, Seeds = FixedSeed { seed: 1 }
 
 test "the board lists the opening jobs, whose tips shrink while they wait" {
   tab = start()
@@ -33,20 +33,13 @@ test "a parcel leaves its roof for a chair, and doing as the board advises deliv
   follow_advice(tab, () => not tab.texts(css(".route")).has("Chair 4 → Dolly"))
 }
 
-// The chart's color at so many degrees ahead, and at a share of the speed range.
-fn chart_color(tab: BrowserTab, degrees: F64, share: F64, nudge: F64 = 0.0) -> Text {
-  box = tab.bounding_box(css("#chart"))
-  x = 44.0 + (box.width - 58.0) * degrees / 360.0 + nudge
-  pixel(tab, "#chart", x, box.height - 14.0 - (box.height - 28.0) * share)
-}
-
 test "the chart's marker rises with the speed" {
   tab = start()
   wait(200ms)
-  expect chart_color(tab, 0.0, 0.0) == "ffc94d"
+  expect chart_color(tab, 0.0, 0.0) == bright_gold
   tab.key_down("space")
   wait(5s)
-  expect chart_color(tab, 0.0, 1.0) == "ffc94d" and chart_color(tab, 0.0, 0.0) != "ffc94d"
+  expect chart_color(tab, 0.0, 1.0) == bright_gold and chart_color(tab, 0.0, 0.0) != bright_gold
 }
 
 fn is_grey(hue: Str) -> Bool {
@@ -59,7 +52,7 @@ test "a gentle day's chart keeps its scale, and is grey above 75%, where the mar
   tab = start(frame_rate: 4, is_gentle: is_gentle)
   tab.key_down("space")
   wait(5s)
-  expect (chart_color(tab, 0.0, 0.75) == "ffc94d") == is_gentle
+  expect (chart_color(tab, 0.0, 0.75) == bright_gold) == is_gentle
   expect [0.72, 0.78, 0.97].map(share => is_grey(chart_color(tab, 340.0, share)))
     == [false, is_gentle, is_gentle]
 }
@@ -83,7 +76,7 @@ test "a pickup's gate is drawn as far ahead as its chair is, at the speed that i
   }
 
   // It's hollow, as the legend says.
-  expect chart_color(tab, 256.3, 0.245, nudge: -2.0) == "1d3350"
+  expect chart_color(tab, 256.3, 0.245, nudge: -2.0) == chart_blue
 }
 
 // Chair 4 starts over Dolly, and the ride has turned by 67 degrees when the first pickup is done.

@@ -1,5 +1,5 @@
 import test_tabs { BrowserTab, css, open_tab, role, wait }
-import ./helpers { start }
+import ./helpers { make_first_pickup, start }
 
 with test_tabs
 
@@ -137,7 +137,7 @@ test "however play stops, a key that was driving the motor does nothing else" {
 
 test "starting over puts back the clock, the coins and the parcels" {
   tab = start()
-  helpers.make_first_pickup(tab)
+  make_first_pickup(tab)
   tab.click("Pause")
   tab.click("Start over")
   expect tab.texts(css(".clock")) == ["3:00"] and tab.texts(css(".coins b")) == ["0"]

@@ -1,9 +1,12 @@
-import test_tabs { BrowserTab, css, open_blank_tab, open_tab, wait }
-import ./helpers { FixedSeed, open_with_bests, start, tile }
+import test_tabs { BrowserTab, css, open_blank_tab, open_tab, role, wait }
+import ./helpers {
+  FixedSeed, earn, make_first_pickup, open_with_bests, pilot_page, save_one_day, start, tile,
+  week_key,
+}
 import ./rules/shift { Shift }
 import ./seeds { Seeds }
 
-with test_tabs
+with test_tabs, Seeds = FixedSeed { seed: 1 }
 
 fn chosen(tab: BrowserTab) -> Text { tab.texts(css("[aria-selected=true] b"))[0] }
 fn tiles(tab: BrowserTab) -> List<Text> { tab.texts(css("[role=tab]")) }
@@ -27,7 +30,7 @@ test "with nothing saved, Monday is chosen, and the later days say what opens th
 
 test "the one-day game's best becomes Tuesday's, and its mute setting stays" {
   tab = open_blank_tab()
-  tab.store(:local, "swing-chair-delivery", `{"best_coins":1500,"is_muted":true}`)
+  save_one_day(tab, 1500, is_muted: true)
   tab.visit("/")
   expect chosen(tab) == "Monday" and tab.is_visible("Unmute") and stars(tab) == [0, 2, 0, 0, 0]
   tab.click("Unmute")
@@ -78,30 +81,32 @@ test "a finger chooses a day, which the title explains and the demonstration pla
 test "a chosen day can't be started once the bests that opened it have been wiped" {
   tab = open_with_bests([400, 400])
   expect chosen(tab) == "Wednesday"
-  tab.store(:local, "swing-chair-delivery-week", "\{}")
+  tab.store(:local, week_key, "\{}")
   tab.click("Start the shift")
   expect tab.is_visible("Start the shift") and chosen(tab) == "Monday"
 }
 
 test "starting over keeps the day, and neither that nor a reload saves an unfinished day" {
   tab = start(day: :friday)
-  helpers.make_first_pickup(tab)
+  make_first_pickup(tab)
   tab.click("Pause")
   tab.click("Start over")
   expect tab.texts(css(".today h2")) == ["Friday"]
-  helpers.make_first_pickup(tab)
+  make_first_pickup(tab)
   expect tab.texts(css(".coins b")) == ["2"]
   tab.reload()
   expect tiles(tab)[4] == "Friday No best"
 }
 
-test "going back to the title from the tea break drops a day that would have been a best" {
+// Following the board doesn't earn 900 coins on every seed.
+test "going back to the title from the tea break drops a day that would have been a best"
+    with Seeds = FixedSeed { seed: 38 } {
   set_time_limit(10m)
   tab = open_with_bests([0, 100])
   tab.set_frame_rate(4)
   tab.click(tile(:tuesday))
   tab.click("Start the shift")
-  helpers.earn(tab, 900)
+  earn(tab, 900)
   tab.click("Pause")
   tab.click("Back to the title")
   wait(3s)
@@ -121,7 +126,7 @@ test "going back for the switch keeps the day, until a reload" {
   tab.set_frame_rate(10)
   tab.click(tile(:wednesday))
   tab.click("Start the shift")
-  helpers.make_first_pickup(tab)
+  make_first_pickup(tab)
   go_back_from_tea_break(tab)
   expect chosen(tab) == "Wednesday"
   wait(3s)
@@ -145,7 +150,7 @@ test "from the results, the choice starts afresh" with Seeds = FixedSeed { seed:
   tab.click(tile(:wednesday))
   tab.click("Start the shift")
   var shift = Shift(:wednesday, 22)
-  helpers.pilot_page(tab, edit shift, 22_000, 250)
+  pilot_page(tab, edit shift, 22_000, 250)
   tab.resize(360, 480)
   wait(162s)
   tab.click("Back to the title")
@@ -158,7 +163,7 @@ test "a day that's been shut during the tea break isn't kept" {
   tab.click(tile(:wednesday))
   tab.click("Start the shift")
   tab.click("Pause")
-  tab.store(:local, "swing-chair-delivery-week", none)
+  tab.store(:local, week_key, none)
   tab.click("Back to the title")
   expect chosen(tab) == "Monday" and tab.is_disabled(tile(:wednesday))
 }

@@ -1,8 +1,10 @@
 import test_tabs { BrowserTab, css, wait }
-import ./helpers { follow_advice, harbor_color, make_first_pickup, start }
+import ./helpers { FixedSeed, follow_advice, make_first_pickup, make_two_pickups, start }
+import ./pixels { harbor_color }
 import ./rules/day { Day }
+import ./seeds { Seeds }
 
-with test_tabs
+with test_tabs, Seeds = FixedSeed { seed: 1 }
 
 test "the clock counts down, and a masthead rises and falls with the tide that's shown" {
   set_time_limit(5m)
@@ -46,7 +48,7 @@ test "a pickup pays two coins, and a delivery pays the fee on the board" {
 
 test "two pickups in one climb make a streak, which pays double and then runs out" {
   tab = start()
-  helpers.make_two_pickups(tab)
+  make_two_pickups(tab)
   expect tab.texts(css(".route")) == ["Chair 4 → Dolly", "Chair 3 → Marigold"]
   expect tab.texts(css(".coins b")) == ["6"] and tab.texts(css(".streak")) == ["×2 streak"]
   wait(2s)

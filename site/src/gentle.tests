@@ -1,7 +1,10 @@
 import test_tabs { BrowserTab, becomes_true, css, open_blank_tab, open_tab, wait }
-import ./helpers { open_with_bests, start, tile }
+import ./helpers {
+  FixedSeed, earn, gentle_key, open_with_bests, save_bests, save_one_day, start, tile,
+}
+import ./seeds { Seeds }
 
-with test_tabs
+with test_tabs, Seeds = FixedSeed { seed: 1 }
 
 fn percent(tab: BrowserTab) -> Int {
   label = tab.attribute(css("#chart"), "aria-label") else panic("the chart has no label")
@@ -20,8 +23,8 @@ fn top_percent(tab: BrowserTab) -> Int {
 test "the switch starts off and is remembered, and the bests and the mute setting stay as they were" {
   (tab, has_played) = (open_blank_tab(), each(false, true))
   if has_played {
-    tab.store(:local, "swing-chair-delivery", `{"best_coins":1500,"is_muted":true}`)
-    tab.store(:local, "swing-chair-delivery-week", `{"bests":[["monday",700]]}`)
+    save_one_day(tab, 1500, is_muted: true)
+    save_bests(tab, [700])
   }
 
   tab.visit("/")
@@ -38,8 +41,8 @@ test "the switch starts off and is remembered, and the bests and the mute settin
 test "a tab from before the gentle ride can't turn the switch off by saving" {
   tab = open_tab("/")
   tab.click("Gentle ride")
-  tab.store(:local, "swing-chair-delivery", `{"best_coins":0,"is_muted":true}`)
-  tab.store(:local, "swing-chair-delivery-week", `{"bests":[["monday",700]]}`)
+  save_one_day(tab, 0, is_muted: true)
+  save_bests(tab, [700])
   tab.reload()
   expect tab.is_checked("Gentle ride")
 }
@@ -66,11 +69,7 @@ test "the demonstration starts its day afresh when the switch is flipped, here o
   for is_here in [true, false] {
     wait(3s)
     expect tab.texts(css(".tide")) == ["Tide +0.2 m, rising"]
-    if is_here {
-      tab.click("Gentle ride")
-    } else {
-      tab.store(:local, "swing-chair-delivery-gentle", "false")
-    }
+    if is_here { tab.click("Gentle ride") } else { tab.store(:local, gentle_key, "false") }
 
     expect tab.texts(css(".tide")) == ["Tide 0.0 m, rising"] and percent(tab) == 0
     expect tab.is_checked("Gentle ride") == is_here
@@ -82,7 +81,7 @@ test "another tab's switch leaves a day as it began, and starting over follows i
   (is_gentle, top, next_top) = each((true, 75, 100), (false, 100, 75))
   tab = start(frame_rate: 4, day: :wednesday, is_gentle: is_gentle)
   wait(1500ms)
-  tab.store(:local, "swing-chair-delivery-gentle", "{not is_gentle}")
+  tab.store(:local, gentle_key, "{not is_gentle}")
   expect tab.texts(css(".clock")) == ["2:59"] and top_percent(tab) == top
   expect tab.is_visible("Gentle") == is_gentle
   tab.click("Pause")
@@ -107,7 +106,7 @@ test "a gentle day's coins count toward its one best, and open the next day, whi
   tab.set_frame_rate(4)
   tab.click("Gentle ride")
   tab.click("Start the shift")
-  helpers.earn(tab, 400)
+  earn(tab, 400)
   tab.resize(360, 480)
   expect becomes_true(184s, () => tab.is_visible(css(".results")))
   expect tab.texts(css(".results .day-name > *")) == ["Gentle", "Wednesday is over"]

@@ -9,6 +9,7 @@ pub const windows: List<(Int, Int)> = [
   (1280, 800), (1366, 650), (390, 800), (360, 640), (360, 560), (375, 553), (320, 568), (740, 360),
 ]
 
+// A test that gets past the two opening jobs names its seed with this, since that picks the rest.
 pub data FixedSeed { seed: Int }
 
 pub FixedSeed is Seeds {
@@ -17,11 +18,26 @@ pub FixedSeed is Seeds {
 
 pub fn tile(day: Day) -> Text { css("[role=tab]", showing: day.title) }
 
-// Opens the page with these bests saved, from Monday on.
-pub fn open_with_bests(bests: [Int]) -> BrowserTab {
+// Where the browser keeps what's saved. These are written out here, and not taken from saved.stet,
+// since a key that changed would lose every player's save.
+pub const one_day_key = "swing-chair-delivery"
+pub const week_key = "swing-chair-delivery-week"
+pub const gentle_key = "swing-chair-delivery-gentle"
+
+// Saves what the one-day game did, which is still where the mute setting is kept.
+pub fn save_one_day(tab: BrowserTab, best: Int, is_muted: Bool = false) {
+  tab.store(:local, one_day_key, `{"best_coins":` + "{best}" + `,"is_muted":` + "{is_muted}}")
+}
+
+// Saves these bests, from Monday on. A page that's open hears that as another tab's doing.
+pub fn save_bests(tab: BrowserTab, bests: [Int]) {
   pairs = List.filled_by(bests.size, at => `["` + Day.all[at].name + `",` + "{bests[at]}]")
+  tab.store(:local, week_key, `{"bests":[` + pairs.join(",") + "]}")
+}
+
+pub fn open_with_bests(bests: [Int]) -> BrowserTab {
   tab = open_blank_tab()
-  tab.store(:local, "swing-chair-delivery-week", `{"bests":[` + pairs.join(",") + "]}")
+  save_bests(tab, bests)
   tab.visit("/")
   tab
 }
@@ -50,18 +66,6 @@ pub fn pilot_page(tab: BrowserTab, edit shift: Shift, until_ms: Int, frame_ms: I
   }
 
   tab.resize(1280, 800)
-}
-
-pub fn pixel(tab: BrowserTab, selector: Str, x: F64, y: F64) -> Text {
-  found = tab.color_at(css(selector), x, y)
-  "{found.r.hex(2)}{found.g.hex(2)}{found.b.hex(2)}"
-}
-
-// The color at a point that's so many meters to the right of the ride's foot, and so many below.
-// In the usual window, a meter is 20 pixels.
-pub fn harbor_color(tab: BrowserTab, x: F64, y: F64) -> Text {
-  middle = tab.bounding_box(css("#harbor")).width / 2.0
-  pixel(tab, "#harbor", middle + (x - 0.7) * 20.0, 400.0 + (y + 9.5) * 20.0)
 }
 
 // Plays as someone would who does just what the board advises for the oldest job.

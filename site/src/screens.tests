@@ -1,7 +1,12 @@
 import test_tabs { BrowserTab, css, open_tab, wait }
-import ./helpers { follow_advice, make_first_pickup, start }
+import ./helpers {
+  FixedSeed, follow_advice, make_first_pickup, make_two_pickups, one_day_key, open_with_bests,
+  save_bests, save_one_day, start, tile,
+}
+import ./pixels { dolly_teal, harbor_color }
+import ./seeds { Seeds }
 
-with test_tabs
+with test_tabs, Seeds = FixedSeed { seed: 1 }
 
 // A small window is quicker to draw.
 fn wait_for_nightfall(tab: BrowserTab) {
@@ -28,14 +33,14 @@ test "a whole day ends in its results, and its takings are remembered" {
   expect tab.texts(css(".today h2")) == ["Tuesday"]
   expect tab.texts(css(".clock")) == ["3:00"] and tab.texts(css(".coins b")) == ["0"]
   tab.reload()
-  expect tab.texts(helpers.tile(:tuesday)) == ["Tuesday {coins}"]
+  expect tab.texts(tile(:tuesday)) == ["Tuesday {coins}"]
 }
 
 test "a poor day leaves the best alone, and a late press doesn't skip its results" {
   set_time_limit(10m)
   tab = start()
-  tab.store(:local, "swing-chair-delivery", `{"best_coins":1500}`)
-  helpers.make_two_pickups(tab)
+  tab.store(:local, one_day_key, `{"best_coins":1500}`)
+  make_two_pickups(tab)
   wait_for_nightfall(tab)
   tab.press("space")
   expect tab.texts(css(".results dd")) == ["6", "0", "×2"]
@@ -51,7 +56,7 @@ test "the pilot works the ride behind the title, and its takings aren't the play
   tab = open_tab("/")
   tab.set_frame_rate(10)
   wait(3s)
-  expect helpers.harbor_color(tab, -4.75, -1.05) != "5fe3cf"
+  expect harbor_color(tab, -4.75, -1.05) != dolly_teal
   tab.click("Start the shift")
   expect tab.texts(css(".coins b")) == ["0"]
 }
@@ -83,15 +88,14 @@ test "a day of sweeping slowly up and down earns one star, which opens the next 
 
 test "a poor Friday changes no best, even one that another tab saves meanwhile, and leads no further" {
   set_time_limit(10m)
-  tab = helpers.open_with_bests([400, 400, 400, 400, 400])
+  tab = open_with_bests([400, 400, 400, 400, 400])
   tab.set_frame_rate(10)
   tab.click("Start the shift")
   make_first_pickup(tab)
 
   // One tab finishes a better Monday, and another, which still has the one-day game, a better day.
-  bests = `[["monday",900],["tuesday",400],["wednesday",400],["thursday",400],["friday",400]]`
-  tab.store(:local, "swing-chair-delivery-week", `{"bests":` + bests + "}")
-  tab.store(:local, "swing-chair-delivery", `{"best_coins":700,"is_muted":false}`)
+  save_bests(tab, [900, 400, 400, 400, 400])
+  save_one_day(tab, 700)
   wait_for_nightfall(tab)
   expect tab.texts(css(".best")) == ["Your best Friday: 400 coins"]
   expect tab.texts(css(".results button")) == ["Work Friday again", "Back to the title"]

@@ -7,7 +7,8 @@ import /site/src/rules/motor { degree }
 import /site/src/rules/players { Player, play }
 import /site/src/rules/post { Post }
 import /site/src/rules/ride { Chair, Pace }
-import ../helpers { FixedSeed, pilot_page, pixel, start, windows }
+import ../helpers { FixedSeed, pilot_page, start, windows }
+import ../pixels { pixel }
 import ../seeds { Seeds }
 
 const phone = Plot { width: 336.0, height: 200.0 }

@@ -1,10 +1,9 @@
 import test_tabs { BrowserTab, css, wait }
-import ../helpers { follow_advice, make_first_pickup, make_two_pickups, pixel, start }
+import ../helpers { FixedSeed, follow_advice, make_first_pickup, make_two_pickups, start }
+import ../pixels { bright_gold, pickup_cream, pixel }
+import ../seeds { Seeds }
 
-with test_tabs
-
-const pickup_cream = "fff4dc"
-const delivery_gold = "ffc94d"
+with test_tabs, Seeds = FixedSeed { seed: 1 }
 
 // The shape of each sign in a plain font, as five rows of three cells. That's coarse enough to take
 // a small 6 for a 0, so the tests here pay neither.
@@ -90,7 +89,7 @@ test "a delivery's pay is written in gold over its addressee, and then goes" {
   })
 
   wait(500ms)
-  expect read_text(tab, delivery_gold, (530, 436), (72, 36)) == "+{fee}"
+  expect read_text(tab, bright_gold, (530, 436), (72, 36)) == "+{fee}"
   wait(1s)
-  expect read_text(tab, delivery_gold, (530, 436), (72, 36)) == ""
+  expect read_text(tab, bright_gold, (530, 436), (72, 36)) == ""
 }

@@ -1,10 +1,12 @@
 import test_tabs { BrowserTab, css, wait }
 import /site/src/rules/day { Day }
 import /site/src/rules/harbor { Stop }
-import ../helpers { harbor_color, pixel, start }
+import ../helpers { FixedSeed, start }
+import ../pixels { bright_white, chart_x, crate_pine, harbor_color, pixel }
+import ../seeds { Seeds }
 import ./camera
 
-with test_tabs
+with test_tabs, Seeds = FixedSeed { seed: 1 }
 
 // Whether the color is anywhere in a column of the chart's pixels.
 fn is_in_chart_column(tab: BrowserTab, hue: Str, x: F64) -> Bool {
@@ -23,15 +25,13 @@ test "the third job has a bolt or a crate's planks, in the harbor and on the cha
   route = tab.texts(css(".route"))[2]
   sender = Stop.all.first_where(it => route.starts_with(it.title)) else panic("no sender")
   (x, y) = camera.above(sender, harbor.perch(sender, harbor.tide_at(day, 16_500)).up)
-  expect (harbor_color(tab, x + 0.85, y - 1.15) == "ffffff") == (day == :wednesday)
-  expect (harbor_color(tab, x, y - 1.12) == "e0b06c") == (day == :thursday)
+  expect (harbor_color(tab, x + 0.85, y - 1.15) == bright_white) == (day == :wednesday)
+  expect (harbor_color(tab, x, y - 1.12) == crate_pine) == (day == :thursday)
 
-  width = tab.bounding_box(css("#chart")).width
   columns = List.filled_by(6, sixth => {
-    degrees = (F64(sender.bearing - sixth * 60) - turned).floor_mod(360.0)
-    44.0 + (width - 58.0) * degrees / 360.0
+    chart_x(tab, (F64(sender.bearing - sixth * 60) - turned).floor_mod(360.0))
   })
 
-  expect columns.any(column => is_in_chart_column(tab, "ffffff", column)) == (day == :wednesday)
-  expect columns.any(column => is_in_chart_column(tab, "e0b06c", column)) == (day == :thursday)
+  expect columns.any(column => is_in_chart_column(tab, bright_white, column)) == (day == :wednesday)
+  expect columns.any(column => is_in_chart_column(tab, crate_pine, column)) == (day == :thursday)
 }

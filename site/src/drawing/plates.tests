@@ -1,6 +1,7 @@
 import test_tabs { BoundingBox, BrowserTab, css, wait }
 import /site/src/rules/shift { Shift }
-import ../helpers { FixedSeed, open_with_bests, pilot_page, pixel, start, windows }
+import ../helpers { FixedSeed, make_two_pickups, open_with_bests, pilot_page, start, windows }
+import ../pixels { bright_gold, pixel }
 import ../seeds { Seeds }
 import ./camera { Frame }
 
@@ -44,7 +45,7 @@ test "no button or gauge covers another, the chart or a name, on the title or in
   for is_title in [true, false] {
     if not is_title {
       tab.click("Start the shift")
-      helpers.make_two_pickups(tab)
+      make_two_pickups(tab)
     }
 
     wait(200ms)
@@ -126,7 +127,7 @@ test "during a streak, the Lighthouse's pay shows whole, and so does a parcel th
     for window_size in windows {
       frame = frame_in(tab, window_size)
       (box, hue) = if is_pay {
-        (pay_box(:lighthouse, 0, frame), "ffc94d")
+        (pay_box(:lighthouse, 0, frame), bright_gold)
       } else {
         (hoop_box(:lighthouse, 0, frame), livery.hue(:albatross).hex(6))
       }
@@ -145,7 +146,7 @@ test "at any tide, no gauge or button covers a waiting parcel, a hoop, the pay o
   is_title = each(false, true)
   tab = if is_title { open_with_bests([]) } else { start() }
   if not is_title {
-    helpers.make_two_pickups(tab)
+    make_two_pickups(tab)
     tab.press("p")
   }
 
