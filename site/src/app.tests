@@ -1,5 +1,6 @@
 import test_tabs { BrowserTab, css, open_blank_tab, wait }
-import ./helpers { FixedSeed, make_first_pickup, start }
+import ./driving { make_first_pickup }
+import ./helpers { FixedSeed, start }
 import ./pixels { bright_white, dolly_teal, harbor_color, marigold_orange }
 import ./seeds { Seeds }
 

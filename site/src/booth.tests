@@ -1,5 +1,6 @@
 import test_tabs { BrowserTab, css, open_tab, wait }
-import ./helpers { FixedSeed, follow_advice, make_first_pickup, start }
+import ./driving { drive, make_first_delivery, make_first_pickup }
+import ./helpers { FixedSeed, start, start_hurried }
 import ./pixels { bright_gold, chart_blue, chart_color, dolly_teal, harbor_color }
 import ./rules/day { Day }
 import ./seeds { Seeds }
@@ -30,7 +31,7 @@ test "a parcel leaves its roof for a chair, and doing as the board advises deliv
   make_first_pickup(tab)
   expect tab.texts(css(".route"))[0] == "Chair 4 → Dolly"
   expect harbor_color(tab, -4.75, -1.05) != dolly_teal
-  follow_advice(tab, () => not tab.texts(css(".route")).has("Chair 4 → Dolly"))
+  _ = make_first_delivery(tab)
 }
 
 test "the chart's marker rises with the speed" {
@@ -120,8 +121,7 @@ test "there's no streak zone until a parcel has changed hands" {
 
 // With no deliveries, the third job comes at 16 seconds.
 fn wait_for_third_job(day: Day, width: Int, height: Int, is_gentle: Bool = false) -> BrowserTab {
-  tab = start(frame_rate: 4, day: day, is_gentle: is_gentle)
-  tab.resize(360, 480)
+  tab = start_hurried(day: day, is_gentle: is_gentle)
   wait(16_600ms)
   tab.resize(width, height)
   tab
@@ -177,9 +177,7 @@ test "the board says when a chair has to wait for the tide" {
   set_time_limit(2m)
   tab = start(frame_rate: 4, day: :friday)
   wait(6500ms)
-  tab.key_down("space")
-  wait(1s)
-  tab.key_up("space")
+  drive(tab, 1s)
   for pause in [500ms, 12s] {
     wait(pause)
     expect tab.texts(css(".route"))[0] == "Chair 5 → Dolly"

@@ -1,5 +1,6 @@
 import test_tabs { BrowserTab, css, open_tab, role, wait }
-import ./helpers { make_first_pickup, start }
+import ./driving { make_first_pickup }
+import ./helpers { start, start_hurried }
 
 with test_tabs
 
@@ -95,8 +96,7 @@ test "letting go of Space after a click on Pause leaves the game paused" {
 
 test "a tap of Space just after dark doesn't press the Mute button that has the focus" {
   set_time_limit(10m)
-  tab = start(frame_rate: 4)
-  tab.resize(360, 480)
+  tab = start_hurried()
   tab.click("Mute")
   wait(180500ms)
   tab.press("space")
@@ -120,8 +120,7 @@ fn interrupt(tab: BrowserTab, interruption: Interruption) {
 
 test "however play stops, a key that was driving the motor does nothing else" {
   set_time_limit(10m)
-  (tab, keys) = (start(frame_rate: 4), ["up", "space"])
-  tab.resize(360, 480)
+  (tab, keys) = (start_hurried(), ["up", "space"])
   tab.focus(role(:button, each("Mute", "Pause")))
   for key in keys { tab.key_down(key) }
   interrupt(tab, each(Interruption.all))

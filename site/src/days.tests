@@ -1,8 +1,6 @@
 import test_tabs { BrowserTab, css, open_blank_tab, open_tab, role, wait }
-import ./helpers {
-  FixedSeed, earn, make_first_pickup, open_with_bests, pilot_page, save_one_day, start, tile,
-  week_key,
-}
+import ./driving { earn, make_first_pickup, pilot_page }
+import ./helpers { FixedSeed, open_with_bests, save_one_day, shrink_window, start, tile, week_key }
 import ./rules/shift { Shift }
 import ./seeds { Seeds }
 
@@ -100,7 +98,7 @@ test "starting over keeps the day, and neither that nor a reload saves an unfini
 
 // Following the board doesn't earn 900 coins on every seed.
 test "going back to the title from the tea break drops a day that would have been a best"
-    with Seeds = FixedSeed { seed: 38 } {
+    with Seeds = FixedSeed { seed: 24 } {
   set_time_limit(10m)
   tab = open_with_bests([0, 100])
   tab.set_frame_rate(4)
@@ -150,8 +148,8 @@ test "from the results, the choice starts afresh" with Seeds = FixedSeed { seed:
   tab.click(tile(:wednesday))
   tab.click("Start the shift")
   var shift = Shift(:wednesday, 22)
+  shrink_window(tab)
   pilot_page(tab, edit shift, 22_000, 250)
-  tab.resize(360, 480)
   wait(162s)
   tab.click("Back to the title")
   expect chosen(tab) == "Monday" and tab.is_disabled(tile(:thursday))

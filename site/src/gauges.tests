@@ -1,5 +1,6 @@
-import test_tabs { BrowserTab, css, wait }
-import ./helpers { FixedSeed, follow_advice, make_first_pickup, make_two_pickups, start }
+import test_tabs { css, wait }
+import ./driving { make_first_delivery, make_first_pickup, make_two_pickups }
+import ./helpers { FixedSeed, figure, shrink_window, start }
 import ./pixels { harbor_color }
 import ./rules/day { Day }
 import ./seeds { Seeds }
@@ -24,10 +25,6 @@ test "the clock counts down, and a masthead rises and falls with the tide that's
   expect harbor_color(tab, 17.2, -7.08).starts_with("7a")
 }
 
-fn figure(tab: BrowserTab, selector: Str) -> Int {
-  tab.texts(css(selector))[0].to_int() else panic("that isn't a number")
-}
-
 test "a pickup pays two coins, and a delivery pays the fee on the board" {
   set_time_limit(5m)
   tab = start()
@@ -35,15 +32,8 @@ test "a pickup pays two coins, and a delivery pays the fee on the board" {
   make_first_pickup(tab)
   expect tab.texts(css(".coins b")) == ["2"] and tab.count(css(".streak")) == 0
 
-  var coins = 0, fee = 0
-  follow_advice(tab, () => {
-    if tab.texts(css(".route"))[0] != "Chair 4 → Dolly" { return true }
-    coins = figure(tab, ".coins b")
-    fee = figure(tab, ".fee")
-    false
-  })
-
-  expect figure(tab, ".coins b") == coins + fee
+  before = make_first_delivery(tab)
+  expect figure(tab, ".coins b") == before.coins + before.fee
 }
 
 test "two pickups in one climb make a streak, which pays double and then runs out" {
@@ -59,7 +49,7 @@ test "two pickups in one climb make a streak, which pays double and then runs ou
 test "the clock keeps time on a real screen" {
   set_time_limit(5m)
   tab = start(frame_rate: each(60, 144))
-  tab.resize(360, 480)
+  shrink_window(tab)
   wait(4950ms)
   expect tab.texts(css(".clock")) == ["2:56"]
   wait(80ms)

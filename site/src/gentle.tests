@@ -1,6 +1,7 @@
 import test_tabs { BrowserTab, becomes_true, css, open_blank_tab, open_tab, wait }
+import ./driving { earn }
 import ./helpers {
-  FixedSeed, earn, gentle_key, open_with_bests, save_bests, save_one_day, start, tile,
+  FixedSeed, gentle_key, open_with_bests, save_bests, save_one_day, shrink_window, start, tile,
 }
 import ./seeds { Seeds }
 
@@ -107,7 +108,7 @@ test "a gentle day's coins count toward its one best, and open the next day, whi
   tab.click("Gentle ride")
   tab.click("Start the shift")
   earn(tab, 400)
-  tab.resize(360, 480)
+  shrink_window(tab)
   expect becomes_true(184s, () => tab.is_visible(css(".results")))
   expect tab.texts(css(".results .day-name > *")) == ["Gentle", "Wednesday is over"]
   expect tab.is_visible("That's your best Wednesday yet!")

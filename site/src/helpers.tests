@@ -1,13 +1,18 @@
+// How the page tests open the page, size its window and fill its storage.
 import test_tabs { BrowserTab, css, open_blank_tab, open_tab, wait }
 import ./rules/day { Day }
-import ./rules/players { play }
-import ./rules/shift { Shift }
 import ./seeds { Seeds }
 
 // The sizes of window in which nothing that the player steers by may be covered or cut off.
 pub const windows: List<(Int, Int)> = [
   (1280, 800), (1366, 650), (390, 800), (360, 640), (360, 560), (375, 553), (320, 568), (740, 360),
 ]
+
+// Every frame of a wait is drawn, so a long test goes much faster in a small window.
+pub fn shrink_window(tab: BrowserTab) { tab.resize(360, 480) }
+
+// Gives the window the size that every tab opens with.
+pub fn restore_window(tab: BrowserTab) { tab.resize(1280, 800) }
 
 // A test that gets past the two opening jobs names its seed with this, since that picks the rest.
 pub data FixedSeed { seed: Int }
@@ -52,64 +57,22 @@ pub fn start(frame_rate: Int = 10, day: Day = :tuesday, is_gentle: Bool = false)
   tab
 }
 
-// Gives the page the presses that the pilot makes on its own copy of the day. Each step of a tab is
-// slow, so a run of frames with the same press is one wait, in a window that's quick to draw.
-pub fn pilot_page(tab: BrowserTab, edit shift: Shift, until_ms: Int, frame_ms: Int) {
-  tab.resize(360, 480)
-  frames = play(shift, :pilot, frame_ms, until_ms: until_ms)
-  for at, frame in frames {
-    if frames.get(at + 1)?.is_driving == frame.is_driving { continue }
-    if frame.is_driving { tab.key_down("up") }
-    wait(Duration.from_ms(frame.after.time_ms - shift.time_ms))
-    if frame.is_driving { tab.key_up("up") }
-    shift = frame.after
-  }
-
-  tab.resize(1280, 800)
+// Starts a shift that runs as fast as it can, at 4 frames a second in a small window.
+pub fn start_hurried(day: Day = :tuesday, is_gentle: Bool = false) -> BrowserTab {
+  tab = start(frame_rate: 4, day: day, is_gentle: is_gentle)
+  shrink_window(tab)
+  tab
 }
 
-// Plays as someone would who does just what the board advises for the oldest job.
-pub fn follow_advice(tab: BrowserTab, is_done: fn() -> Bool) {
-  for _ in 0..300 {
-    if is_done() { return }
-    is_too_slow = tab.texts(css(".advice")).first() == "Faster"
-    if is_too_slow { tab.key_down("space") }
-    wait(if is_too_slow { 400ms } else { 100ms })
-    if is_too_slow { tab.key_up("space") }
-  }
-
-  panic("following the advice didn't get there")
+// Hurries through the rest of the day, and leaves its results open in the usual window.
+pub fn wait_for_results(tab: BrowserTab) {
+  shrink_window(tab)
+  tab.set_frame_rate(4)
+  wait(184s)
+  restore_window(tab)
 }
 
-// About a second of driving puts chair 4 level with the bakery's roof as it first goes by.
-pub fn make_first_pickup(tab: BrowserTab) {
-  tab.key_down("space")
-  wait(1100ms)
-  tab.key_up("space")
-  wait(400ms)
-}
-
-// Climbing on brings chair 3 to the inn, just over a second later.
-pub fn make_two_pickups(tab: BrowserTab) {
-  make_first_pickup(tab)
-  tab.key_down("space")
-  wait(1s)
-  tab.key_up("space")
-}
-
-// Follows the board until the day has earned so much, in about the smallest window that has one.
-pub fn earn(tab: BrowserTab, goal: Int) {
-  tab.resize(620, 610)
-  for quarter in 0..720 {
-    coins =
-      tab.texts(css(".coins b"))[0].replace(",", "").to_int() else panic("that isn't a number")
-    if coins >= goal { return }
-    advice = tab.texts(css(".advice")).first_where(it => it is "Faster" | "Slower" | "Steady")
-    is_driving = advice == "Faster" or (advice == "Steady" and quarter % 2 == 0)
-    if is_driving { tab.key_down("up") }
-    wait(250ms)
-    if is_driving { tab.key_up("up") }
-  }
-
-  panic("following the board didn't earn that much")
+// The first number that the page shows in such an element.
+pub fn figure(tab: BrowserTab, selector: Str) -> Int {
+  tab.texts(css(selector))[0].replace(",", "").to_int() else panic("that isn't a number")
 }

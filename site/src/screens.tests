@@ -1,29 +1,22 @@
-import test_tabs { BrowserTab, css, open_tab, wait }
+import test_tabs { css, open_tab, wait }
+import ./driving { drive, make_first_delivery, make_first_pickup, make_two_pickups }
 import ./helpers {
-  FixedSeed, follow_advice, make_first_pickup, make_two_pickups, one_day_key, open_with_bests,
-  save_bests, save_one_day, start, tile,
+  FixedSeed, one_day_key, open_with_bests, save_bests, save_one_day, start, start_hurried, tile,
+  wait_for_results,
 }
 import ./pixels { dolly_teal, harbor_color }
 import ./seeds { Seeds }
 
 with test_tabs, Seeds = FixedSeed { seed: 1 }
 
-// A small window is quicker to draw.
-fn wait_for_nightfall(tab: BrowserTab) {
-  tab.resize(360, 480)
-  tab.set_frame_rate(4)
-  wait(184s)
-  tab.resize(1280, 800)
-}
-
 test "a whole day ends in its results, and its takings are remembered" {
   set_time_limit(10m)
   tab = start()
   make_first_pickup(tab)
-  follow_advice(tab, () => not tab.texts(css(".route")).has("Chair 4 → Dolly"))
+  _ = make_first_delivery(tab)
   wait(4s)
   coins = tab.texts(css(".coins b"))[0]
-  wait_for_nightfall(tab)
+  wait_for_results(tab)
   expect tab.texts(css(".results dd"))[..2] == [coins, "1"]
   expect tab.is_visible("Apprentice") and tab.is_visible("That's your best Tuesday yet!")
   expect tab.is_visible("Earn 400 coins in a day to make Courier.")
@@ -41,7 +34,7 @@ test "a poor day leaves the best alone, and a late press doesn't skip its result
   tab = start()
   tab.store(:local, one_day_key, `{"best_coins":1500}`)
   make_two_pickups(tab)
-  wait_for_nightfall(tab)
+  wait_for_results(tab)
   tab.press("space")
   expect tab.texts(css(".results dd")) == ["6", "0", "×2"]
   expect tab.texts(css(".best")) == ["Your best Tuesday: 1,500 coins"]
@@ -63,13 +56,10 @@ test "the pilot works the ride behind the title, and its takings aren't the play
 
 test "a day of sweeping slowly up and down earns one star, which opens the next day for good" {
   set_time_limit(10m)
-  tab = start(frame_rate: 4)
-  tab.resize(360, 480)
+  tab = start_hurried()
   for press in 0..240 {
     held = if press % 24 < 10 { 500ms } else { 250ms }
-    tab.key_down("space")
-    wait(held)
-    tab.key_up("space")
+    drive(tab, held)
     wait(750ms - held)
     if press % 24 == 23 { wait(500ms) }
   }
@@ -96,7 +86,7 @@ test "a poor Friday changes no best, even one that another tab saves meanwhile, 
   // One tab finishes a better Monday, and another, which still has the one-day game, a better day.
   save_bests(tab, [900, 400, 400, 400, 400])
   save_one_day(tab, 700)
-  wait_for_nightfall(tab)
+  wait_for_results(tab)
   expect tab.texts(css(".best")) == ["Your best Friday: 400 coins"]
   expect tab.texts(css(".results button")) == ["Work Friday again", "Back to the title"]
   tab.click("Back to the title")

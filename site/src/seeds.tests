@@ -1,5 +1,6 @@
 import test_tabs { css }
-import ./helpers { FixedSeed, pilot_page, start }
+import ./driving { pilot_page }
+import ./helpers { FixedSeed, restore_window, shrink_window, start }
 import ./rules/shift { Shift }
 
 test "the page plays just the day that the rules do, given its seed and the pilot's presses"
@@ -8,7 +9,9 @@ test "the page plays just the day that the rules do, given its seed and the pilo
   frame_ms = each(100, 250)
   tab = start(frame_rate: 1000 / frame_ms)
   var shift = Shift(:tuesday, 19)
+  shrink_window(tab)
   pilot_page(tab, edit shift, 20_000, frame_ms)
+  restore_window(tab)
   expect tab.texts(css(".coins b")) == ["{shift.till.coins}"] and shift.delivered_count() > 2
   expect tab.texts(css(".route b"))
     == shift.post.parcels.filter(it => it.is_open()).map(it => "{it.to.title}")

@@ -7,7 +7,8 @@ import /site/src/rules/motor { degree }
 import /site/src/rules/players { Player, play }
 import /site/src/rules/post { Post }
 import /site/src/rules/ride { Chair, Pace }
-import ../helpers { FixedSeed, pilot_page, start, windows }
+import ../driving { pilot_page }
+import ../helpers { FixedSeed, shrink_window, start, windows }
 import ../pixels { pixel }
 import ../seeds { Seeds }
 
@@ -214,6 +215,7 @@ test "the bolt of Dolly's express gate stands on it, and not on Marigold's thin 
   set_time_limit(5m)
   tab = start(day: :friday, is_gentle: true)
   var shift = Shift(:friday, 1, pace: :gentle)
+  shrink_window(tab)
   pilot_page(tab, edit shift, 10_100, 100)
   tab.press("p")
   coming = forecast.chances(shift)
@@ -280,6 +282,7 @@ test "every gate's letter can be read, and says if it's a pickup, however thin t
   tab = start(frame_rate: 4, day: :friday, is_gentle: pace == :gentle)
   var shift = Shift(:friday, 1, pace: pace), thin = Set<Bool>(), crossed = 0
   for moment in 1..=12 {
+    shrink_window(tab)
     pilot_page(tab, edit shift, moment * 5000, 250)
     tab.press("p")
     coming = forecast.chances(shift)

@@ -1,5 +1,6 @@
-import test_tabs { BrowserTab, css, wait }
-import ../helpers { FixedSeed, follow_advice, make_first_pickup, make_two_pickups, start }
+import test_tabs { BrowserTab, wait }
+import ../driving { make_first_delivery, make_first_pickup, make_two_pickups }
+import ../helpers { FixedSeed, start }
 import ../pixels { bright_gold, pickup_cream, pixel }
 import ../seeds { Seeds }
 
@@ -81,15 +82,10 @@ test "a delivery's pay is written in gold over its addressee, and then goes" {
   set_time_limit(5m)
   tab = start()
   make_first_pickup(tab)
-  var fee = ""
-  follow_advice(tab, () => {
-    if tab.texts(css(".route"))[0] != "Chair 4 → Dolly" { return true }
-    fee = tab.texts(css(".fee"))[0]
-    false
-  })
+  fee = make_first_delivery(tab).fee
 
-  wait(500ms)
-  expect read_text(tab, bright_gold, (530, 436), (72, 36)) == "+{fee}"
-  wait(1s)
-  expect read_text(tab, bright_gold, (530, 436), (72, 36)) == ""
+  // It's read at once, before it rises to where the chairs' gold rims pass behind it.
+  expect read_text(tab, bright_gold, (530, 456), (72, 40)) == "+{fee}"
+  wait(1500ms)
+  expect read_text(tab, bright_gold, (530, 436), (72, 60)) == ""
 }

@@ -1,6 +1,7 @@
 import test_tabs { BoundingBox, BrowserTab, css, wait }
 import /site/src/rules/shift { Shift }
-import ../helpers { FixedSeed, make_two_pickups, open_with_bests, pilot_page, start, windows }
+import ../driving { make_two_pickups, pilot_page }
+import ../helpers { FixedSeed, open_with_bests, shrink_window, start, start_hurried, windows }
 import ../pixels { bright_gold, pixel }
 import ../seeds { Seeds }
 import ./camera { Frame }
@@ -114,11 +115,12 @@ fn has_color(tab: BrowserTab, box: BoundingBox, hue: Str) -> Bool {
 test "during a streak, the Lighthouse's pay shows whole, and so does a parcel that waits there"
     with test_tabs, Seeds = FixedSeed { seed: 19 } {
   set_time_limit(10m)
-  tab = start(frame_rate: 4)
+  tab = start_hurried()
   var shift = Shift(:tuesday, 19)
   pilot_page(tab, edit shift, 47_000, 250)
   coins = shift.till.coins
   for (time_ms, is_pay) in [(47_500, true), (149_250, false)] {
+    shrink_window(tab)
     pilot_page(tab, edit shift, time_ms, 250)
     if is_pay { expect shift.till.coins == coins + 57 }
     tab.press("p")
