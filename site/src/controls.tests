@@ -1,6 +1,7 @@
 import test_tabs { BrowserTab, css, open_tab, role, wait }
 import ./driving { make_first_pickup }
-import ./helpers { start, start_hurried }
+import ./helpers { FixedSeed, restore_window, start, start_hurried }
+import ./seeds { Seeds }
 
 with test_tabs
 
@@ -53,6 +54,24 @@ test "a pause stops the clock, and each way out of it starts the clock again" {
   wait(1s)
   expect not tab.is_visible("Tea break") and tab.texts(css(".clock")) == ["2:58"]
   expect not is_driving(tab)
+}
+
+test "a pause stops the fees and an express parcel's seconds too"
+    with Seeds = FixedSeed { seed: 1 } {
+  set_time_limit(5m)
+  tab = start_hurried(day: :wednesday)
+  wait(16_600ms)
+  restore_window(tab)
+  for has_paused in [false, true] {
+    if has_paused {
+      tab.click("Pause")
+      wait(20s)
+      tab.click("Back to work")
+    }
+
+    expect tab.texts(css(".kind")) == ["Express, 15 s left"]
+    expect tab.texts(css(".fee")) == ["15", "15", "50"] and tab.texts(css(".clock")) == ["2:44"]
+  }
 }
 
 test "leaving the tab with a key down pauses the game and lets go of the motor" {

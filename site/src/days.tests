@@ -1,13 +1,12 @@
 import test_tabs { BrowserTab, css, open_blank_tab, open_tab, role, wait }
 import ./driving { earn, make_first_pickup, pilot_page }
-import ./helpers { FixedSeed, open_with_bests, save_one_day, shrink_window, start, tile, week_key }
+import ./helpers {
+  FixedSeed, chosen, open_with_bests, save_one_day, shrink_window, start, tile, tiles, week_key,
+}
 import ./rules/shift { Shift }
 import ./seeds { Seeds }
 
 with test_tabs, Seeds = FixedSeed { seed: 1 }
-
-fn chosen(tab: BrowserTab) -> Text { tab.texts(css("[aria-selected=true] b"))[0] }
-fn tiles(tab: BrowserTab) -> List<Text> { tab.texts(css("[role=tab]")) }
 
 fn stars(tab: BrowserTab) -> List<Int> {
   List.filled_by(5, at => tab.count(css("[role=tab]:nth-child({at + 1}) .is-earned")))

@@ -1,6 +1,6 @@
 import test_tabs { css, wait }
 import ./driving { make_first_delivery, make_first_pickup, make_two_pickups }
-import ./helpers { FixedSeed, figure, shrink_window, start }
+import ./helpers { FixedSeed, figure, shrink_window, start, start_hurried }
 import ./pixels { harbor_color }
 import ./rules/day { Day }
 import ./seeds { Seeds }
@@ -60,6 +60,15 @@ test "a stall costs the player a quarter of a second at most" {
   tab = start(frame_rate: 1)
   wait(10s)
   expect tab.texts(css(".clock")) == ["2:58"]
+}
+
+test "the clock turns red with ten seconds left" {
+  set_time_limit(10m)
+  tab = start_hurried(day: :monday)
+  wait(169_600ms)
+  expect tab.texts(css(".clock")) == ["0:11"] and tab.count(css(".clock.is-late")) == 0
+  wait(1s)
+  expect tab.texts(css(".clock")) == ["0:10"] and tab.count(css(".clock.is-late")) == 1
 }
 
 test "the gauge, a masthead and the sea show Monday's still water and Friday's high water" {

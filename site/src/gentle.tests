@@ -2,6 +2,7 @@ import test_tabs { BrowserTab, becomes_true, css, open_blank_tab, open_tab, wait
 import ./driving { earn }
 import ./helpers {
   FixedSeed, gentle_key, open_with_bests, save_bests, save_one_day, shrink_window, start, tile,
+  tiles,
 }
 import ./seeds { Seeds }
 
@@ -119,5 +120,5 @@ test "a gentle day's coins count toward its one best, and open the next day, whi
   tab.reload()
   tab.click("Gentle ride")
   expect not tab.is_checked("Gentle ride")
-  expect tab.texts(css("[role=tab]"))[2..4] == ["Wednesday {coins}", "Thursday No best"]
+  expect tiles(tab)[2..4] == ["Wednesday {coins}", "Thursday No best"]
 }

@@ -23,6 +23,10 @@ pub FixedSeed is Seeds {
 
 pub fn tile(day: Day) -> Text { css("[role=tab]", showing: day.title) }
 
+// What each day's tile says, from Monday on, and which one is chosen.
+pub fn tiles(tab: BrowserTab) -> List<Text> { tab.texts(css("[role=tab]")) }
+pub fn chosen(tab: BrowserTab) -> Text { tab.texts(css("[aria-selected=true] b"))[0] }
+
 // Where the browser keeps what's saved. These are written out here, and not taken from saved.stet,
 // since a key that changed would lose every player's save.
 pub const one_day_key = "swing-chair-delivery"
