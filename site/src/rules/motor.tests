@@ -2,6 +2,14 @@ fn Motor.run_for(edit self, ms: Int, is_driving: Bool) {
   for _ in 0..ms { @run(is_driving) }
 }
 
+// A motor that has just come up to this speed.
+pub fn motor_at(speed: Speed, pace: Pace = :full) -> Motor {
+  var motor = Motor(pace: pace)
+  while motor.speed() < speed { motor.run(true) }
+
+  motor
+}
+
 test "holding reaches top speed in about four seconds, and letting go idles in about five" {
   var motor = Motor()
   motor.run_for(4000, true)

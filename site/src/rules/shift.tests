@@ -1,5 +1,16 @@
 import ./forecast
-import ./players { hover, play, sweep }
+import ./motor { motor_at }
+import ./players { hover }
+
+// A shift that's put together at some moment, and not played up to it.
+pub fn staged(day: Day, time_ms: Int, motor: Motor, post: Post, seed: Int = 1) -> Shift {
+  Shift { day, time_ms, motor, post, rng: random.new(seed) }
+}
+
+// A Monday with no jobs, on which the ride has just come up to this speed.
+fn shift_at(speed: Speed, pace: Pace = :full) -> Shift {
+  staged(:monday, 0, motor_at(speed, pace: pace), Post(pace: pace))
+}
 
 test "the first job is picked up low down, and delivered a little higher" {
   var shift = Shift(:tuesday, 1)
@@ -75,45 +86,6 @@ test "uneven frames play the same game too" (frames: Frames) {
   expect_same_game(5, 40, frames.map(ms => Int(ms)))
 }
 
-test "with no deliveries, a third job comes at 16 seconds and the seventh at 76" {
-  var shift = Shift(:tuesday, each(1..=4))
-  _ = shift.advance(shift_ms, false)
-  expect shift.post.parcels.map(parcel => parcel.posted_ms)
-    == [0, 0, 16_000, 30_000, 46_000, 60_000, 76_000]
-}
-
-table allowed_jobs(seconds: Int) -> Int {
-  0..=14  => 2
-  15..=29 => 3
-  30..=44 => 4
-  45..=59 => 5
-  60..=74 => 6
-  else    => 7
-}
-
-test "all day, a job comes every two seconds if there's room for it, and at no other time" {
-  var shift = Shift(each(Day.all), each(1, 2))
-  for seconds in 1..=180 {
-    count_before = shift.post.parcels.size
-    _ = sweep(edit shift, 1)
-    open = shift.post.parcels[..count_before].count(parcel => parcel.place is not :delivered(_))
-    has_room = open < allowed_jobs(seconds) and (open < 5 or shift.day != :monday)
-    is_due = seconds % 2 == 0 and seconds < 180 and has_room
-    expect shift.post.parcels[count_before..].map(parcel => parcel.posted_ms)
-      == if is_due { [seconds * 1000][..] } else { [] }
-  }
-
-  // With fewer jobs open, a blind sweep gets through fewer.
-  expect shift.post.parcels.size >= if shift.day == :monday { 15 } else { 20 }
-}
-
-test "no job is posted as the day ends, though there's room for one" {
-  var shift = Shift(:tuesday, 1)
-  shift.time_ms = 177_999
-  _ = shift.advance(5000, false)
-  expect shift.post.parcels.map(parcel => parcel.posted_ms) == [0, 0, 178_000]
-}
-
 test "after hours the ride winds down past waiting parcels, and leaves them there" {
   var shift = Shift(:tuesday, 1)
   _ = shift.advance(shift_ms, true)
@@ -122,83 +94,6 @@ test "after hours the ride winds down past waiting parcels, and leaves them ther
   shift.coast(6000)
   expect closed.motor.speed() == 1000 and shift.motor.speed() == 0
   expect shift.post == closed.post and shift.till == closed.till and shift.time_ms == 180_000
-}
-
-// Every route that the next job takes, on one seed or another, if it comes at this moment.
-fn next_routes(day: Day, post: Post, time_ms: Int) -> Set<(Stop, Stop)> {
-  var offered = Set<(Stop, Stop)>()
-  for seed in 0..400 {
-    var shift = Shift { day, time_ms: time_ms - 1, post, rng: random.new(seed) }
-    _ = shift.advance(1, false)
-    job = shift.post.parcels[post.parcels.size]
-    offered.add((job.from, job.to))
-  }
-
-  offered
-}
-
-// The opening jobs are left waiting at the bakery and the inn, so no other can start there.
-test "the third job may be any that one chair could carry" {
-  offered = next_routes(:tuesday, Shift(:tuesday, 1).post, 16_000)
-  for from in Stop.all {
-    for to in Stop.all {
-      has_carrier = Chair.all.any(chair => reach.can_carry(chair, :light, from, to, 0, :full))
-      expect offered.has((from, to)) == (has_carrier and from != to and from is not :bakery | :inn)
-    }
-  }
-}
-
-// These figures are from the game as it was before it had a week. The last adds up each payment
-// times its moment.
-test "Tuesday offers and pays just what the one-day game did" {
-  (seed, coins, jobs, fingerprint) =
-    each((1, 654, 29, 59_871_162), (2, 712, 34, 80_033_020), (3, 427, 26, 41_213_491))
-  var shift = Shift(:tuesday, seed)
-  handovers = sweep(edit shift, 180)
-  expect shift.till.coins == coins and shift.post.parcels.size == jobs
-  expect handovers.sum(it => it.time_ms * it.pay) == fingerprint
-}
-
-test "an idle Monday has five jobs from 46 seconds until dark, and any other day has seven" {
-  var shift = Shift(each(Day.all), each(1..=4))
-  _ = shift.advance(shift_ms, false)
-  posted = shift.post.parcels.map(parcel => parcel.posted_ms)
-  expect posted[..5] == [0, 0, 16_000, 30_000, 46_000]
-  expect posted.size == if shift.day == :monday { 5 } else { 7 }
-}
-
-test "Friday's high water holds back a job that no chair could carry just then" {
-  (at_high, at_mean) = (next_routes(:friday, Post(), 22_000), next_routes(:friday, Post(), 44_000))
-  expect at_high.has((:bakery, :dolly)) and not at_high.has((:albatross, :dolly))
-  expect at_mean.has((:albatross, :dolly))
-}
-
-table first_kinds(day: Day) -> Str {
-  :monday or :tuesday => "ppppppppppppppppp"
-  :wednesday          => "ppeppeppeppeppepp"
-  :thursday           => "ppcppcppcppcppcpp"
-  :friday             => "ppeppcppeppcppepp"
-}
-
-test "every third job is of the day's own kind, counting the opening two" {
-  var shift = Shift(each(Day.all), 1)
-  _ = sweep(edit shift, 180)
-  kinds = shift.post.parcels[..17].map(parcel => parcel.kind.name.first_bytes(1))
-  expect kinds.join("") == first_kinds(shift.day)
-}
-
-// A Monday with no jobs, on which the ride has just come up to this speed.
-fn shift_at(speed: Speed, pace: Pace = :full) -> Shift {
-  var shift = Shift {
-    day: :monday,
-    motor: Motor(pace: pace),
-    post: Post(pace: pace),
-    rng: random.new(1),
-  }
-
-  while shift.motor.speed() < speed { shift.motor.run(true) }
-
-  shift
 }
 
 // Posts a parcel at 30 seconds, and has chair 4 grab it.
@@ -252,20 +147,6 @@ test "a crate is handed over from where its chair sags to, and the next parcel g
   expect gates.map(it => it.id) == handovers.map(it => it.id)
 }
 
-test "a chair that couldn't deliver a crate has no gate for it" {
-  var shift = shift_at(800)
-  expect shift.post.offer(:crate, :lighthouse, :clock_tower, 0, 0)
-  expect forecast.chances(shift).map(it => it.chair) == [:three]
-}
-
-test "a crate is only offered on a route that suits a crate" {
-  var post = Post()
-  for from in [Stop.kittiwake, :marigold] { expect post.offer(:plain, from, :inn, 0, 0) }
-
-  offered = next_routes(:thursday, post, 30_000)
-  expect offered.has((:inn, :bakery)) and not offered.has((:bakery, :clock_tower))
-}
-
 test "a Tuesday that stays under 75% opens the same way, gentle or not" {
   var shift = Shift(:tuesday, 1, pace: each(Pace.all))
   var handovers = shift.advance(1100, true) + shift.advance(400, false)
@@ -298,69 +179,4 @@ test "at a gentle ride's top, chair 2 delivers to the Clock Tower, and chair 4 h
 
   gates = forecast.chances(shift).count(it => it.suits(speed))
   expect shift.call_at(chair, :clock_tower).size == delivered and gates == delivered
-}
-
-// At Friday's high water, chair 1 reaches Kittiwake only from 76.6% up.
-test "a gentle ride waits for the tide where a full one would go faster" {
-  (pace, advice) = each((Pace.full, "Faster"), (Pace.gentle, "Wait for tide"))
-  var shift = Shift { ..shift_at(600, pace: pace), day: :friday, time_ms: 20_000 }
-  expect shift.post.offer(:plain, :inn, :kittiwake, 0, 0)
-  expect shift.post.grab(Pass { chair: :one, stop: :inn, tide: 0, speed: 400 }) == 0
-  expect forecast.advise(shift, forecast.chances(shift), 0, 600).label == advice
-}
-
-// The advice for a parcel that waits at Dolly for Albatross, 18 seconds into an idle day, while
-// these chairs have parcels for the bakery. It's none if the parcel has a gate.
-fn advice_at_dolly(day: Day, pace: Pace, full_chairs: [Chair]) -> forecast.Advice? {
-  var shift = Shift { ..shift_at(0, pace: pace), day, time_ms: 18_000 }
-  for _ in 0..18_000 { shift.motor.run(false) }
-
-  expect shift.post.offer(:plain, :dolly, :albatross, 0, 0)
-  for chair in full_chairs {
-    speed = reach.band(chair, :light, :albatross, 0, pace)?.slowest else panic("it's out of reach")
-    expect shift.post.offer(:plain, :albatross, :bakery, 0, 0)
-    expect shift.post.grab(Pass { chair, stop: :albatross, tide: 0, speed }) is not none
-  }
-
-  coming = forecast.chances(shift)
-  if coming.any(chance => chance.id == 0) { none } else { forecast.advise(shift, coming, 0, 0) }
-}
-
-test "a parcel that a full chair could fetch says so, though a free one could at another tide" {
-  pace = each(Pace.all)
-  expect advice_at_dolly(:tuesday, pace, [:five])?.label == "Chairs full"
-  expect advice_at_dolly(:tuesday, pace, []) is none
-}
-
-test "a parcel that no chair reaches at Friday's high water waits for it, if a chair is free" {
-  pace = each(Pace.all)
-  expect advice_at_dolly(:friday, pace, [])?.label == "Wait for tide"
-  expect advice_at_dolly(:friday, pace, [:five])?.label == "Wait for tide"
-  expect advice_at_dolly(:friday, pace, [:five, :six])?.label == "Chairs full"
-}
-
-// The same moment of the day, with no parcel but this one, and so with every chair empty.
-fn Shift.with_only(self, parcel: Parcel) -> Shift {
-  var post = Post(pace: @pace())
-  expect post.offer(parcel.kind, parcel.from, parcel.to, 0, parcel.posted_ms)
-  Shift { ..self, post }
-}
-
-test "a parcel that emptying the chairs would give a gate says so, and only Friday says to wait" {
-  set_time_limit(2m)
-  var blocked = 0
-  for frame in play(Shift(each(Day.all), each(1, 2, 7), pace: each(Pace.all)), :pilot, 200) {
-    (shift, coming) = (frame.before, frame.coming)
-    for id, parcel in shift.post.parcels {
-      if not parcel.is_open() or coming.any(chance => chance.id == id) { continue }
-      advice = forecast.advise(shift, coming, id, shift.motor.speed()).label
-      if advice == "Wait for tide" { expect shift.day == :friday }
-      if parcel.place is :waiting(_) and not forecast.chances(shift.with_only(parcel)).is_empty() {
-        expect advice == "Chairs full"
-        blocked += 1
-      }
-    }
-  }
-
-  expect blocked > 0
 }
