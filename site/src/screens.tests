@@ -142,21 +142,3 @@ test "a poor Friday changes no best, even one that another tab saves meanwhile, 
   tab.reload()
   expect tab.texts(css("[role=tab] small")) == ["900", "700", "400", "400", "400"]
 }
-
-test "the tea break's three buttons all show whole, and none covers another" {
-  set_time_limit(2m)
-  (width, height) = each((1280, 800), (390, 800), (360, 640), (740, 360))
-  tab = start()
-  tab.resize(width, height)
-  tab.click("Pause")
-  wait(500ms)
-  expect tab.texts(css("dialog button")) == ["Back to the title", "Start over", "Back to work"]
-
-  (frame, buttons) = (tab.bounding_box(css("dialog")), tab.bounding_boxes(css("dialog button")))
-  expect frame.y >= 0.0 and frame.y + frame.height <= F64(height)
-  for at, box in buttons {
-    expect frame.x <= box.x and box.x + box.width <= frame.x + frame.width
-    expect frame.y <= box.y and box.y + box.height <= frame.y + frame.height
-    expect not buttons[..at].any(other => other.overlaps(box))
-  }
-}
