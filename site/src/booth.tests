@@ -1,6 +1,6 @@
 import test_tabs { BrowserTab, css, open_tab, wait }
 import ./driving { drive, make_first_delivery, make_first_pickup }
-import ./helpers { FixedSeed, start, start_hurried }
+import ./helpers { FixedSeed, start, start_hurried, windows }
 import ./pixels { bright_gold, chart_blue, chart_color, dolly_teal, harbor_color }
 import ./rules/day { Day }
 import ./seeds { Seeds }
@@ -155,7 +155,7 @@ test "a phone, which has no board, shows an express parcel's seconds over the ch
 }
 
 // Express parcels come at least six seconds apart, so at most three count down at once, and only
-// one of those has two digits.
+// one of those has two digits. The seconds stand beside the word only on a phone.
 test "on a gentle Wednesday, the word Gentle leaves room for every express parcel's seconds" {
   set_time_limit(5m)
   tab = wait_for_third_job(:wednesday, 1280, 800, is_gentle: true)
@@ -163,7 +163,7 @@ test "on a gentle Wednesday, the word Gentle leaves room for every express parce
   tab.resize(360, 640)
   wide = tab.bounding_box(css(".countdown")).width
   wait(6s)
-  for (width, height) in [(390, 800), (360, 640), (740, 360)] {
+  for (width, height) in windows.filter(it => min(it.0, it.1) < 600) {
     tab.resize(width, height)
     expect tab.texts(css(".countdown b")) == ["9 s"]
     (word, seconds) = (tab.bounding_box(css(".gentle")), tab.bounding_box(css(".countdown")))

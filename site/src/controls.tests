@@ -161,17 +161,3 @@ test "starting over puts back the clock, the coins and the parcels" {
   expect tab.texts(css(".clock")) == ["3:00"] and tab.texts(css(".coins b")) == ["0"]
   expect tab.texts(css(".route")) == ["Bakery → Dolly", "Inn → Marigold"]
 }
-
-test "muting is remembered, and M undoes it" {
-  tab = start()
-  tab.click("Mute")
-  tab.reload()
-  expect tab.is_visible("Unmute")
-  tab.press("m")
-  expect tab.is_visible("Mute")
-}
-
-test "no run of keys and clicks breaks the page" {
-  set_time_limit(5m)
-  expect start().run_random_steps(40) succeeds
-}

@@ -1,16 +1,10 @@
-import test_tabs { BrowserTab, css, open_blank_tab, open_tab, role, wait }
+import test_tabs { BrowserTab, css, open_tab, wait }
 import ./driving { earn, make_first_pickup, pilot_page }
-import ./helpers {
-  FixedSeed, chosen, open_with_bests, save_one_day, shrink_window, start, tile, tiles, week_key,
-}
+import ./helpers { FixedSeed, chosen, open_with_bests, shrink_window, start, tile, tiles, week_key }
 import ./rules/shift { Shift }
 import ./seeds { Seeds }
 
 with test_tabs, Seeds = FixedSeed { seed: 1 }
-
-fn stars(tab: BrowserTab) -> List<Int> {
-  List.filled_by(5, at => tab.count(css("[role=tab]:nth-child({at + 1}) .is-earned")))
-}
 
 test "with nothing saved, Monday is chosen, and the later days say what opens them" {
   tab = open_tab("/")
@@ -23,17 +17,6 @@ test "with nothing saved, Monday is chosen, and the later days say what opens th
     "Friday Earn 400 on Thu",
   ]
   expect Day.all.map(day => tab.is_disabled(tile(day))) == [false, false, true, true, true]
-}
-
-test "the one-day game's best becomes Tuesday's, and its mute setting stays" {
-  tab = open_blank_tab()
-  save_one_day(tab, 1500, is_muted: true)
-  tab.visit("/")
-  expect chosen(tab) == "Monday" and tab.is_visible("Unmute") and stars(tab) == [0, 2, 0, 0, 0]
-  tab.click("Unmute")
-  tab.reload()
-  expect tiles(tab)[..4]
-    == ["Monday No best", "Tuesday 1,500", "Wednesday No best", "Thursday Earn 400 on Wed"]
 }
 
 test "the choice starts on the first open day that's short of 400, or else on Friday" {

@@ -80,3 +80,9 @@ pub fn wait_for_results(tab: BrowserTab) {
 pub fn figure(tab: BrowserTab, selector: Str) -> Int {
   tab.texts(css(selector))[0].replace(",", "").to_int() else panic("that isn't a number")
 }
+
+// The speed that the chart reports, as a percentage.
+pub fn speed_percent(tab: BrowserTab) -> Int {
+  label = tab.attribute(css("#chart"), "aria-label") else panic("the chart has no label")
+  label.words().list()[4].strip_suffix("%")?.to_int() else panic("that isn't a speed")
+}

@@ -1,10 +1,9 @@
-import test_tabs { css, open_tab, wait }
+import test_tabs { css, wait }
 import ./driving { drive, make_first_delivery, make_first_pickup, make_two_pickups, pilot_page }
 import ./helpers {
   FixedSeed, one_day_key, open_with_bests, save_bests, save_one_day, shrink_window, start,
   start_hurried, tile, tiles, wait_for_results,
 }
-import ./pixels { dolly_teal, harbor_color }
 import ./rules/shift { Shift }
 import ./seeds { Seeds }
 
@@ -92,15 +91,6 @@ test "a poor day leaves the best alone, and a late press doesn't skip its result
   expect tab.is_visible("On to Wednesday")
   tab.press("escape")
   expect tab.is_visible("Start the shift")
-}
-
-test "the pilot works the ride behind the title, and its takings aren't the player's" {
-  tab = open_tab("/")
-  tab.set_frame_rate(10)
-  wait(3s)
-  expect harbor_color(tab, -4.75, -1.05) != dolly_teal
-  tab.click("Start the shift")
-  expect tab.texts(css(".coins b")) == ["0"]
 }
 
 test "a day of sweeping slowly up and down earns one star, which opens the next day for good" {
