@@ -1,189 +1,98 @@
-import random
-import test_tabs { BoundingBox, BrowserTab, css, wait }
-import /site/src/rules/day { Day }
-import /site/src/rules/harbor { Stop }
-import /site/src/rules/kind { Kind }
-import /site/src/rules/motor { degree }
-import /site/src/rules/players { Player, play }
-import /site/src/rules/post { Post }
-import /site/src/rules/ride { Chair, Pace }
-import ../driving { pilot_page }
+import test_tabs { BoundingBox, BrowserTab, css, open_tab, wait }
+import /site/src/rules/forecast
+import /site/src/rules/reach
+import /site/src/rules/ride { Pace }
+import ../driving { make_first_pickup, pilot_page }
 import ../helpers { FixedSeed, shrink_window, start, windows }
-import ../pixels { pixel }
+import ../pixels { bright_gold, chart_blue, chart_color, dolly_teal, pixel }
 import ../seeds { Seeds }
+import ./chart_layout { box_around, middle_of }
 
-const phone = Plot { width: 336.0, height: 200.0 }
+with test_tabs, Seeds = FixedSeed { seed: 1 }
 
-fn chance_at(id: Int, degrees: Int, slowest: Speed, fastest: Speed) -> Chance {
-  band = reach.Band { slowest, fastest }
-  Chance {
-    id,
-    kind: :plain,
-    addressee: :inn,
-    chair: :two,
-    stop: :inn,
-    angle: degrees * degree,
-    wait_ms: 0,
-    band,
+test "the chart's dot rises with the speed" {
+  tab = start()
+  wait(200ms)
+  expect chart_color(tab, 0.0, 0.0) == bright_gold
+  tab.key_down("space")
+  wait(5s)
+  expect chart_color(tab, 0.0, 1.0) == bright_gold and chart_color(tab, 0.0, 0.0) != bright_gold
+}
+
+fn is_grey(hue: Str) -> Bool {
+  levels = [0, 2, 4].map(at => hue[at..at + 2].parse_digits(16) else panic("that isn't a color"))
+  (levels[2] - levels[0]).abs() < 25
+}
+
+test "a gentle day's chart keeps its scale, and is grey above 75%, where the dot stops" {
+  is_gentle = each(true, false)
+  tab = start(frame_rate: 4, is_gentle: is_gentle)
+  tab.key_down("space")
+  wait(5s)
+  expect (chart_color(tab, 0.0, 0.75) == bright_gold) == is_gentle
+  expect [0.72, 0.78, 0.97].map(share => is_grey(chart_color(tab, 340.0, share)))
+    == [false, is_gentle, is_gentle]
+}
+
+test "the demonstration's chart is grey at the top just while the switch is on" {
+  tab = open_tab("/")
+  for is_on in [true, false] {
+    tab.click("Gentle ride")
+    wait(100ms)
+    expect is_grey(chart_color(tab, 340.0, 0.9)) == is_on
   }
 }
 
-// Chair 2 swaps parcels at the inn, and chair 5 comes to Dolly 15 degrees later.
-test "a pair of gates doesn't hide the one that comes just after them" {
-  coming = [chance_at(0, 0, 300, 485), chance_at(1, 0, 300, 485), chance_at(2, 15, 358, 481)]
-  expect phone.columns(coming) == [35.0, 53.0, 71.0]
-}
-
-test "a crowd of gates at the right edge backs up, and none is cut off" {
-  coming = [chance_at(0, 355, 300, 485), chance_at(1, 360, 300, 485), chance_at(2, 360, 358, 481)]
-  expect phone.columns(coming) == [286.0, 304.0, 322.0]
-}
-
-test "all day, no gate is covered or cut off, and one that has room stands just where it's due" {
-  set_time_limit(2m)
-  plot = Plot { ..phone, width: each(280.0, 440.0) }
-  shift = Shift(each(Day.tuesday, Day.friday), each(1, 2, 3), pace: each(Pace.all))
-  for frame in play(shift, :pilot, 200) {
-    coming = frame.coming
-    columns = plot.columns(coming)
-    boxes = List.filled_by(coming.size, at => drawn(plot, coming[at], columns[at]).boxes())
-    for at, chance in coming {
-      (due, slowest, fastest) =
-        (plot.x(F64(chance.angle)), chance.band.slowest, chance.band.fastest)
-      expect 9.0 <= columns[at] <= plot.width - 13.0
-
-      var has_room = true
-      for other_at, other in coming {
-        if other_at == at { continue }
-        if slowest <= other.band.fastest and other.band.slowest <= fastest {
-          expect (columns[at] - columns[other_at]).abs() > 17.99
-        }
-
-        // Each of two marks keeps four pixels clear, and a crate has the room that a bolt needs.
-        room = [chance, other].sum(it => if it.kind == :plain { 0.0 } else { 6.8 }) + 0.01
-        if boxes[at].any(mine => boxes[other_at].any(it => gap_between(mine, it) < room)) {
-          has_room = false
-        }
-      }
-
-      if has_room { expect columns[at] == due }
-    }
+// Chair 5 starts 295 degrees from the bakery, and an idle ride turns by 38.7 degrees a second.
+test "a pickup's gate is drawn as far ahead as its chair is, at the speed that it takes" {
+  tab = start(frame_rate: 60)
+  wait(1s)
+  for (share, is_gate) in [(0.05, false), (0.2, true), (0.35, false)] {
+    expect [7.0, 8.0, 9.0].any(nudge => chart_color(tab, 256.3, share, nudge: nudge) == dolly_teal)
+      == is_gate
   }
+
+  // It's hollow, as the legend says.
+  expect chart_color(tab, 256.3, 0.245, nudge: -2.0) == chart_blue
 }
 
-fn box_around(x: F64, y: F64, width: F64, height: F64) -> BoundingBox {
-  BoundingBox { x: x - width / 2.0, y: y - height / 2.0, width, height }
-}
-
-fn middle_of(plot: Plot, chance: Chance) -> F64 {
-  (plot.y(chance.band.slowest) + plot.y(chance.band.fastest)) / 2.0
-}
-
-// The clear space between two boxes, which is negative if they overlap.
-fn gap_between(one: BoundingBox, other: BoundingBox) -> F64 {
-  across = max(one.x - other.x - other.width, other.x - one.x - one.width)
-  down = max(one.y - other.y - other.height, other.y - one.y - one.height)
-  max(across, down)
-}
-
-// All that's drawn for one chance. `gate` takes in the letter, which a thin gate is too low for.
-data Drawn { gate: BoundingBox, mark: BoundingBox? }
-
-fn drawn(plot: Plot, chance: Chance, x: F64) -> Drawn {
-  height = plot.y(chance.band.slowest) - plot.y(chance.band.fastest)
-  Drawn {
-    gate: box_around(x, middle_of(plot, chance), 18.0 * plot.zoom, max(height, 12.0 * plot.zoom)),
-    mark: match chance.kind {
-      :plain => none
-      :express => box_around(x, plot.mark_y(chance), 14.0 * plot.zoom, 18.6 * plot.zoom)
-      :crate => box_around(x, plot.mark_y(chance), 13.0 * plot.zoom, 13.0 * plot.zoom)
-    },
-  }
-}
-
-fn Drawn.boxes(self) -> List<BoundingBox> {
-  if @mark is some(box) { [@gate, box] } else { [@gate] }
-}
-
-// Nothing is cut off or covered, and a mark is next to its own gate and well clear of any other.
-fn expect_all_clear(plot: Plot, coming: [Chance]) {
-  columns = plot.columns(coming)
-  all = List.filled_by(coming.size, at => drawn(plot, coming[at], columns[at]))
-  for at, one in all {
-    for box in one.boxes() {
-      expect 0.0 <= box.x and box.x + box.width <= plot.width - 4.0
-      expect 1.0 <= box.y and box.y + box.height <= plot.height - 1.0
-    }
-
-    if one.mark is some(box) { expect gap_between(box, one.gate) <= 1.01 }
-    for other_at, other in all {
-      if other_at == at { continue }
-      expect gap_between(one.gate, other.gate) > -0.01
-      mark = one.mark else continue
-      expect other.boxes().all(it => gap_between(mark, it) > 3.99 * plot.zoom)
-    }
-  }
-}
-
-// The chart in each of the windows, in play, and then the smallest that the title has.
-const charts: List<Plot> = [
-  Plot { width: 357.0, height: 341.0 },
-  Plot { width: 383.0, height: 191.0 },
-  Plot { width: 366.0, height: 263.0 },
-  Plot { width: 336.0, height: 173.0 },
-  Plot { width: 336.0, height: 133.0 },
-  Plot { width: 351.0, height: 130.0 },
-  Plot { width: 296.0, height: 137.0 },
-  Plot { width: 296.0, height: 213.0 },
-  Plot { width: 296.0, height: 120.0 },
-]
-
-test "all day, at any size, no gate, letter or mark covers another gate's, or is cut off" {
-  set_time_limit(5m)
-  day = each(Day.wednesday, Day.thursday, Day.friday)
-  for frame in play(Shift(day, each(1, 2), pace: each(Pace.all)), each(Player.all), 100) {
-    if frame.before.time_ms % 500 != 0 { continue }
-    for chart in charts {
-      plot = plot_for(chart.width, chart.height, frame.coming)
-      expect_all_clear(plot, frame.coming)
-      expect plot.zoom == 1.0
-    }
-  }
-}
-
-// The most that a player could leave waiting, by delivering only the plain parcels: a marked one at
-// seven stops, with every chair empty.
-fn crowd_of_marks(seed: Int) -> List<Chance> {
-  var rng = random.new(seed), stops = Stop.all.list(), crowd = List<Chance>()
-  rng.shuffle(edit stops)
-  (tide, turned, pace) = (rng.below(401) - 200, rng.below(full_turn), Pace.all[rng.below(2)])
-  for id, stop in stops[..7] {
-    kind = if rng.below(3) == 0 { Kind.crate } else { Kind.express }
-    routes = Stop.all.filter(to => Post(pace: pace).can_offer(kind, stop, to, 0))
-    addressee = rng.choice(routes) else continue
-    for chair in Chair.all.filter(it => reach.calls_at(it, kind.load, addressee, pace)) {
-      band = reach.band(chair, :light, stop, tide, pace) else continue
-      angle = ((stop.bearing - chair.bearing) * degree - turned).floor_mod(full_turn)
-      crowd.push(Chance { id, kind, addressee, chair, stop, angle, wait_ms: 0, band })
+// Chair 4 starts over Dolly, and the ride has turned by 67 degrees when the first pickup is done.
+// The chair comes close enough to the mast from about 40% of the speed range to 53%.
+test "a delivery's gate is solid, and stands where its chair will meet the addressee" {
+  tab = start()
+  make_first_pickup(tab)
+  for (share, is_gate) in [(0.37, false), (0.42, true), (0.51, true), (0.56, false)] {
+    for nudge in [-4.0, 0.0, 4.0] {
+      expect (chart_color(tab, 293.0, share, nudge: nudge) == dolly_teal) == is_gate
     }
   }
 
-  crowd.sorted_by(chance => chance.angle)
+  for nudge in [-13.0, 13.0] {
+    expect chart_color(tab, 293.0, 0.46, nudge: nudge) != dolly_teal
+  }
 }
 
-test "even when every waiting parcel has a mark, nothing is covered or cut off" {
-  set_time_limit(5m)
-  var zooms = List<F64>()
-  for seed in 0..500 {
-    crowd = crowd_of_marks(seed)
-    for chart in charts {
-      plot = plot_for(chart.width, chart.height, crowd)
-      expect_all_clear(plot, crowd)
-      zooms.push(plot.zoom)
-    }
-  }
+// Those of the angles that are tinted gold. The chart's paper is blue, with or without a grid line.
+fn in_streak_zone(tab: BrowserTab, angles: [F64]) -> List<F64> {
+  angles.filter(degrees => chart_color(tab, degrees, 0.9).starts_with("4"))
+}
 
-  expect zooms.min() == 0.8
+// The pickup comes at 1.25 seconds. At 1.5 the ride turns by 47 degrees a second, so the 1.75
+// seconds that are left make 82 degrees. A second later it turns by 39, and they make 29.
+test "the streak zone spans what the ride will pass before the streak runs out" {
+  (tab, angles) = (start(), [5.0, 25.0, 34.0, 77.0, 87.0])
+  make_first_pickup(tab)
+  expect in_streak_zone(tab, angles) == [5.0, 25.0, 34.0, 77.0]
+  wait(1s)
+  expect in_streak_zone(tab, angles) == [5.0, 25.0]
+  wait(800ms)
+  expect in_streak_zone(tab, angles).is_empty()
+}
+
+test "there's no streak zone until a parcel has changed hands" {
+  tab = start()
+  wait(200ms)
+  expect in_streak_zone(tab, [5.0, 25.0, 77.0]).is_empty()
 }
 
 // Gives a paused page another window, with two dots to a pixel as on a phone.
@@ -210,8 +119,7 @@ fn count_in(tab: BrowserTab, box: BoundingBox, hue: Color) -> Int {
   count
 }
 
-test "the bolt of Dolly's express gate stands on it, and not on Marigold's thin one just above"
-    with test_tabs, Seeds = FixedSeed { seed: 1 } {
+test "the bolt of Dolly's express gate stands on it, and not on Marigold's thin one just above" {
   set_time_limit(5m)
   tab = start(day: :friday, is_gentle: true)
   var shift = Shift(:friday, 1, pace: :gentle)
@@ -226,12 +134,12 @@ test "the bolt of Dolly's express gate stands on it, and not on Marigold's thin 
 
   for window_size in windows {
     plot = chart_in(tab, window_size)
-    columns = plot.columns(coming)
-    marigolds = box_around(columns[thin], middle_of(plot, coming[thin]), 18.0, 12.0)
+    gates = plot.gates(coming)
+    marigolds = box_around(gates[thin].x, middle_of(plot, coming[thin]), 18.0, 12.0)
     expect count_in(tab, marigolds, white) == 0
-    expect count_in(tab, box_around(columns[express], plot.y(570) - 7.0, 8.0, 8.0), white) > 15
+    expect count_in(tab, box_around(gates[express].x, plot.y(570) - 7.0, 8.0, 8.0), white) > 15
     for at in [thin, express] {
-      letter = box_around(columns[at], middle_of(plot, coming[at]), 10.0, 10.0)
+      letter = box_around(gates[at].x, middle_of(plot, coming[at]), 10.0, 10.0)
       expect count_in(tab, letter, ink) > 15
     }
   }
@@ -250,8 +158,7 @@ fn expect_readable(tab: BrowserTab, plot: Plot, chance: Chance, x: F64) {
   expect count_in(tab, box_around(x, y, 8.0, 8.0), lettering) >= 7
 }
 
-test "a thin pickup gate under the grey ends at 75%, and no edge runs through its letter"
-    with test_tabs, Seeds = FixedSeed { seed: 1 } {
+test "a thin pickup gate under the grey ends at 75%, and no edge runs through its letter" {
   set_time_limit(5m)
   tab = start(frame_rate: 4, day: :monday, is_gentle: true)
   var shift = Shift(:monday, 1, pace: :gentle)
@@ -265,7 +172,7 @@ test "a thin pickup gate under the grey ends at 75%, and no edge runs through it
 
   for window_size in windows {
     plot = chart_in(tab, window_size)
-    (x, hue) = (plot.columns(coming)[at], livery.hue(:albatross))
+    (x, hue) = (plot.gates(coming)[at].x, livery.hue(:albatross))
     expect_readable(tab, plot, coming[at], x)
     for side in [-7.6, 7.6] {
       expect count_in(tab, box_around(x + side, middle_of(plot, coming[at]), 1.0, 1.0), hue) == 1
@@ -274,9 +181,8 @@ test "a thin pickup gate under the grey ends at 75%, and no edge runs through it
   }
 }
 
-// The marker and its flash pass over the gates that have come to it, so those are left out.
-test "every gate's letter can be read, and says if it's a pickup, however thin the gate is"
-    with test_tabs, Seeds = FixedSeed { seed: 1 } {
+// The dot and its flash pass over the gates that have come to it, so those are left out.
+test "every gate's letter can be read, and says if it's a pickup, however thin the gate is" {
   set_time_limit(10m)
   pace = each(Pace.all)
   tab = start(frame_rate: 4, day: :friday, is_gentle: pace == :gentle)
@@ -287,10 +193,10 @@ test "every gate's letter can be read, and says if it's a pickup, however thin t
     tab.press("p")
     coming = forecast.chances(shift)
     plot = chart_in(tab, windows[moment % windows.size])
-    for at, x in plot.columns(coming) {
-      if x < 90.0 { continue }
-      (chance, middle) = (coming[at], middle_of(plot, coming[at]))
-      expect_readable(tab, plot, chance, x)
+    for gate in plot.gates(coming) {
+      if gate.x < 90.0 { continue }
+      (chance, middle) = (gate.chance, middle_of(plot, gate.chance))
+      expect_readable(tab, plot, chance, gate.x)
       if middle - plot.y(chance.band.fastest) < 5.0 { thin.add(chance.is_delivery()) }
       if (middle - plot.y(shift.motor.speed())).abs() < 3.0 { crossed += 1 }
     }
