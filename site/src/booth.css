@@ -64,7 +64,7 @@ li {
 
 .advice { flex: none; width: 4.6rem; border-radius: 1rem; color: var(--mist); font-size: 0.78rem; text-align: center }
 .advice-steady { background: #8fe3a0; color: var(--ink); font-weight: 700 }
-.advice-tide { color: #9ccfff; white-space: nowrap }
+.advice-wait_for_tide { color: #9ccfff; white-space: nowrap }
 .advice-faster::before { content: "▲ " / "" }
 .advice-slower::before { content: "▼ " / "" }
 

@@ -27,7 +27,7 @@ test "on Friday a chair waits for the water, with no gate, and delivers once it 
   while shift.post.parcels[0].is_open() {
     due_ms = shift.time_ms
       + (F64(shift.motor.angle_until(:five, :dolly)) / shift.motor.turn_rate()).to_int_clamped()
-    is_waiting = advice_for(shift, 0) == :tide
+    is_waiting = advice_for(shift, 0) == :wait_for_tide
     expect is_waiting == chances(shift).all(chance => chance.id != 0)
     if 10_600 <= due_ms <= 34_400 { expect is_waiting }
     if due_ms < 10_500 or 34_500 < due_ms { expect not is_waiting }
@@ -95,7 +95,7 @@ test "the pilot's Tuesday says that the chairs are full, and never to wait for t
 
     for id, parcel in shift.post.parcels {
       if parcel.is_open() {
-        expect advise(shift, coming, id, shift.motor.speed()) != :tide
+        expect advise(shift, coming, id, shift.motor.speed()) != :wait_for_tide
       }
     }
   }
@@ -143,11 +143,11 @@ fn slow_has_gate_if_emptied(shift: Shift, parcel: Parcel) -> Bool {
 
 // The board's advice, worked out by trying every speed at every tide of the day.
 fn slow_reason(shift: Shift, parcel: Parcel) -> Advice {
-  if parcel.place is :waiting(_) and slow_has_gate_if_emptied(shift, parcel) { return :wait }
+  if parcel.place is :waiting(_) and slow_has_gate_if_emptied(shift, parcel) { return :chairs_full }
   for chair in Chair.all {
-    load = shift.post.parcels.first_where(it => it.place == :aboard(chair))
+    carried = shift.post.parcels.first_where(it => it.place == :aboard(chair))
     is_free = reach.calls_at(chair, parcel.kind.load, parcel.to, shift.pace())
-      and (load is none or load?.to == parcel.from)
+      and (carried is none or carried?.to == parcel.from)
     is_its_chair = if parcel.place is :waiting(_) {
       is_free
     } else {
@@ -157,16 +157,16 @@ fn slow_reason(shift: Shift, parcel: Parcel) -> Advice {
     if not is_its_chair { continue }
     for tide in -shift.day.high_tide..=shift.day.high_tide {
       for speed in 0..=(if shift.pace() == :gentle { 750 } else { 1000 }) {
-        (stop, weight) = (parcel.next_stop(), load?.kind.load else :light)
-        if reach.is_close(chair, weight, stop, tide, speed)
+        (stop, load) = (parcel.next_stop(), carried?.kind.load else :light)
+        if reach.is_close(chair, load, stop, tide, speed)
             and (parcel.place is :aboard(_) or reach.is_close(chair, :light, stop, tide, speed)) {
-          return :tide
+          return :wait_for_tide
         }
       }
     }
   }
 
-  :wait
+  :chairs_full
 }
 
 test "a parcel with no gate waits for the tide if no emptied chair would do, and some tide would" {
@@ -183,6 +183,6 @@ test "a parcel with no gate waits for the tide if no emptied chair would do, and
     }
   }
 
-  expect seen.has(:wait)
-  expect seen.has(:tide) == (day == :friday)
+  expect seen.has(:chairs_full)
+  expect seen.has(:wait_for_tide) == (day == :friday)
 }

@@ -42,8 +42,8 @@ fn chairs_for(post: Post, parcel: Parcel) -> List<Chair> {
 
 // A full chair counts too, if it will be emptied at the very stop where the parcel is waiting.
 fn could_collect(post: Post, chair: Chair, parcel: Parcel) -> Bool {
-  load = post.id_at(:aboard(chair)) else return post.would_grab(chair, parcel)
-  post.parcels[load].to == parcel.from
+  carried_id = post.id_at(:aboard(chair)) else return post.would_grab(chair, parcel)
+  post.parcels[carried_id].to == parcel.from
     and reach.calls_at(chair, parcel.kind.load, parcel.to, post.pace)
 }
 
@@ -85,8 +85,8 @@ pub table Advice | label: Str {
   faster         | "Faster"
   slower         | "Slower"
   steady         | "Steady"
-  wait           | "Chairs full"
-  tide           | "Wait for tide"
+  chairs_full    | "Chairs full"
+  wait_for_tide  | "Wait for tide"
 }
 
 // What the player should do for one parcel.
@@ -100,20 +100,24 @@ pub fn advise(shift: Shift, coming: [Chance], id: Int, speed: Speed) -> Advice {
   }
 
   // Nobody is told to wait for the water where an empty chair would fetch the parcel.
-  claim if suits_empty_chair { result != :tide }
-  claim if suits_empty_chair and coming.all(chance => chance.id != id) { result == :wait }
+  claim if suits_empty_chair { result != :wait_for_tide }
+  claim if suits_empty_chair and coming.all(chance => chance.id != id) { result == :chairs_full }
 
   // Every job suits some chair at all ordinary tides, and only Friday has any others.
-  claim if job.place is :waiting(_) and result == :tide { shift.day == :friday }
-
-  parcel = shift.post.parcels[id]
-  next = coming.first_where(chance => chance.id == id) else {
-    if would_emptying_help(shift, parcel) { return :wait }
-    return if would_tide_help(shift, parcel) { :tide } else { :wait }
-  }
+  claim if job.place is :waiting(_) and result == :wait_for_tide { shift.day == :friday }
 
   if coming.any(chance => chance.id == id and chance.suits(speed)) { return :steady }
-  if speed < next.band.slowest { :faster } else { :slower }
+  if coming.first_where(chance => chance.id == id) is some(next) {
+    return if speed < next.band.slowest { :faster } else { :slower }
+  }
+
+  if is_only_tide_in_the_way(shift, shift.post.parcels[id]) { return :wait_for_tide }
+  :chairs_full
+}
+
+// The player can empty a chair but can't hurry the tide, so full chairs are blamed first.
+fn is_only_tide_in_the_way(shift: Shift, parcel: Parcel) -> Bool {
+  not would_emptying_help(shift, parcel) and would_tide_help(shift, parcel)
 }
 
 // Whether a waiting parcel would have a chance if every chair were empty.
