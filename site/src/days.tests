@@ -129,7 +129,7 @@ test "from the results, the choice starts afresh" with Seeds = FixedSeed { seed:
   tab.set_frame_rate(4)
   tab.click(tile(:wednesday))
   tab.click("Start the shift")
-  var shift = Shift(:wednesday, 22)
+  var shift = Shift(:wednesday, 22, :full)
   shrink_window(tab)
   pilot_page(tab, edit shift, 22_000, 250)
   wait(162s)

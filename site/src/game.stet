@@ -41,7 +41,7 @@ pub live coming: List<forecast.Chance> = if @today.is_over() {
   forecast.chances(@today)
 }
 
-fn new_shift(day: Day) -> Shift { Shift(day, Seeds.next(), pace: saved.pace) }
+fn new_shift(day: Day) -> Shift { Shift(day, Seeds.next(), saved.pace) }
 
 // A release may never be heard once the screen has changed, so each change lets go of the motor.
 fn enter(next: Phase) {

@@ -69,7 +69,7 @@ test "the top rank has three stars, and its results name no further rank"
     with Seeds = FixedSeed { seed: 19 } {
   set_time_limit(10m)
   tab = start_hurried()
-  var shift = Shift(:tuesday, 19)
+  var shift = Shift(:tuesday, 19, :full)
   pilot_page(tab, edit shift, 180_000, 250)
   wait(3s)
   expect tab.texts(css(".results h2")) == ["Harbor Legend"] and tab.count(css(".is-earned")) == 3

@@ -8,7 +8,7 @@ test "the page plays just the day that the rules do, given its seed and the pilo
   set_time_limit(2m)
   frame_ms = each(100, 250)
   tab = start(frame_rate: 1000 / frame_ms)
-  var shift = Shift(:tuesday, 19)
+  var shift = Shift(:tuesday, 19, :full)
   shrink_window(tab)
   pilot_page(tab, edit shift, 20_000, frame_ms)
   restore_window(tab)

@@ -110,7 +110,7 @@ test "during a streak, the Lighthouse's pay shows whole, and so does a parcel th
     with Seeds = FixedSeed { seed: 19 } {
   set_time_limit(10m)
   tab = start_hurried()
-  var shift = Shift(:tuesday, 19)
+  var shift = Shift(:tuesday, 19, :full)
   pilot_page(tab, edit shift, 47_000, 250)
   coins = shift.till.coins
   for (time_ms, is_pay) in [(47_500, true), (149_250, false)] {

@@ -3,7 +3,7 @@ import /site/src/rules/players { play }
 test "all Thursday, a chair is drawn 1.2 m lower for just as long as it has a crate" {
   set_time_limit(2m)
   var sagging = 0
-  for frame in play(Shift(:thursday, 1), :pilot, 250) {
+  for frame in play(Shift(:thursday, 1, :full), :pilot, 250) {
     shift = frame.after
     for chair in Chair.all {
       has_crate = shift.post.parcels.any(it => it.place == :aboard(chair) and it.kind == :crate)

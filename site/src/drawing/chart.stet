@@ -2,7 +2,7 @@
 import browser
 import /site/src/rules/forecast { Chance }
 import /site/src/rules/motor { full_turn }
-import /site/src/rules/ride { Speed, top_speed }
+import /site/src/rules/ride { Speed, full_speed }
 import /site/src/rules/shift { Shift }
 import ./chart_layout { Gate, Plot, bolt_size, crate_size, letter_size, margin, now_x }
 import ./cheers { Cheer }
@@ -64,9 +64,9 @@ fn streak_zone(pen: Pen, plot: Plot, shift: Shift) {
 
 // The scale is the same on every day, so a gentle one has speeds at the top that it can't use.
 // They're hatched, since a plain grey looks too like the streak zone.
-fn out_of_range(pen: Pen, plot: Plot, top: Speed) {
-  if top == top_speed { return }
-  depth = plot.y(top)
+fn out_of_range(pen: Pen, plot: Plot, top_speed: Speed) {
+  if top_speed == full_speed { return }
+  depth = plot.y(top_speed)
   pen.faded(0.8).box(grey, (0.0, 0.0), plot.width, depth)
   for x in 0..(plot.width + depth).to_int_clamped() by 12 {
     pen.faded(0.2).line(ink, 1.0, [(F64(x), 0.0), (F64(x) - depth, depth)])

@@ -122,7 +122,7 @@ fn count_in(tab: BrowserTab, box: BoundingBox, hue: Color) -> Int {
 test "the bolt of Dolly's express gate stands on it, and not on Marigold's thin one just above" {
   set_time_limit(5m)
   tab = start(day: :friday, is_gentle: true)
-  var shift = Shift(:friday, 1, pace: :gentle)
+  var shift = Shift(:friday, 1, :gentle)
   shrink_window(tab)
   pilot_page(tab, edit shift, 10_100, 100)
   tab.press("p")
@@ -161,7 +161,7 @@ fn expect_readable(tab: BrowserTab, plot: Plot, chance: Chance, x: F64) {
 test "a thin pickup gate under the grey ends at 75%, and no edge runs through its letter" {
   set_time_limit(5m)
   tab = start(frame_rate: 4, day: :monday, is_gentle: true)
-  var shift = Shift(:monday, 1, pace: :gentle)
+  var shift = Shift(:monday, 1, :gentle)
   _ = shift.advance(47_000, false)
   wait(47s)
   tab.press("p")
@@ -186,7 +186,7 @@ test "every gate's letter can be read, and says if it's a pickup, however thin t
   set_time_limit(10m)
   pace = each(Pace.all)
   tab = start(frame_rate: 4, day: :friday, is_gentle: pace == :gentle)
-  var shift = Shift(:friday, 1, pace: pace), thin = Set<Bool>(), crossed = 0
+  var shift = Shift(:friday, 1, pace), thin = Set<Bool>(), crossed = 0
   for moment in 1..=12 {
     shrink_window(tab)
     pilot_page(tab, edit shift, moment * 5000, 250)

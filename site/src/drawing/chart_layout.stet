@@ -2,7 +2,7 @@
 // so each chance is a gate that slides toward the player's dot. Lengths are in pixels.
 import /site/src/rules/forecast { Chance }
 import /site/src/rules/motor { full_turn }
-import /site/src/rules/ride { top_speed }
+import /site/src/rules/ride { full_speed }
 import ./marks
 
 pub const now_x = 44.0
@@ -32,7 +32,7 @@ pub fn Plot.x(self, angle: F64) -> F64 {
 }
 
 pub fn Plot.y(self, speed: Int) -> F64 {
-  @height - margin - (@height - margin * 2.0) * F64(speed) / F64(top_speed)
+  @height - margin - (@height - margin * 2.0) * F64(speed) / F64(full_speed)
 }
 
 // A chance in its place on the chart. `x` is its middle, and it spans its speeds from `top` to

@@ -48,7 +48,7 @@ test "a crowd of gates at the right edge backs up, and none is cut off" {
 test "all day, no gate is covered or cut off, and one that has room stands just where it's due" {
   set_time_limit(2m)
   plot = Plot { ..phone, width: each(280.0, 440.0) }
-  shift = Shift(each(Day.tuesday, Day.friday), each(1, 2, 3), pace: each(Pace.all))
+  shift = Shift(each(Day.tuesday, Day.friday), each(1, 2, 3), each(Pace.all))
   for frame in play(shift, :pilot, 200) {
     (coming, gates) = (frame.coming, plot.gates(frame.coming))
     (columns, boxes) = (gates.map(gate => gate.x), gates.map(gate => drawn(plot, gate).boxes()))
@@ -147,7 +147,7 @@ const charts: List<Plot> = [
 test "all day, at any size, no gate, letter or mark covers another gate's, or is cut off" {
   set_time_limit(5m)
   day = each(Day.wednesday, Day.thursday, Day.friday)
-  for frame in play(Shift(day, each(1, 2), pace: each(Pace.all)), each(Player.all), 100) {
+  for frame in play(Shift(day, each(1, 2), each(Pace.all)), each(Player.all), 100) {
     if frame.before.time_ms % 500 != 0 { continue }
     for chart in charts {
       gates = chart.gates(frame.coming)
@@ -165,7 +165,7 @@ fn crowd_of_marks(seed: Int) -> List<Chance> {
   (tide, turned, pace) = (rng.below(401) - 200, rng.below(full_turn), Pace.all[rng.below(2)])
   for id, stop in stops[..7] {
     kind = if rng.below(3) == 0 { Kind.crate } else { Kind.express }
-    routes = Stop.all.filter(to => Post(pace: pace).can_offer(kind, stop, to, 0))
+    routes = Stop.all.filter(to => Post(pace).can_offer(kind, stop, to, 0))
     addressee = rng.choice(routes) else continue
     for chair in Chair.all.filter(it => reach.calls_at(it, kind.load, addressee, pace)) {
       band = reach.band(chair, :light, stop, tide, pace) else continue

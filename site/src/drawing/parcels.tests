@@ -72,7 +72,7 @@ test "through both edges of a gate, going up and coming down, the hoop agrees wi
 test "all Thursday, a roof's hoop is lit just when it's round its dot, with a crate aboard or not" {
   set_time_limit(2m)
   var lit_for_crates = 0
-  for frame in play(Shift(:thursday, each(1, 2)), :pilot, 100) {
+  for frame in play(Shift(:thursday, each(1, 2), :full), :pilot, 100) {
     (shift, coming) = (frame.before, frame.coming)
     for chance in coming.filter(it => not it.stop.is_afloat) {
       (dot, is_lit) = aim(shift, chance, coming)

@@ -14,14 +14,14 @@ fn advice_for(shift: Shift, id: Int) -> Advice {
 }
 
 test "a parcel with a gate is told how the speed has to change" {
-  shift = Shift(:tuesday, 1)
+  shift = Shift(:tuesday, 1, :full)
   expect [0, 200, 600].map(speed => advise(shift, chances(shift), 0, speed))
     == [:faster, :steady, :slower]
 }
 
 // Only chair 5 reaches the bakery at 15% of the range, and it can't reach Dolly above +1.34 m.
 test "on Friday a chair waits for the water, with no gate, and delivers once it has fallen" {
-  var shift = Shift(:friday, 1), waits = 0
+  var shift = Shift(:friday, 1, :full), waits = 0
   while shift.post.parcels[0].place != :aboard(:five) { _ = hover(edit shift, 150, 20) }
 
   while shift.post.parcels[0].is_open() {
@@ -41,16 +41,16 @@ test "on Friday a chair waits for the water, with no gate, and delivers once it 
 // At Friday's high water, chair 1 reaches Kittiwake only from 76.6% up.
 test "a gentle ride waits for the tide where a full one would go faster" {
   (pace, advice) = each((Pace.full, "Faster"), (Pace.gentle, "Wait for tide"))
-  var post = Post(pace: pace)
+  var post = Post(pace)
   expect post.offer(:plain, :inn, :kittiwake, 0, 0)
   expect post.grab(Pass { chair: :one, stop: :inn, tide: 0, speed: 400 }) == 0
-  expect advice_for(staged(:friday, 20_000, motor_at(600, pace: pace), post), 0).label == advice
+  expect advice_for(staged(:friday, 20_000, motor_at(600, pace), post), 0).label == advice
 }
 
 // The advice for a parcel that waits at Dolly for Albatross, 18 seconds into an idle day, while
 // these chairs have parcels for the bakery. It's none if the parcel has a gate.
 fn advice_at_dolly(day: Day, pace: Pace, full_chairs: [Chair]) -> Advice? {
-  var motor = Motor(pace: pace), post = Post(pace: pace)
+  var motor = Motor(pace), post = Post(pace)
   for _ in 0..18_000 { motor.run(false) }
 
   expect post.offer(:plain, :dolly, :albatross, 0, 0)
@@ -86,7 +86,7 @@ fn advice_on_route(shift: Shift, from: Stop, to: Stop) -> Advice {
 
 // At 105 seconds chairs 4 and 5 could both fetch Dolly's parcel, if they weren't full.
 test "the pilot's Tuesday says that the chairs are full, and never to wait for the tide" {
-  for frame in play(Shift(:tuesday, 7), :pilot, 100) {
+  for frame in play(Shift(:tuesday, 7, :full), :pilot, 100) {
     (shift, coming) = (frame.before, frame.coming)
     if shift.time_ms == 105_000 {
       expect advice_on_route(shift, :dolly, :bakery).label == "Chairs full"
@@ -103,7 +103,7 @@ test "the pilot's Tuesday says that the chairs are full, and never to wait for t
 
 // The same moment of the day, with no parcel but this one, and so with every chair empty.
 fn with_only(shift: Shift, parcel: Parcel) -> Shift {
-  var post = Post(pace: shift.pace())
+  var post = Post(shift.pace())
   expect post.offer(parcel.kind, parcel.from, parcel.to, 0, parcel.posted_ms)
   staged(shift.day, shift.time_ms, shift.motor, post)
 }
@@ -111,7 +111,7 @@ fn with_only(shift: Shift, parcel: Parcel) -> Shift {
 test "a parcel that emptying the chairs would give a gate says so, and only Friday says to wait" {
   set_time_limit(2m)
   var blocked = 0
-  for frame in play(Shift(each(Day.all), each(1, 2, 7), pace: each(Pace.all)), :pilot, 200) {
+  for frame in play(Shift(each(Day.all), each(1, 2, 7), each(Pace.all)), :pilot, 200) {
     (shift, coming) = (frame.before, frame.coming)
     for id, parcel in shift.post.parcels {
       if not parcel.is_open() or coming.any(chance => chance.id == id) { continue }
@@ -173,7 +173,7 @@ test "a parcel with no gate waits for the tide if no emptied chair would do, and
   set_time_limit(2m)
   day = each(Day.all)
   var seen = Set<Advice>()
-  for frame in play(Shift(day, 3, pace: each(Pace.all)), :pilot, 100) {
+  for frame in play(Shift(day, 3, each(Pace.all)), :pilot, 100) {
     (shift, coming) = (frame.before, frame.coming)
     for id, parcel in shift.post.parcels {
       if not parcel.is_open() or shift.time_ms % 1000 != 0 { continue }

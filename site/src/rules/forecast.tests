@@ -5,7 +5,7 @@ import ./ride { Pace }
 import ./shift { staged }
 
 test "at dawn, each chair that could carry an opening job has a chance at it" {
-  shift = Shift(:tuesday, 1)
+  shift = Shift(:tuesday, 1, :full)
   coming = chances(shift)
   expect coming.map(it => (it.id, it.chair.number, it.angle / 1_000_000))
     == [(0, 4, 55), (1, 3, 105), (1, 2, 225), (0, 5, 295)]
@@ -13,7 +13,7 @@ test "at dawn, each chair that could carry an opening job has a chance at it" {
 
 test "all day, parcels change hands when the forecast said that they would, and only then" {
   set_time_limit(120s)
-  frames = play(Shift(each(Day.all), each(1, 2), pace: each(Pace.all)), :pilot, 100)
+  frames = play(Shift(each(Day.all), each(1, 2), each(Pace.all)), :pilot, 100)
   var pay = 0
   for frame in frames {
     (before, handovers) = (frame.before.motor, frame.handovers)
@@ -42,7 +42,7 @@ test "all day, parcels change hands when the forecast said that they would, and 
 
 // Chair 4 has 293 degrees to go, which takes 6.26 seconds, and the tide rises from 10 cm to 52.
 test "a mast's gate is set for the tide that the chair will find there" {
-  var shift = Shift(:tuesday, 1)
+  var shift = Shift(:tuesday, 1, :full)
   _ = shift.advance(1100, true)
   _ = shift.advance(400, false)
   delivery = chances(shift).first_where(it => it.is_delivery()) else panic("nothing is aboard")
@@ -54,14 +54,14 @@ test "a mast's gate is set for the tide that the chair will find there" {
 // Chair 4 reaches Albatross's mast only when the tide is over a third of the way up.
 test "a chair that needs the tide's help has a gate only while it has that help" {
   (time_ms, numbers) = each((110_000, [4, 5]), (155_000, [5]))
-  var shift = Shift(:tuesday, 2)
+  var shift = Shift(:tuesday, 2, :full)
   _ = shift.advance(time_ms, false)
   gates = chances(shift).filter(it => it.stop == :albatross and it.addressee == :lighthouse)
   expect gates.map(it => it.chair.number).sorted() == numbers
 }
 
 test "a chair that couldn't deliver a crate has no gate for it" {
-  var post = Post()
+  var post = Post(:full)
   expect post.offer(:crate, :lighthouse, :clock_tower, 0, 0)
-  expect chances(staged(:monday, 0, motor_at(800), post)).map(it => it.chair) == [:three]
+  expect chances(staged(:monday, 0, motor_at(800, :full), post)).map(it => it.chair) == [:three]
 }

@@ -9,14 +9,14 @@ import ./ride { Chair }
 import ./shift { Shift, shift_ms, staged }
 
 test "with no deliveries, a third job comes at 16 seconds and the seventh at 76" {
-  var shift = Shift(:tuesday, each(1..=4))
+  var shift = Shift(:tuesday, each(1..=4), :full)
   _ = shift.advance(shift_ms, false)
   expect shift.post.parcels.map(parcel => parcel.posted_ms)
     == [0, 0, 16_000, 30_000, 46_000, 60_000, 76_000]
 }
 
 test "an idle Monday has five jobs from 46 seconds until dark, and any other day has seven" {
-  var shift = Shift(each(Day.all), each(1..=4))
+  var shift = Shift(each(Day.all), each(1..=4), :full)
   _ = shift.advance(shift_ms, false)
   posted = shift.post.parcels.map(parcel => parcel.posted_ms)
   expect posted[..5] == [0, 0, 16_000, 30_000, 46_000]
@@ -33,7 +33,7 @@ table allowed_jobs(seconds: Int) -> Int {
 }
 
 test "all day, a job comes every two seconds if there's room for it, and at no other time" {
-  var shift = Shift(each(Day.all), each(1, 2))
+  var shift = Shift(each(Day.all), each(1, 2), :full)
   for seconds in 1..=180 {
     count_before = shift.post.parcels.size
     _ = sweep(edit shift, 1)
@@ -49,7 +49,7 @@ test "all day, a job comes every two seconds if there's room for it, and at no o
 }
 
 test "no job is posted as the day ends, though there's room for one" {
-  var shift = staged(:tuesday, 177_999, Motor(), Shift(:tuesday, 1).post)
+  var shift = staged(:tuesday, 177_999, Motor(:full), Shift(:tuesday, 1, :full).post)
   _ = shift.advance(5000, false)
   expect shift.post.parcels.map(parcel => parcel.posted_ms) == [0, 0, 178_000]
 }
@@ -62,7 +62,7 @@ table first_kinds(day: Day) -> Str {
 }
 
 test "every third job is of the day's own kind, counting the opening two" {
-  var shift = Shift(each(Day.all), 1)
+  var shift = Shift(each(Day.all), 1, :full)
   _ = sweep(edit shift, 180)
   kinds = shift.post.parcels[..17].map(parcel => parcel.kind.name.first_bytes(1))
   expect kinds.join("") == first_kinds(shift.day)
@@ -72,7 +72,7 @@ test "every third job is of the day's own kind, counting the opening two" {
 fn next_routes(day: Day, post: Post, time_ms: Int) -> Set<(Stop, Stop)> {
   var offered = Set<(Stop, Stop)>()
   for seed in 0..400 {
-    var shift = staged(day, time_ms - 1, Motor(), post, seed: seed)
+    var shift = staged(day, time_ms - 1, Motor(:full), post, seed: seed)
     _ = shift.advance(1, false)
     job = shift.post.parcels[post.parcels.size]
     offered.add((job.from, job.to))
@@ -83,7 +83,7 @@ fn next_routes(day: Day, post: Post, time_ms: Int) -> Set<(Stop, Stop)> {
 
 // The opening jobs are left waiting at the bakery and the inn, so no other can start there.
 test "the third job may be any that one chair could carry" {
-  offered = next_routes(:tuesday, Shift(:tuesday, 1).post, 16_000)
+  offered = next_routes(:tuesday, Shift(:tuesday, 1, :full).post, 16_000)
   for from in Stop.all {
     for to in Stop.all {
       has_carrier = Chair.all.any(chair => reach.can_carry(chair, :light, from, to, 0, :full))
@@ -93,13 +93,14 @@ test "the third job may be any that one chair could carry" {
 }
 
 test "Friday's high water holds back a job that no chair could carry just then" {
-  (at_high, at_mean) = (next_routes(:friday, Post(), 22_000), next_routes(:friday, Post(), 44_000))
+  (at_high, at_mean) =
+    (next_routes(:friday, Post(:full), 22_000), next_routes(:friday, Post(:full), 44_000))
   expect at_high.has((:bakery, :dolly)) and not at_high.has((:albatross, :dolly))
   expect at_mean.has((:albatross, :dolly))
 }
 
 test "a crate is only offered on a route that suits a crate" {
-  var post = Post()
+  var post = Post(:full)
   for from in [Stop.kittiwake, :marigold] { expect post.offer(:plain, from, :inn, 0, 0) }
 
   offered = next_routes(:thursday, post, 30_000)

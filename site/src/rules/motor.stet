@@ -1,6 +1,6 @@
 // The motor, which the player drives, and how far it has turned the ride.
 import ./harbor { Stop }
-import ./ride { Chair, Pace, Speed, spin, top_speed }
+import ./ride { Chair, Pace, Speed, full_speed, spin }
 
 // Angles here are in millionths of a degree, so that even a millisecond's turn is measured finely.
 pub const degree = 1_000_000
@@ -17,10 +17,10 @@ const take_up = 3
 // A real ride of this size turns a little too slowly to be fun.
 const hurry = 1.3
 
-type Revs = Int where 0 <= it <= top_speed * fine
+type Revs = Int where 0 <= it <= full_speed * fine
 
 pub type Motor {
-  pub readonly pace: Pace = :full,
+  pub readonly pace: Pace,
   revs: Revs = 0,
   drive: Int = 0,
   pub readonly turned: Int = 0,
@@ -30,7 +30,7 @@ pub type Motor {
   claim if @pace == :gentle { @revs <= 750_000 and @speed() <= 750 }
   claim every method { @pace == old @pace }
 
-pub fn Motor.new(pace: Pace = :full) -> Motor { Motor { pace } }
+pub fn Motor.new(pace: Pace) -> Motor { Motor { pace } }
 
 pub fn Motor.speed(self) -> Speed { @revs / fine }
 

@@ -69,7 +69,7 @@ pub type Post { pub readonly pace: Pace, pub readonly parcels: List<Parcel> }
   claim every method { carries_on(old @parcels, @parcels) }
   claim every method { @pace == old @pace }
 
-pub fn Post.new(pace: Pace = :full) -> Post { Post { pace, parcels: [] } }
+pub fn Post.new(pace: Pace) -> Post { Post { pace, parcels: [] } }
 
 pub fn Post.open_count(self) -> Int { @parcels.count(parcel => parcel.is_open()) }
 

@@ -13,7 +13,7 @@ fn close_pass(chair: Chair, stop: Stop) -> Pass {
 fn places(post: Post) -> List<Place> { post.parcels.map(parcel => parcel.place) }
 
 test "a parcel goes from its sender, by one chair, to its addressee" {
-  var post = Post()
+  var post = Post(:full)
   expect post.offer(:plain, :bakery, :dolly, 0, 0)
   expect post.grab(close_pass(:four, :bakery)) == 0
   expect post.grab(close_pass(:five, :bakery)) is none
@@ -26,14 +26,14 @@ test "a parcel goes from its sender, by one chair, to its addressee" {
 }
 
 test "a chair that's a hair too slow misses" {
-  var post = Post()
+  var post = Post(:full)
   expect post.offer(:plain, :bakery, :dolly, 0, 0)
   pass = close_pass(:four, :bakery)
   expect post.grab(Pass { ..pass, speed: pass.speed - 1 }) is none
 }
 
 test "a full chair leaves a second parcel for an empty one" {
-  var post = Post()
+  var post = Post(:full)
   expect post.offer(:plain, :bakery, :lighthouse, 0, 0)
     and post.offer(:plain, :dolly, :lighthouse, 0, 0)
   expect post.grab(close_pass(:four, :bakery)) == 0
@@ -43,7 +43,7 @@ test "a full chair leaves a second parcel for an empty one" {
 }
 
 test "a chair leaves a parcel that it couldn't deliver" {
-  var post = Post()
+  var post = Post(:full)
   expect post.offer(:plain, :inn, :lighthouse, 0, 0)
   expect post.grab(close_pass(:one, :inn)) is none
   expect post.grab(close_pass(:three, :inn)) == 0
@@ -51,7 +51,7 @@ test "a chair leaves a parcel that it couldn't deliver" {
 
 // Chair 4 reaches the bakery at any time, and Albatross's mast only when the tide is high.
 test "a chair grabs a parcel that the tide has lifted within its reach" {
-  var post = Post()
+  var post = Post(:full)
   expect post.offer(:plain, :albatross, :bakery, 0, 0)
   speed = band(:four, :light, :albatross, 100, :full)?.slowest else panic("out of reach")
   expect post.grab(Pass { chair: :four, stop: :albatross, tide: 0, speed }) is none
@@ -60,7 +60,7 @@ test "a chair grabs a parcel that the tide has lifted within its reach" {
 }
 
 test "no job is offered that needs two chairs, goes nowhere or starts at a busy stop" {
-  var post = Post()
+  var post = Post(:full)
   expect not post.offer(:plain, :kittiwake, :albatross, 0, 0)
     and not post.offer(:plain, :inn, :inn, 0, 0)
   expect post.offer(:plain, :inn, :marigold, 0, 0)
@@ -69,7 +69,7 @@ test "no job is offered that needs two chairs, goes nowhere or starts at a busy 
 }
 
 test "a crate for the Clock Tower is left by chair 4, which it would weigh down too far" {
-  var post = Post()
+  var post = Post(:full)
   expect post.offer(:crate, :lighthouse, :clock_tower, 0, 0)
   expect post.grab(Pass { chair: :four, stop: :lighthouse, tide: 0, speed: 800 }) is none
   expect post.grab(Pass { chair: :three, stop: :lighthouse, tide: 0, speed: 800 }) == 0
@@ -78,7 +78,10 @@ test "a crate for the Clock Tower is left by chair 4, which it would weigh down 
 
 test "some routes suit only a crate, and some only a light parcel" {
   fits = Kind.all.map(kind => {
-    (Post().can_offer(kind, :bakery, :clock_tower, 0), Post().can_offer(kind, :inn, :bakery, 0))
+    (
+      Post(:full).can_offer(kind, :bakery, :clock_tower, 0),
+      Post(:full).can_offer(kind, :inn, :bakery, 0),
+    )
   })
 
   expect fits == [(true, false), (true, false), (false, true)]
@@ -92,13 +95,13 @@ test "a gentle ride is offered no job that would take over 75%" {
     (Kind.crate, Stop.inn, Stop.kittiwake, 0),
     (Kind.plain, Stop.inn, Stop.kittiwake, 200),
   )
-  expect Post().can_offer(kind, from, to, tide)
-  expect not Post(pace: :gentle).can_offer(kind, from, to, tide)
+  expect Post(:full).can_offer(kind, from, to, tide)
+  expect not Post(:gentle).can_offer(kind, from, to, tide)
 }
 
 fn routes(kind: Kind, pace: Pace) -> List<(Stop, Stop)> {
   Stop.all.flat_map(from => {
-    Stop.all.filter(to => Post(pace: pace).can_offer(kind, from, to, 0)).map(to => (from, to))
+    Stop.all.filter(to => Post(pace).can_offer(kind, from, to, 0)).map(to => (from, to))
   })
 }
 
@@ -112,7 +115,7 @@ test "a gentle day lacks just the routes that README.md lists" {
 }
 
 test "on a gentle ride, chair 3 leaves a parcel for the Lighthouse to chair 4" {
-  var full = Post(), gentle = Post(pace: :gentle)
+  var full = Post(:full), gentle = Post(:gentle)
   expect full.offer(:plain, :clock_tower, :lighthouse, 0, 0)
   expect gentle.offer(:plain, :clock_tower, :lighthouse, 0, 0)
   expect full.grab(close_pass(:three, :clock_tower)) == 0

@@ -29,7 +29,7 @@ test "each band is unbroken, wide enough to hold, and clear of both ends of the 
   for (chair, stop) in full_timetable.light {
     for tide in -ordinary_high_tide..=ordinary_high_tide by 20 {
       Band { slowest, fastest } = band(chair, :light, stop, tide, :full) else panic("out of reach")
-      expect fastest - slowest >= 60 and 100 < slowest and fastest < ride.top_speed
+      expect fastest - slowest >= 60 and 100 < slowest and fastest < ride.full_speed
       for speed in slowest..=fastest { expect is_close(chair, :light, stop, tide, speed) }
     }
   }

@@ -13,7 +13,7 @@ fn summary(ended: Shift, handovers: [Handover]) -> (Int, Int, Int) {
 test "a Tuesday of sweeping blindly offers and pays what was recorded" {
   (seed, recorded) =
     each((1, (654, 29, 59_871_162)), (2, (712, 34, 80_033_020)), (3, (427, 26, 41_213_491)))
-  var shift = Shift(:tuesday, seed)
+  var shift = Shift(:tuesday, seed, :full)
   handovers = sweep(edit shift, 180)
   expect summary(shift, handovers) == recorded
 }
@@ -31,6 +31,6 @@ test "each day, gentle or not, offers and pays the pilot what was recorded" {
     (Day.thursday, Pace.gentle, (4059, 64, 379_853_112)),
     (Day.friday, Pace.gentle, (3708, 58, 425_743_591)),
   )
-  frames = play(Shift(day, 4, pace: pace), :pilot, 100)
+  frames = play(Shift(day, 4, pace), :pilot, 100)
   expect summary(end_of(frames), frames.flat_map(frame => frame.handovers)) == recorded
 }

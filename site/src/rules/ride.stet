@@ -1,7 +1,9 @@
 // The swing ride: its chairs, and where each one flies at each speed.
 // The rules measure lengths in whole centimeters, so that "close enough" has an exact answer.
 
-pub const top_speed = 1000
+// Every speed is measured on one scale, which ends here. A day's own limit is its pace's top_speed.
+pub const full_speed = 1000
+
 pub const crown_radius = 400
 pub const crown_height = 2000
 
@@ -13,11 +15,11 @@ const idle_spin = 0.52
 const top_spin = 1.3
 
 // At 0 the ride idles. It never stops turning.
-pub type Speed = Int where 0 <= it <= top_speed
+pub type Speed = Int where 0 <= it <= full_speed
 
 // A gentle ride has only the lower three quarters of the range. A speed means the same on both.
 pub table Pace | top_speed: Speed {
-  full         | top_speed
+  full         | full_speed
   gentle       | 750
 }
 
@@ -41,11 +43,11 @@ pub data Spot { out: Int, up: Int }
 
 // Each step of speed multiplies the spin by the same amount, so that the chairs rise evenly.
 pub fn spin(speed: Speed) -> F64 {
-  idle_spin * (top_spin / idle_spin).pow(F64(speed) / F64(top_speed))
+  idle_spin * (top_spin / idle_spin).pow(F64(speed) / F64(full_speed))
 }
 
 const seats: List<List<Spot>> = Chair.all.map(chair => {
-  List.filled_by(top_speed + 1, speed => settle(F64(chair.chain), spin(speed)))
+  List.filled_by(full_speed + 1, speed => settle(F64(chair.chain), spin(speed)))
 })
 
 pub fn seat(chair: Chair, speed: Speed) -> Spot { seats[Int(chair)][speed] }

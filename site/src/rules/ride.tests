@@ -5,7 +5,7 @@ test "a chair stays at the end of its chain" (chair: Chair, speed: Speed) {
 
 test "more speed never brings a chair in or down" {
   chair = each(Chair.all)
-  for speed in 0..top_speed {
+  for speed in 0..full_speed {
     expect seat(chair, speed).out <= seat(chair, speed + 1).out
     expect seat(chair, speed).up <= seat(chair, speed + 1).up
   }

@@ -33,7 +33,7 @@ pub data Handover {
 pub type Shift {
   pub readonly day: Day,
   pub readonly time_ms: Int = 0,
-  pub readonly motor: Motor = Motor(),
+  pub readonly motor: Motor,
   pub readonly till: Till = Till(),
   pub readonly post: Post,
   rng: random.Rng,
@@ -95,13 +95,13 @@ spec fn is_kind_due(day: Day, number: Int, kind: Kind) -> Bool {
   (kind == :express) == is_express and (kind == :crate) == is_crate
 }
 
-pub fn Shift.new(day: Day, seed: Int, pace: Pace = :full) -> Shift {
+pub fn Shift.new(day: Day, seed: Int, pace: Pace) -> Shift {
   claim result.day == day and result.pace() == pace
 
-  var post = Post(pace: pace)
+  var post = Post(pace)
   for (from, to) in opening_jobs { _ = post.offer(:plain, from, to, tide_at(day, 0), 0) }
 
-  Shift { day, motor: Motor(pace: pace), post, rng: random.new(seed) }
+  Shift { day, motor: Motor(pace), post, rng: random.new(seed) }
 }
 
 pub fn Shift.pace(self) -> Pace { @motor.pace }

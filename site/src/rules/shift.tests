@@ -8,12 +8,12 @@ pub fn staged(day: Day, time_ms: Int, motor: Motor, post: Post, seed: Int = 1) -
 }
 
 // A Monday with no jobs, on which the ride has just come up to this speed.
-fn shift_at(speed: Speed, pace: Pace = :full) -> Shift {
-  staged(:monday, 0, motor_at(speed, pace: pace), Post(pace: pace))
+fn shift_at(speed: Speed, pace: Pace) -> Shift {
+  staged(:monday, 0, motor_at(speed, pace), Post(pace))
 }
 
 test "the first job is picked up low down, and delivered a little higher" {
-  var shift = Shift(:tuesday, 1)
+  var shift = Shift(:tuesday, 1, :full)
   [pickup] = hover(edit shift, 200, 9000) else panic("expected one pickup")
   expect (pickup.id, pickup.stop, pickup.is_delivery, pickup.pay) == (0, :bakery, false, 2)
 
@@ -23,7 +23,7 @@ test "the first job is picked up low down, and delivered a little higher" {
 }
 
 test "an idle ride earns nothing, jobs stop piling up at seven, and the day ends on time" {
-  var shift = Shift(:tuesday, 1)
+  var shift = Shift(:tuesday, 1, :full)
   expect shift.advance(14_000, false).is_empty() and shift.post.parcels.size == 2
   expect shift.advance(165_999, false).is_empty() and not shift.is_over()
   expect shift.advance(5000, true).is_empty() and shift.is_over()
@@ -31,13 +31,13 @@ test "an idle ride earns nothing, jobs stop piling up at seven, and the day ends
 }
 
 test "a ride that's flat out flies over everything" {
-  var shift = Shift(:tuesday, 1)
+  var shift = Shift(:tuesday, 1, :full)
   _ = shift.advance(5000, true)
   expect shift.advance(shift_ms, true).is_empty()
 }
 
 test "a chair can hand over one parcel and leave with another" {
-  var shift = Shift(:tuesday, 1)
+  var shift = Shift(:tuesday, 1, :full)
   expect shift.post.grab(Pass { chair: :four, stop: :bakery, tide: 0, speed: 220 }) == 0
   while shift.motor.speed() < 440 { shift.motor.run(true) }
 
@@ -64,7 +64,7 @@ fn Shift.advance_in(edit self, ms: Int, is_driving: Bool, frames: [Int]) -> List
 
 // Sweeps the speed up and down, and expects the frames to make no difference to anything.
 fn expect_same_game(seed: Int, presses: Int, frames: [Int]) {
-  var whole = Shift(:tuesday, seed), cut = Shift(:tuesday, seed)
+  var whole = Shift(:tuesday, seed, :full), cut = Shift(:tuesday, seed, :full)
   for press in 0..presses {
     held_ms = if press % 24 < 10 { 500 } else { 250 }
     for (ms, is_driving) in [(held_ms, true), (770 - held_ms, false)] {
@@ -87,7 +87,7 @@ test "uneven frames play the same game too" (frames: Frames) {
 }
 
 test "after hours the ride winds down past waiting parcels, and leaves them there" {
-  var shift = Shift(:tuesday, 1)
+  var shift = Shift(:tuesday, 1, :full)
   _ = shift.advance(shift_ms, true)
   closed = shift
   expect shift.advance(5000, false).is_empty() and shift.motor == closed.motor
@@ -110,7 +110,7 @@ test "a delivery pays by its parcel's kind, its wait and the streak" {
     (Kind.crate, 37_000, 1, 36),
     (Kind.crate, 70_000, 1, 20),
   )
-  var shift = shift_at(450)
+  var shift = shift_at(450, :full)
   shift.time_ms = time_ms
   shift.load_chair_four(kind, :dolly)
   for _ in 1..streak { _ = shift.till.ring_up(2, time_ms) }
@@ -119,7 +119,7 @@ test "a delivery pays by its parcel's kind, its wait and the streak" {
 }
 
 test "an express parcel's seconds count down for as long as it would pay 50" {
-  var shift = shift_at(0), left = List<Int?>()
+  var shift = shift_at(0, :full), left = List<Int?>()
   shift.load_chair_four(:express, :dolly)
   for time_ms in [30_000, 30_999, 31_000, 44_999, 45_000, 45_001] {
     shift.time_ms = time_ms
@@ -136,7 +136,7 @@ test "a crate is handed over from where its chair sags to, and the next parcel g
     (Kind.crate, 900, "delivery pickup"),
     (Kind.crate, 990, "delivery"),
   )
-  var shift = shift_at(speed)
+  var shift = shift_at(speed, :full)
   shift.time_ms = 30_000
   shift.load_chair_four(kind, :lighthouse)
   expect shift.post.offer(:plain, :lighthouse, :dolly, 0, 30_000)
@@ -148,7 +148,7 @@ test "a crate is handed over from where its chair sags to, and the next parcel g
 }
 
 test "a Tuesday that stays under 75% opens the same way, gentle or not" {
-  var shift = Shift(:tuesday, 1, pace: each(Pace.all))
+  var shift = Shift(:tuesday, 1, each(Pace.all))
   var handovers = shift.advance(1100, true) + shift.advance(400, false)
   while shift.time_ms < 7000 {
     handovers.append(shift.advance(1, shift.motor.speed() < 470))
@@ -159,7 +159,7 @@ test "a Tuesday that stays under 75% opens the same way, gentle or not" {
 }
 
 test "a gentle ride that's held all day stays at 75%, and winds down from there" {
-  var shift = Shift(each(Day.all), 1, pace: :gentle)
+  var shift = Shift(each(Day.all), 1, :gentle)
   _ = shift.advance(3165, true)
   while not shift.is_over() {
     expect shift.motor.speed() == 750
@@ -173,7 +173,7 @@ test "a gentle ride that's held all day stays at 75%, and winds down from there"
 test "at a gentle ride's top, chair 2 delivers to the Clock Tower, and chair 4 has to come down" {
   (chair, speed, delivered) = each((Chair.two, 750, 1), (Chair.four, 750, 0), (Chair.four, 700, 1))
   (from, grab_speed) = if chair == :two { (Stop.inn, 400) } else { (Stop.bakery, 220) }
-  var shift = shift_at(speed, pace: :gentle)
+  var shift = shift_at(speed, :gentle)
   expect shift.post.offer(:plain, from, :clock_tower, 0, 0)
   expect shift.post.grab(Pass { chair, stop: from, tide: 0, speed: grab_speed }) == 0
 
