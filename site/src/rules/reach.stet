@@ -90,69 +90,37 @@ fn survey(chair: Chair, load: Load, stop: Stop, pace: Pace) -> Bool {
   true
 }
 
-type Timetable { pace: Pace, light: List<(Chair, Stop)>, heavy: List<(Chair, Stop)> }
-  claim lists_calls(@light, :light, @pace) and lists_calls(@heavy, :heavy, @pace)
+// A chair with this load reaches this stop at all ordinary tides, on a ride of this pace.
+data Call { chair: Chair, load: Load, stop: Stop, pace: Pace }
 
-spec fn lists_calls(calls: [(Chair, Stop)], load: Load, pace: Pace) -> Bool {
-  every chair: Chair {
-    every stop: Stop {
-      calls.has((chair, stop)) == always_reaches(chair, load, stop, pace)
-    }
-  }
-}
-
-fn Timetable.new(pace: Pace) -> Timetable {
-  claim result.pace == pace
-
-  Timetable { pace, light: survey_all(:light, pace), heavy: survey_all(:heavy, pace) }
-}
-
-fn survey_all(load: Load, pace: Pace) -> List<(Chair, Stop)> {
-  claim lists_calls(result, load, pace)
-
-  var calls = List<(Chair, Stop)>()
-  for row, chair in Chair.all {
-    invariant is_surveyed_up_to(calls, load, pace, row, 0)
-
-    for column, stop in Stop.all {
-      invariant is_surveyed_up_to(calls, load, pace, row, column)
-
-      if survey(chair, load, stop, pace) { calls.push((chair, stop)) }
-    }
+type Timetable { calls: Set<Call> }
+  claim every call: Call {
+    @calls.has(call) == always_reaches(call.chair, call.load, call.stop, call.pace)
   }
 
-  calls
+fn possible_calls() -> List<Call> {
+  claim every call: Call { result.has(call) }
+
+  Chair.all.flat_map(chair => {
+    Load.all.flat_map(load => {
+      Stop.all.flat_map(stop => Pace.all.map(pace => Call { chair, load, stop, pace }))
+    })
+  })
 }
 
-spec fn is_surveyed_up_to(
-  calls: [(Chair, Stop)],
-  load: Load,
-  pace: Pace,
-  row: Int,
-  column: Int,
-) -> Bool {
-  every chair: Chair {
-    every stop: Stop {
-      is_done = Int(chair) < row or (Int(chair) == row and Int(stop) < column)
-      calls.has((chair, stop)) == (is_done and always_reaches(chair, load, stop, pace))
-    }
-  }
+fn Timetable.new() -> Timetable {
+  made = possible_calls().filter(call => survey(call.chair, call.load, call.stop, call.pace))
+  Timetable { calls: Set.of(made) }
 }
 
 // The survey is slow, so it's made when the page is built.
-const full_timetable = Timetable(:full)
-const gentle_timetable = Timetable(:gentle)
+const timetable = Timetable()
 
 // Claims about a whole step call this in place of `always_reaches`, which keeps their proofs quick.
 pub fn calls_at(chair: Chair, load: Load, stop: Stop, pace: Pace) -> Bool {
   claim result == always_reaches(chair, load, stop, pace)
 
-  match (pace, load) {
-    (:full, :light) => full_timetable.light.has((chair, stop))
-    (:full, :heavy) => full_timetable.heavy.has((chair, stop))
-    (:gentle, :light) => gentle_timetable.light.has((chair, stop))
-    (:gentle, :heavy) => gentle_timetable.heavy.has((chair, stop))
-  }
+  timetable.calls.has(Call { chair, load, stop, pace })
 }
 
 // The chair reaches the sender empty and the addressee loaded, at all ordinary tides and this one.

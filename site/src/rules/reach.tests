@@ -26,7 +26,8 @@ test "two stops that are each reached, but by different chairs, have no carrier"
 }
 
 test "each band is unbroken, wide enough to hold, and clear of both ends of the range" {
-  for (chair, stop) in full_timetable.light {
+  stop = each(Stop.all)
+  for chair in Chair.all.filter(it => calls_at(it, :light, stop, :full)) {
     for tide in -ordinary_high_tide..=ordinary_high_tide by 20 {
       Band { slowest, fastest } = band(chair, :light, stop, tide, :full) else panic("out of reach")
       expect fastest - slowest >= 60 and 100 < slowest and fastest < ride.full_speed
