@@ -13,12 +13,12 @@ pub fn scatter(index: Int, salt: Int) -> F64 {
   ((F64(index) * 12.9898 + F64(salt) * 78.233).sin() * 43758.5453).floor_mod(1.0)
 }
 
-pub fn draw(pen: Pen, frame: Frame, day: F64, seconds: F64) {
-  now = daylight.at(day)
+pub fn draw(pen: Pen, frame: Frame, time_of_day: F64, seconds: F64) {
+  now = daylight.at(time_of_day)
   pen.bright()
     .wash(now.sky, now.horizon, (frame.left, frame.top), frame.width, horizon - frame.top + 0.2)
   stars(pen.bright().faded(now.lamps * 2.0 - 1.0), frame, seconds)
-  sun_and_moon(pen.bright(), day)
+  sun_and_moon(pen.bright(), time_of_day)
   clouds(pen.faded(0.75 - now.lamps * 0.5), frame, seconds)
   hills(pen, frame, now)
   town(pen, frame, now)
@@ -38,15 +38,15 @@ fn stars(pen: Pen, frame: Frame, seconds: F64) {
   }
 }
 
-fn sun_and_moon(pen: Pen, day: F64) {
-  arc = pi * (0.14 + day * 1.12)
+fn sun_and_moon(pen: Pen, time_of_day: F64) {
+  arc = pi * (0.14 + time_of_day * 1.12)
   sun = (-15.0 * arc.cos(), horizon - 15.0 * arc.sin())
   pen.faded(0.7).glow(0xffe7b0, sun, 8.0)
   pen.disc(0xfff6d8, sun, 1.7)
 
-  moon = (-11.0, horizon + 2.0 - (day - 0.7) * 42.0)
-  if day < 0.7 { return }
-  pen.faded((day - 0.7) * 1.2).glow(0xcfdcff, moon, 5.5)
+  moon = (-11.0, horizon + 2.0 - (time_of_day - 0.7) * 42.0)
+  if time_of_day < 0.7 { return }
+  pen.faded((time_of_day - 0.7) * 1.2).glow(0xcfdcff, moon, 5.5)
   pen.disc(0xf2f2e6, moon, 1.3)
   pen.disc(0xd9dbd4, (moon.0 - 0.4, moon.1 - 0.3), 0.32)
   pen.disc(0xd9dbd4, (moon.0 + 0.45, moon.1 + 0.45), 0.22)

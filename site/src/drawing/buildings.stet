@@ -36,13 +36,13 @@ pub fn above_water(pen: Pen, tide: F64, draw_building: fn()) {
   if tide > quay_height { pen.above(0.4 - tide, draw_building) } else { draw_building() }
 }
 
-pub fn draw(pen: Pen, stop: Stop, day: F64, seconds: F64) {
+pub fn draw(pen: Pen, stop: Stop, time_of_day: F64, seconds: F64) {
   // The roof ends a little below the parcel that sits on it.
-  (hue, roof, lamps) = (livery.hue(stop), 0.7 - meters(stop.height), daylight.at(day).lamps)
+  (hue, roof, lamps) = (livery.hue(stop), 0.7 - meters(stop.height), daylight.at(time_of_day).lamps)
   match stop {
     :bakery => bakery(pen, hue, roof, lamps)
     :lighthouse => lighthouse(pen, hue, roof, lamps, seconds)
-    :clock_tower => clock_tower(pen, hue, roof, lamps, day)
+    :clock_tower => clock_tower(pen, hue, roof, lamps, time_of_day)
     else => inn(pen, hue, roof, lamps)
   }
 }
@@ -96,7 +96,7 @@ fn inn(pen: Pen, hue: Color, roof: F64, lamps: F64) {
 }
 
 // Its clock runs from six in the morning to ten at night.
-fn clock_tower(pen: Pen, hue: Color, roof: F64, lamps: F64, day: F64) {
+fn clock_tower(pen: Pen, hue: Color, roof: F64, lamps: F64, time_of_day: F64) {
   wall(pen, 0xd9b596, 1.35, roof + 2.5)
   pen.shape(hue, [(-1.8, roof + 2.6), (-0.2, roof), (0.2, roof), (1.8, roof + 2.6)])
   pen.shape(shaded(hue), [(0.8, roof + 2.6), (0.2, roof), (1.8, roof + 2.6)])
@@ -104,7 +104,7 @@ fn clock_tower(pen: Pen, hue: Color, roof: F64, lamps: F64, day: F64) {
   door(pen, 0.0)
 
   face = (0.0, roof + 4.1)
-  hour = 6.0 + day * 16.0
+  hour = 6.0 + time_of_day * 16.0
   pen.disc(timber, face, 1.1)
   pen.bright().disc(cream, face, 0.95)
   for (turns, length) in [(hour / 12.0, 0.5), (hour, 0.78)] {

@@ -15,9 +15,9 @@ const hours = [
   Daylight { sky: 0x0b1233, horizon: 0x33427e, sea: 0x12264f, light: 0x939cd0, lamps: 1.0 },
 ]
 
-// `day` goes from 0 to 1.
-pub fn at(day: F64) -> Daylight {
-  hour = day * F64(hours.size - 1)
+// The time of day goes from 0, at dawn, to 1, when the shift ends.
+pub fn at(time_of_day: F64) -> Daylight {
+  hour = time_of_day * F64(hours.size - 1)
   index = hour.floor().to_int_clamped(0, hours.size - 2)
   (from, to, share) = (hours[index], hours[index + 1], hour - F64(index))
   Daylight {

@@ -25,12 +25,12 @@ pub fn draw(
   recent: [Cheer],
   seconds: F64,
 ) {
-  day = day_of(shift)
-  now = daylight.at(day)
+  time_of_day = F64(shift.time_ms) / F64(shift_ms)
+  now = daylight.at(time_of_day)
   pen = Pen { ..for_canvas(canvas) else return, light: now.light }
   frame = camera.frame_for(F64(canvas.client_width), F64(canvas.client_height))
   pen.placed((-frame.left * frame.scale, -frame.top * frame.scale), scale: frame.scale, () => {
-    backdrop.draw(pen, frame, day, seconds)
+    backdrop.draw(pen, frame, time_of_day, seconds)
     if shift.is_over() { cheers.fireworks(pen.bright(), seconds) }
     for chair in Chair.all { carousel.chair_shadow(pen, shift, chair) }
 
@@ -41,7 +41,7 @@ pub fn draw(
         :chair(chair) => carousel.draw_chair(pen, shift, chair, now.lamps)
         :plate(stop) => plates.draw(pen.bright(), stop, shift.tide(), frame.scale)
         :stop(stop) => {
-          draw_stop(pen, shift, stop, seconds)
+          draw_stop(pen, shift, stop, time_of_day, seconds)
           parcels.hoop(pen.bright(), shift, stop, coming)
           parcels.tray(pen, shift, stop)
         }
@@ -52,13 +52,10 @@ pub fn draw(
   })
 }
 
-fn day_of(shift: Shift) -> F64 { F64(shift.time_ms) / F64(shift_ms) }
-
-fn draw_stop(pen: Pen, shift: Shift, stop: Stop, seconds: F64) {
-  day = day_of(shift)
+fn draw_stop(pen: Pen, shift: Shift, stop: Stop, time_of_day: F64, seconds: F64) {
   if stop.is_afloat {
     pen.placed(camera.above(stop, shift.tide()), () => {
-      boats.draw(pen, stop, daylight.at(day).lamps, seconds)
+      boats.draw(pen, stop, daylight.at(time_of_day).lamps, seconds)
     })
   } else {
     pen.placed(camera.above(stop, 0), () => {
@@ -66,7 +63,7 @@ fn draw_stop(pen: Pen, shift: Shift, stop: Stop, seconds: F64) {
       buildings.above_water(
         pen,
         meters(shift.tide()),
-        () => buildings.draw(pen, stop, day, seconds),
+        () => buildings.draw(pen, stop, time_of_day, seconds),
       )
     })
   }

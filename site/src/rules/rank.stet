@@ -1,5 +1,5 @@
 // What the harbor calls you at the end of the day. Sweeping the speed up and down without looking
-// earns about 500 coins, and the pilot earns about 3,000.
+// earns about 500 coins. The pilot averages from about 2,400 on Monday to 4,600 on Wednesday.
 
 pub table Rank | title: Str      | coins: Int {
   apprentice   | "Apprentice"    | 0

@@ -230,6 +230,8 @@ fn Shift.step(edit self, is_driving: Bool) -> List<Handover> {
   handovers
 }
 
+type Exchange = delivery | pickup
+
 // A chair hands over first, so that it can leave with another parcel.
 fn Shift.call_at(edit self, chair: Chair, stop: Stop) -> List<Handover> {
   claim @ledger == old @ledger + result
@@ -248,17 +250,17 @@ fn Shift.call_at(edit self, chair: Chair, stop: Stop) -> List<Handover> {
   }
 
   var handovers = List<Handover>()
-  if @exchange(chair, stop, true) is some(delivery) { handovers.push(delivery) }
-  if @exchange(chair, stop, false) is some(pickup) { handovers.push(pickup) }
+  if @exchange(chair, stop, :delivery) is some(delivery) { handovers.push(delivery) }
+  if @exchange(chair, stop, :pickup) is some(pickup) { handovers.push(pickup) }
   handovers
 }
 
 // Moves a parcel and pays for it, if there's one to move. Its claims keep `call_at`'s proof quick.
-fn Shift.exchange(edit self, chair: Chair, stop: Stop, is_delivery: Bool) -> Handover? {
+fn Shift.exchange(edit self, chair: Chair, stop: Stop, which: Exchange) -> Handover? {
   spec is_near = comes_close(chair, :light, stop, old @tide(), old @motor.speed())
   spec is_empty = every parcel in old @post.parcels { parcel.place != :aboard(chair) }
   claim @post.parcels.size == old @post.parcels.size
-  claim if is_delivery {
+  claim if which == :delivery {
     every id, was in old @post.parcels {
       is_due = was.place == :aboard(chair)
         and was.to == stop
@@ -267,7 +269,7 @@ fn Shift.exchange(edit self, chair: Chair, stop: Stop, is_delivery: Bool) -> Han
     }
   }
 
-  claim if not is_delivery {
+  claim if which == :pickup {
     every id, was in old @post.parcels {
       is_due = is_near
         and is_empty
@@ -277,7 +279,7 @@ fn Shift.exchange(edit self, chair: Chair, stop: Stop, is_delivery: Bool) -> Han
     }
   }
 
-  (time_ms, speed) = (@time_ms, @motor.speed())
+  (time_ms, speed, is_delivery) = (@time_ms, @motor.speed(), which == :delivery)
   pass = Pass { chair, stop, tide: @tide(), speed }
   id = try if is_delivery { @post.hand_over(pass) } else { @post.grab(pass) }
   (kind, waited_ms) = (@post.parcels[id].kind, time_ms - @post.parcels[id].posted_ms)
