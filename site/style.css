@@ -56,15 +56,11 @@ main {
     linear-gradient(90deg, #e04a3f 50%, var(--cream) 0) 0 0 / 56px 14px repeat-x local;
 }
 
-h1 { margin: 0; color: var(--gold); font-size: 1.8rem; line-height: 1.05 }
-
-.booth > p { margin: 0; font-size: 0.95rem }
-.lessons { display: grid; gap: 0.5rem; margin: 0 0 0.5rem; padding-left: 1.2rem; color: var(--mist); font-size: 0.9rem }
-.lessons b { color: var(--cream) }
-
+/* The Start button and the motor's share one shape. */
 .start, .motor { flex: none }
-.motor { position: sticky; bottom: 0; margin-top: auto }
 .start, .motor button { width: 100%; height: 3.5rem; border: 0; border-radius: 2rem; font-size: 1.2rem }
+
+.motor { position: sticky; bottom: 0; margin-top: auto }
 
 .motor button {
   background: #cf3b31;
@@ -81,65 +77,9 @@ h1 { margin: 0; color: var(--gold); font-size: 1.8rem; line-height: 1.05 }
   color: var(--ink);
 }
 
-/* The days, on the title */
-
-.days { display: flex; flex: none; gap: 3px; margin: 0; padding: 0; overflow: visible; border: 0; box-shadow: none }
-
-.days [role="tab"] {
-  display: flex;
-  flex: auto;
-  flex-direction: column;
-  gap: 0;
-  align-items: center;
-  height: auto;
-  margin: 0;
-  padding: 0.3rem 0;
-  border: 2px solid transparent;
-  border-radius: 8px;
-  background: var(--panel);
-  box-shadow: none;
-  color: var(--cream);
-  font-size: 0.7rem;
-  line-height: 1rem;
-  opacity: 1;
-}
-
-.days [role="tab"][aria-selected="true"] { border-color: var(--gold); color: var(--gold) }
-.days [role="tab"]:is(:disabled, [aria-disabled="true"]) { border: 2px dashed #3a5375; background: none; color: var(--mist) }
-
-.days small { color: inherit; font-size: 0.66rem; font-weight: 400 }
-
-/* There's room for two lines, so that the Start button stays put. */
-.summary { flex: none; min-height: 2lh; margin: 0; padding: 0; font-size: 0.9rem; line-height: 1.3 }
-
-.gentle-switch { display: flex; flex: none; gap: 0.6rem; align-items: center; align-self: start; min-height: 2rem; margin: 0; font-weight: 700; cursor: pointer }
-
 /* A day's name, in play and in the results */
 
 .day-name { display: flex; gap: 0.5rem; align-items: center; justify-content: center }
-.gentle { padding: 0 0.5rem; border-radius: 1rem; background: #9ccfff; color: var(--ink); font-size: 0.8rem; font-weight: 700 }
-
-/* Dialogs */
-
-dialog { width: 26rem; border: 2px solid #ffc94d66; background: var(--ink); color: var(--cream) }
-dialog::backdrop { background: #0b123355; backdrop-filter: none }
-dialog h2 { color: var(--gold); font-size: 1.8rem }
-.tea-break footer button { flex: auto }
-
-.best { color: var(--gold); font-weight: 700; text-align: center }
-
-.results { text-align: center }
-.results h2 { outline: none }
-.results dl { display: grid; grid-template-columns: repeat(3, 1fr); gap: 0.5rem; margin: 1rem 0 }
-.results dl div { display: block; padding: 0.6rem 0; border-radius: var(--radius); background: var(--panel) }
-.results dt, .results .day, .goal { color: var(--mist) }
-.results dd { margin: 0; font-size: 1.7rem; font-weight: 700 }
-.onward { display: flex; flex-wrap: wrap; gap: 0.5rem; margin-top: 1rem }
-.onward button { flex: auto; min-height: 2.75rem; border-radius: 2rem }
-.results .stars { font-size: 2.6rem; line-height: 1 }
-.stars { display: block; color: #3a5375 }
-.stars svg, .stamp svg { fill: currentColor }
-.stars .is-earned { color: var(--gold) }
 
 /* A tall screen has the booth below the harbor. */
 @media (max-aspect-ratio: 1) {
@@ -149,19 +89,5 @@ dialog h2 { color: var(--gold); font-size: 1.8rem }
 
 @media (max-width: 600px), (max-height: 560px) {
   .booth { gap: 0.5rem; padding: 0.75rem 0.75rem 1rem; background: none }
-  .booth > p, .lessons, .summary { font-size: 0.85rem }
-  .lessons { gap: 0.15rem; margin-bottom: 0 }
   .top-bar { inset: 0.5rem 0.5rem auto }
-  .booth > .start { height: 3rem }
-  h1 { font-size: 1.5rem }
-}
-
-/* On a short screen the dialogs close up, so that their buttons show. */
-@media (max-height: 560px) {
-  .results, .tea-break { width: 34rem; padding: 0.6rem 1rem }
-  .results :is(p, h2) { margin: 0.1rem 0 }
-  .results h2, .results dd, .results .stars { font-size: 1.3rem }
-  .results dl, .onward { margin: 0.4rem 0 0.2rem }
-  .results dl div { padding: 0.2rem 0 }
-  .onward .start { width: auto; height: auto; font-size: inherit }
 }

@@ -8,6 +8,7 @@ h2 {
 .today { display: flex; flex: none; gap: 0.6rem; align-items: center; height: 1.4rem }
 .today .day-name { margin-right: auto }
 .today h2 { margin: 0; color: var(--gold); font: 700 1.15rem var(--font-heading); letter-spacing: 0; text-transform: none }
+.gentle { padding: 0 0.5rem; border-radius: 1rem; background: #9ccfff; color: var(--ink); font-size: 0.8rem; font-weight: 700 }
 
 .countdown { position: relative; display: none; gap: 0.4rem; align-items: center; font-size: 0.8rem; font-variant-numeric: tabular-nums; white-space: nowrap }
 
@@ -45,6 +46,7 @@ li {
 
 /* A kind's mark sits on its stamp's corner. They're the same marks that the chart has. */
 .stamp i { position: absolute; top: -7px; right: -8px; display: grid; width: 12px; height: 12px; font-size: 12px }
+.stamp :global(svg) { fill: currentColor }
 .stamp-express { border-radius: 50% }
 .stamp-express i { color: white; filter: drop-shadow(0 0 1px var(--ink)) }
 .stamp-crate { border-radius: 0 }

@@ -11,7 +11,7 @@ import ./saved
 
 pub view Welcome() {
   <h1>"Swing Chair Delivery"</h1>
-  <p>"The harbor's mail goes by fairground ride, and today you're at the motor."</p>
+  <p class="pitch">"The harbor's mail goes by fairground ride, and today you're at the motor."</p>
   <days.Choice/>
   <GentleSwitch/>
   <button class="primary start" autofocus on.click={game.start(game.today.day)}>
