@@ -1,4 +1,4 @@
-// How the page tests open the page, size its window and fill its storage.
+// How the page tests open the page, size its window, fill its storage and read it.
 import test_tabs { BrowserTab, css, open_blank_tab, open_tab, wait }
 import ./rules/day { Day }
 import ./seeds { Seeds }
@@ -14,7 +14,13 @@ pub fn shrink_window(tab: BrowserTab) { tab.resize(360, 480) }
 // Gives the window the size that every tab opens with.
 pub fn restore_window(tab: BrowserTab) { tab.resize(1280, 800) }
 
-// A test that gets past the two opening jobs names its seed with this, since that picks the rest.
+// Gives the page another window, with two dots to a pixel as on a phone, and lets it draw there.
+pub fn redraw_in(tab: BrowserTab, window_size: (Int, Int)) {
+  tab.resize(window_size.0, window_size.1, pixel_ratio: 2.0)
+  wait(250ms)
+}
+
+// A test that looks past the two opening jobs names its seed with this, since that picks the rest.
 pub data FixedSeed { seed: Int }
 
 pub FixedSeed is Seeds {

@@ -45,7 +45,7 @@ test "the switch starts off and is remembered, and the bests and the mute settin
   }
 }
 
-test "a tab from before the gentle ride can't turn the switch off by saving" {
+test "a tab with an older version, which has no switch, can't turn it off by saving" {
   tab = open_tab("/")
   tab.click("Gentle ride")
   save_one_day(tab, 0, is_muted: true)

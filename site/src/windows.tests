@@ -5,7 +5,9 @@ import ./drawing/camera { Frame }
 import ./drawing/livery
 import ./drawing/plates { in_pixels, plate_box }
 import ./driving { make_two_pickups, pilot_page }
-import ./helpers { FixedSeed, open_with_bests, shrink_window, start, start_hurried, windows }
+import ./helpers {
+  FixedSeed, open_with_bests, redraw_in, shrink_window, start, start_hurried, windows,
+}
 import ./pixels { bright_gold, pixel }
 import ./rules/harbor { Stop, Tide }
 import ./rules/shift { Shift }
@@ -26,8 +28,7 @@ fn pay_box(stop: Stop, tide: Tide, frame: Frame) -> BoundingBox {
 }
 
 fn frame_in(tab: BrowserTab, window_size: (Int, Int)) -> Frame {
-  tab.resize(window_size.0, window_size.1, pixel_ratio: 2.0)
-  wait(250ms)
+  redraw_in(tab, window_size)
   harbor = tab.bounding_box(css("#harbor"))
   camera.frame_for(harbor.width, harbor.height)
 }

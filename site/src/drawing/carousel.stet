@@ -14,7 +14,7 @@ fn turned(shift: Shift) -> F64 { F64(shift.motor.turned) / F64(motor.degree) }
 
 fn bearing_of(shift: Shift, chair: Chair) -> F64 { turned(shift) + F64(chair.bearing) }
 
-pub fn chair_point(shift: Shift, chair: Chair) -> Point {
+fn chair_point(shift: Shift, chair: Chair) -> Point {
   spot = ride.flight(chair, shift.post.load_on(chair), shift.motor.speed())
   project(spot, bearing_of(shift, chair))
 }

@@ -3,7 +3,7 @@ import /site/src/rules/forecast
 import /site/src/rules/reach
 import /site/src/rules/ride { Pace }
 import ../driving { make_first_pickup, pilot_page }
-import ../helpers { FixedSeed, shrink_window, start, windows }
+import ../helpers { FixedSeed, redraw_in, shrink_window, start, windows }
 import ../pixels { bright_gold, chart_blue, chart_color, dolly_teal, pixel }
 import ../seeds { Seeds }
 import ./chart_layout { box_around, middle_of }
@@ -95,10 +95,8 @@ test "there's no streak zone until a parcel has changed hands" {
   expect in_streak_zone(tab, [5.0, 25.0, 77.0]).is_empty()
 }
 
-// Gives a paused page another window, with two dots to a pixel as on a phone.
 fn chart_in(tab: BrowserTab, window_size: (Int, Int)) -> Plot {
-  tab.resize(window_size.0, window_size.1, pixel_ratio: 2.0)
-  wait(250ms)
+  redraw_in(tab, window_size)
   box = tab.bounding_box(css("#chart"))
   Plot { width: box.width.round(), height: box.height.round() }
 }

@@ -3,9 +3,10 @@ import math { tau }
 import ./day { Day }
 import ./ride { Spot }
 
-pub const highest_tide = 200
 pub const ordinary_high_tide = 100
-pub const tide_period_ms = 90_000
+
+const highest_tide = 200
+const tide_period_ms = 90_000
 
 pub type Tide = Int where -highest_tide <= it <= highest_tide
 

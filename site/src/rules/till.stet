@@ -3,10 +3,10 @@
 import ./kind { Kind }
 
 pub const streak_gap_ms = 2000
-pub const longest_streak = 5
 pub const pickup_fee = 2
 pub const express_ms = 15_000
 
+const longest_streak = 5
 const express_fee = 50
 const fare = 10
 const full_tip = 10
