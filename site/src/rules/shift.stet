@@ -201,6 +201,7 @@ fn Shift.step(edit self, is_driving: Bool) -> List<Handover> {
   var handovers = List<Handover>()
   passing = @motor.passes_since(before)
   for at, (chair, stop) in passing {
+    // The passes so far have been served, and `serve_next` adds this one to them.
     invariant @post.parcels.size == old @post.parcels.size
       and carries_on(old @post.parcels, @post.parcels)
     invariant are_served(
