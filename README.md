@@ -34,7 +34,7 @@ All other jobs are plain. The title's "Gentle ride" switch makes a **gentle day*
 
 ## The rules
 
-A rule that's proved holds on every day, gentle or not, whatever the player does. One that's only tested has been tried on chosen and generated cases.
+A proved rule holds on every day, gentle or not, whatever the player does, within the bounds under "Where the proofs stop". A rule that's only tested has been tried on some cases.
 
 ### Chairs and parcels
 
@@ -79,9 +79,9 @@ The ranks are only tested. An Apprentice becomes a Courier at 400 coins in a day
 These rules are proved:
 
 - A waiting parcel never says "Wait for tide" if an empty chair would fetch it, at the tide that the chair will find there. If that parcel has no gate, it says "Chairs full".
-- A waiting parcel says "Wait for tide" only on Friday.
+- No waiting parcel says "Wait for tide" except on Friday.
 
-The rest is only tested. Any other parcel with no gate says "Wait for tide" if the chair that has it, or one that's free for it, would reach its stop at some tide of that day. That too happens only on Friday. Otherwise it says "Chairs full".
+The rest is only tested. Any other parcel with no gate says "Wait for tide" if the chair that has it, or one that's free for it, would reach its stop at some tide of that day, and "Chairs full" if none would. A parcel on a chair, too, waits for the tide only on Friday.
 
 ### A gentle day
 
@@ -90,7 +90,7 @@ It's proved that **a gentle day's speed never goes above 75%** of the full range
 - The switch starts off, and is the same in every tab. A day is gentle if the switch is on when it starts, by whichever button. The demonstration starts afresh whenever the switch is flipped, in any tab.
 - Below 75% the ride behaves as on any other day, and at 75% letting go answers at once. The tide, fees, streaks and ranks are the same, and the coins count toward the day's one best.
 - The chart keeps its scale, and greys out the speeds above 75%. A gate ends there, and one that lies wholly above isn't shown. Play and the results say "Gentle" beside the day's name.
-- Chairs reach less, so there are fewer routes. No job goes either way between the Lighthouse and the Inn or Marigold, no crate goes to the Lighthouse or Kittiwake, and no crate goes from the Lighthouse to the Clock Tower. That's the whole list.
+- Chairs reach less, so there are fewer routes. No job goes either way between the Lighthouse and the Inn or Marigold, no crate goes to the Lighthouse or Kittiwake, and no crate goes from the Lighthouse to the Clock Tower. Every other route is kept.
 - Chair 3 leaves a parcel for the Lighthouse alone, since it would need 77%. Near Friday's high water, chair 1 needs over 75% for Kittiwake, so its parcel has to wait for the tide.
 
 ### The week, and what's saved
@@ -110,14 +110,14 @@ The rest is only tested:
 
 ### The page
 
-All of this is only tested:
+None of this is proved. It's tested, apart from some of the look:
 
 - The game pauses, and lets go of the motor, when you leave its tab or its window. The motor is held only during play, and the results come only after dark. Space presses no button if it's still held when play stops, or is tapped just after dark.
 - The clock keeps time at 60 and 144 frames a second, and a stall costs at most a quarter of a second. The clock is red for the last ten seconds.
 - The chart shows only the chairs that will take a parcel. Gates and hoops allow for a crate's weight, and for the tide that the chair will find.
 - An express parcel is round, with a bolt for its **mark**, even once it's late. A crate is square, and its mark is crossed planks. A mark stands on its gate, or hangs under it at the top of the chart.
 - A pickup's gate is hollow, and its letter is colored on a dark patch. A delivery's is solid, and its letter is dark. A gate that's thinner than its letter shows its speeds on either side of it.
-- Gates that would cover each other stand in a row. If a row would back up past the dot, the gates are drawn narrower, with smaller letters and marks.
+- If a crowd of gates would back up past the dot, they're drawn narrower, with smaller letters and marks.
 - A tall or a short screen has no board, and shows an express parcel's seconds beside the day's name. "Gentle" leaves room there for three of them.
 
 The layout is tested in windows of 1280×800, 1366×650, 390×800, 360×640, 360×560, 375×553, 320×568 and 740×360:
@@ -140,7 +140,7 @@ Tests also replay 13 recorded days, including each day both gentle and not, so t
 - A phone doesn't say why a parcel has no gate, since it has no board.
 - A late tap can skip the results, whose buttons open where a phone's player has been tapping. The best is saved by then.
 - A narrow board shortens names, though each job still shows its addressee's initial.
-- Gates that come together stand in a row, so one can be judged before it seems to reach the dot.
+- Gates that come together, and would cover each other, stand in a row, so one can be judged before it seems to reach the dot.
 - Space flips the "Gentle ride" switch while that has the focus, and doesn't start the day.
 
 ## Working on the code
